@@ -1,0 +1,21 @@
+# Notes
+
+## Open questions
+- **May a driver come straight back in?** The fee function sees one stay at a time, so it can't
+  tell us about a no-return rule. A split takes it that the driver leaves and reenters at the same
+  grid time, and pays for each leg as a stay of its own.
+- **Is a negative fee a fee?** The spec says that every quoted fee is reproduced, so it's shown as
+  quoted, and oddities may use it. Billing code that returns -1 for "no price" has to be wrapped so
+  that it returns an error.
+- **What makes oddities a group, and one worse than another?** The spec doesn't say. A group has
+  the oddities of one kind that take advantage of the same low fee, and worse means that the driver
+  would save more cents on one stay.
+
+## Rules that must always hold
+1. The table shows what billing quoted for every stay on the grid, to the cent.
+2. Nothing is said about a stay that wasn't probed, such as one between grid points.
+3. A failed quote is a gap. It's never shown as a fee, and never helps to make anything look cheap.
+4. Every oddity is real: its stays were quoted at those fees, keep the car parked for the whole
+   time, and cost less by just the saving that's shown.
+5. No oddity on the grid is missed, and no split is cheaper than the one that's shown.
+6. The worst comes first.

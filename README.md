@@ -1,0 +1,3 @@
+# Parking price oddity finder
+
+A library for Go programs. SPEC.md says what it is for.
