@@ -1,0 +1,82 @@
+// The times that are probed. Inside the library a time is a *point*, which counts the steps from
+// the grid's start. Only callers see seconds.
+
+// A stay from one point to a later one.
+pub data Stay { entry: Int, exit: Int }
+
+pub type Problem =
+  | step_not_positive
+  | no_stays  // The grid, or its longest stay, is shorter than one step.
+  | too_wide  // The seconds from start to end don't fit in 64 bits.
+
+pub type Grid {
+  pub readonly start: Int,
+  pub readonly step: Int,
+  pub readonly last_point: Int,
+  pub readonly longest_stay: Int,  // in steps
+}
+  claim @step >= 1 and 1 <= @longest_stay <= @last_point
+  claim @last_point * @step <= Int.max_value() and @start + @last_point * @step <= Int.max_value()
+
+// Returns the grid of the times start, start + step and so on that aren't after `end`. All four
+// arguments are in seconds.
+pub fn Grid.new(start: Int, end: Int, step: Int, longest_stay: Int) -> Grid fails Problem {
+  claim succeeds == (1 <= step <= longest_stay and step <= end - start <= Int.max_value())
+  claim if succeeds { result.start == start and result.step == step }
+  claim if succeeds { result.last_point == (end - start) / step }
+  claim if succeeds { result.longest_stay == min(longest_stay, end - start) / step }
+
+  if step < 1 { fail :step_not_positive }
+  if end <= start { fail :no_stays }
+  width = end.checked_sub(start) else fail :too_wide
+  longest = min(longest_stay, width)
+  if longest < step { fail :no_stays }
+  Grid { start, step, last_point: width / step, longest_stay: longest / step }
+}
+
+// Says whether the stay is one of those that are probed.
+pub fn Grid.has(self, stay: Stay) -> Bool {
+  0 <= stay.entry < stay.exit <= @last_point and stay.exit - stay.entry <= @longest_stay
+}
+
+// Returns the last exit that's probed for this entry.
+pub fn Grid.last_exit(self, entry: Int) -> Int {
+  require 0 <= entry <= @last_point
+
+  entry + min(@longest_stay, @last_point - entry)
+}
+
+pub fn Grid.time_of(self, point: Int) -> Int {
+  require 0 <= point <= @last_point
+
+  @start + point * @step
+}
+
+// Returns none for a time that's between two points, or outside the grid.
+fn Grid.point_at(self, time: Int) -> Int? {
+  claim if result is some(point) { 0 <= point <= @last_point and @time_of(point) == time }
+  claim every point in 0..=@last_point {
+    if @time_of(point) == time { result == point }
+  }
+
+  if time < @start or time > @time_of(@last_point) { return none }
+  elapsed = time - @start
+  if elapsed % @step == 0 { elapsed / @step } else { none }
+}
+
+// Returns the probed stay that has exactly these times, if there is one.
+pub fn Grid.stay_at(self, entry_time: Int, exit_time: Int) -> Stay? {
+  claim if result is some(stay) { @is_at(stay, entry_time, exit_time) }
+  claim every stay: Stay {
+    if @is_at(stay, entry_time, exit_time) { result == stay }
+  }
+
+  stay = Stay { entry: try @point_at(entry_time), exit: try @point_at(exit_time) }
+  if @has(stay) { stay } else { none }
+}
+
+pub spec fn Grid.is_at(self, stay: Stay, entry_time: Int, exit_time: Int) -> Bool {
+  @has(stay)
+    and @start + stay.entry * @step == entry_time
+    and @start + stay.exit * @step == exit_time
+}
