@@ -1,0 +1,36 @@
+// Made-up garages for the tests. Their grids start at 0 and have a step of 1, so that times and
+// points are the same.
+
+import ./grid { Grid, Stay }
+import ./quotes { Answer, Quotes }
+
+// Prices come from a few values, so that equal prices and ties are common.
+pub type Cell = Int where -2 <= it <= 9
+
+pub data Garage { last_point: Int, longest_stay: Int, seed: u16, cells: List<Cell> }
+  where 1 <= last_point <= 7 and 1 <= longest_stay <= 7
+
+pub fn Garage.quote(self, entry: Int, exit: Int) -> Answer {
+  if @cells.is_empty() { return :fee(exit - entry) }
+  cell = @cells[(entry * (@seed % 9) + exit * (@seed / 9 % 9)) % @cells.size]
+  if cell == -2 { :failed } else { :fee(cell) }
+}
+
+pub fn Garage.stays(self) -> List<Stay> {
+  var stays = List<Stay>()
+  for entry in 0..@last_point {
+    for exit in entry + 1..=min(@last_point, entry + @longest_stay) {
+      stays.push(Stay { entry, exit })
+    }
+  }
+
+  stays
+}
+
+pub fn Garage.quotes(self) -> Quotes {
+  Quotes.collect(Grid(0, @last_point, 1, @longest_stay), (entry, exit) => @quote(entry, exit))
+}
+
+pub fn quotes_until(last_point: Int, quote: fn(Int, Int) -> Answer) -> Quotes {
+  Quotes.collect(Grid(0, last_point, 1, last_point), quote)
+}

@@ -1,0 +1,67 @@
+// Asks billing about each stay on the grid, and keeps the answers.
+
+import ./grid { Grid, Stay }
+
+// A fee is in cents. A gap stands for a quote that failed.
+pub type Price = fee(Int) | gap
+
+// Billing's answer about one stay.
+pub type Answer = fee(Int) | failed | stop
+
+// Billing answered `stop`.
+pub data Stopped {}
+
+// There's a row for each entry, with a price for each exit after it.
+pub type Quotes { pub readonly grid: Grid, rows: List<List<Price>> }
+  claim @rows.size == @grid.last_point
+  claim every entry, row in @rows { row.size == @grid.last_exit(entry) - entry }
+
+// Asks about each stay once, in order of entry and then of exit. `quote` is given their times.
+pub fn Quotes.collect(grid: Grid, quote: fn(Int, Int) -> Answer) -> Quotes fails Stopped {
+  claim if succeeds { result.grid == grid }
+  claim every stay: Stay {
+    if succeeds and grid.has(stay) {
+      any ask(stay: asked) returned price { asked == stay and price == result.price(stay) }
+    }
+  }
+
+  var rows = List<List<Price>>()
+  for entry in 0..grid.last_point {
+    invariant every done, row in rows {
+      every at, price in row {
+        ask(stay: Stay { entry: done, exit: done + at + 1 }) returned price
+      }
+    }
+
+    rows.push(ask_row(grid, entry, quote))
+  }
+
+  Quotes { grid, rows }
+}
+
+fn ask_row(grid: Grid, entry: Int, quote: fn(Int, Int) -> Answer) -> List<Price> fails Stopped {
+  var row = List<Price>()
+  for column in 0..grid.last_exit(entry) - entry {
+    invariant every at, price in row {
+      ask(stay: Stay { entry, exit: entry + at + 1 }) returned price
+    }
+
+    row.push(ask(grid, Stay { entry, exit: entry + column + 1 }, quote))
+  }
+
+  row
+}
+
+fn ask(grid: Grid, stay: Stay, quote: fn(Int, Int) -> Answer) -> Price fails Stopped {
+  match quote(grid.time_of(stay.entry), grid.time_of(stay.exit)) {
+    :fee(cents) => :fee(cents)
+    :failed => :gap
+    :stop => fail Stopped {}
+  }
+}
+
+pub fn Quotes.price(self, stay: Stay) -> Price {
+  require @grid.has(stay)
+
+  @rows[stay.entry][stay.exit - stay.entry - 1]
+}
