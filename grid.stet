@@ -1,13 +1,10 @@
 // The times that are probed. Inside the library a time is a *point*, which counts the steps from
 // the grid's start. Only callers see seconds.
 
+import ./problems { Problem }
+
 // A stay from one point to a later one.
 pub data Stay { entry: Int, exit: Int }
-
-pub type Problem =
-  | step_not_positive
-  | no_stays  // The grid, or its longest stay, is shorter than one step.
-  | too_wide  // The seconds from start to end don't fit in 64 bits.
 
 pub type Grid {
   pub readonly start: Int,

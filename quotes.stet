@@ -1,6 +1,7 @@
 // Asks billing about each stay on the grid, and keeps the answers.
 
 import ./grid { Grid, Stay }
+import ./problems { Problem }
 
 // A fee is in cents. A gap stands for a quote that failed.
 pub type Price = fee(Int) | gap
@@ -8,16 +9,13 @@ pub type Price = fee(Int) | gap
 // Billing's answer about one stay.
 pub type Answer = fee(Int) | failed | stop
 
-// Billing answered `stop`.
-pub data Stopped {}
-
 // There's a row for each entry, with a price for each exit after it.
 pub type Quotes { pub readonly grid: Grid, rows: List<List<Price>> }
   claim @rows.size == @grid.last_point
   claim every entry, row in @rows { row.size == @grid.last_exit(entry) - entry }
 
 // Asks about each stay once, in order of entry and then of exit. `quote` is given their times.
-pub fn Quotes.collect(grid: Grid, quote: fn(Int, Int) -> Answer) -> Quotes fails Stopped {
+pub fn Quotes.collect(grid: Grid, quote: fn(Int, Int) -> Answer) -> Quotes fails Problem {
   claim if succeeds { result.grid == grid }
   claim every stay: Stay {
     if succeeds and grid.has(stay) {
@@ -39,7 +37,7 @@ pub fn Quotes.collect(grid: Grid, quote: fn(Int, Int) -> Answer) -> Quotes fails
   Quotes { grid, rows }
 }
 
-fn ask_row(grid: Grid, entry: Int, quote: fn(Int, Int) -> Answer) -> List<Price> fails Stopped {
+fn ask_row(grid: Grid, entry: Int, quote: fn(Int, Int) -> Answer) -> List<Price> fails Problem {
   var row = List<Price>()
   for column in 0..grid.last_exit(entry) - entry {
     invariant every at, price in row {
@@ -52,11 +50,11 @@ fn ask_row(grid: Grid, entry: Int, quote: fn(Int, Int) -> Answer) -> List<Price>
   row
 }
 
-fn ask(grid: Grid, stay: Stay, quote: fn(Int, Int) -> Answer) -> Price fails Stopped {
+fn ask(grid: Grid, stay: Stay, quote: fn(Int, Int) -> Answer) -> Price fails Problem {
   match quote(grid.time_of(stay.entry), grid.time_of(stay.exit)) {
     :fee(cents) => :fee(cents)
     :failed => :gap
-    :stop => fail Stopped {}
+    :stop => fail :stopped
   }
 }
 

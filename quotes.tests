@@ -23,7 +23,7 @@ test "nothing is asked after billing says to stop" {
   expect Quotes.collect(Grid(0, 9, 1, 9), (_, _) => {
     count += 1
     if count == 3 { :stop } else { :failed }
-  }) fails Stopped {}
+  }) fails :stopped
 
   expect count == 3
 }

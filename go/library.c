@@ -1,0 +1,2 @@
+#include "lib/parking_rt.c"
+#include "lib/parking_try.c"

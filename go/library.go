@@ -1,0 +1,50 @@
+package parking
+
+// #cgo LDFLAGS: ${SRCDIR}/lib/libparking.a
+// #include <stdlib.h>
+// #include "lib/parking.h"
+import "C"
+
+import (
+	_ "embed"
+	"fmt"
+	"runtime"
+	"unsafe"
+)
+
+// Go's build cache doesn't look at an archive in LDFLAGS. Embedding it makes the cache notice a
+// new build, and the linker leaves the unused copy out.
+//
+//go:embed lib/libparking.a
+var _ string
+
+// newHeap returns memory for the library's values. The library keeps pointers to it, so it can't
+// be Go's.
+func newHeap() *C.parking_Heap {
+	heap := (*C.parking_Heap)(C.malloc(C.sizeof_parking_Heap))
+	*heap = C.parking_Heap{}
+	return heap
+}
+
+func freeHeap(heap *C.parking_Heap) {
+	C.parking_free_heap(heap)
+	C.free(unsafe.Pointer(heap))
+}
+
+// attempt makes one call of the library, and returns an error if that panics or runs out of memory.
+func attempt(call func() C.parking_TryStatus) error {
+	// The reason for a stop belongs to the thread. The unlock isn't deferred, so that if a fee
+	// function ends its goroutine, the thread ends too, along with its half-finished call.
+	runtime.LockOSThread()
+	var err error
+	if call() != C.parking_RETURNED {
+		err = fmt.Errorf("parking: the library stopped: %s", C.GoString(C.parking_stopped()))
+	}
+	runtime.UnlockOSThread()
+	return err
+}
+
+// payload returns what a case holds. cgo shows a C union as an array of bytes.
+func payload[T, Union any](union *Union) *T {
+	return (*T)(unsafe.Pointer(union))
+}

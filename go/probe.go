@@ -1,0 +1,160 @@
+// Package parking questions a garage's fee function, to rebuild its price table and to find stays
+// where leaving later, or leaving and reentering, costs less.
+package parking
+
+// #include "lib/parking.h"
+// extern parking_Answer parkingQuote(void *, int64_t, int64_t);
+import "C"
+
+import (
+	"context"
+	"errors"
+	"fmt"
+	"runtime"
+	"runtime/cgo"
+	"time"
+	"unsafe"
+)
+
+// Cents is an amount of money.
+type Cents int64
+
+// String writes 1250 as 12.50.
+func (c Cents) String() string {
+	sign, size := "", uint64(c)
+	if c < 0 {
+		sign, size = "-", -size
+	}
+	return fmt.Sprintf("%s%d.%02d", sign, size/100, size%100)
+}
+
+// A FeeFunc quotes the fee for one stay. If it returns an error or panics, the stay is a gap.
+type FeeFunc func(entry, exit time.Time) (Cents, error)
+
+// A Grid chooses the times that are probed, which are Start, Start+Step and so on, up to End.
+// Start and Step have to be whole seconds. Every time that the library gives out is in Start's
+// location.
+type Grid struct {
+	Start, End time.Time
+	Step       time.Duration
+
+	// Stays longer than LongestStay aren't probed. Zero means that all are.
+	LongestStay time.Duration
+}
+
+// ErrBadGrid is wrapped in the error for a Grid that can't be probed.
+var ErrBadGrid = errors.New("parking: bad grid")
+
+func badGrid(why string) error { return fmt.Errorf("%w: %s", ErrBadGrid, why) }
+
+func (g Grid) settings() (C.parking_Settings, error) {
+	width := g.End.Sub(g.Start)
+	switch {
+	case g.Start.Nanosecond() != 0 || g.Step%time.Second != 0:
+		return C.parking_Settings{}, badGrid("Start and Step have to be whole seconds")
+	case !g.Start.Add(width).Equal(g.End):
+		return C.parking_Settings{}, badGrid("Start and End are too far apart for a time.Duration")
+	}
+	if g.LongestStay == 0 {
+		g.LongestStay = width
+	}
+	return C.parking_Settings{
+		start:        C.int64_t(g.Start.Unix()),
+		end:          C.int64_t(g.End.Unix()),
+		step:         C.int64_t(g.Step / time.Second),
+		longest_stay: C.int64_t(g.LongestStay / time.Second),
+	}, nil
+}
+
+// Probe calls fee once for each stay on the grid, one call at a time, and works out a report from
+// the answers. It looks at ctx before each quote, and gives up if that's done.
+func Probe(ctx context.Context, grid Grid, fee FeeFunc) (*Report, error) {
+	if fee == nil {
+		return nil, errors.New("parking: there's no fee function")
+	}
+	settings, err := grid.settings()
+	if err != nil {
+		return nil, err
+	}
+
+	report := &Report{location: grid.Start.Location(), failures: map[[2]C.int64_t]error{}}
+	handle := cgo.NewHandle(&prober{ctx, fee, report})
+	defer handle.Delete()
+	heap := newHeap()
+	defer func() {
+		if report.heap == nil {
+			freeHeap(heap)
+		}
+	}()
+
+	var result C.parking_ReportOrProblem
+	err = attempt(func() C.parking_TryStatus {
+		quote := C.parking_probe_quote(C.parkingQuote)
+		return C.parking_try_probe(heap, &settings, quote, unsafe.Pointer(&handle), &result)
+	})
+	if err != nil {
+		return nil, err
+	}
+	if result.kind != C.parking_ReportOrProblem_ok {
+		return nil, problemError(ctx, *payload[C.parking_Problem](&result.anon0))
+	}
+
+	handed := *payload[C.parking_Report](&result.anon0)
+	report.handle, report.heap = &handed, heap
+	report.cleanup = runtime.AddCleanup(report, freeHeap, heap)
+	return report, nil
+}
+
+func problemError(ctx context.Context, problem C.parking_Problem) error {
+	switch problem {
+	case C.parking_Problem_step_not_positive:
+		return badGrid("Step has to be positive")
+	case C.parking_Problem_no_stays:
+		return badGrid("End-Start and LongestStay have to be at least one Step")
+	case C.parking_Problem_too_wide:
+		return badGrid("Start and End are too far apart")
+	case C.parking_Problem_stopped:
+		return ctx.Err()
+	}
+	panic(fmt.Sprint("parking: unknown problem ", problem))
+}
+
+// A prober is what the library's calls to parkingQuote need.
+type prober struct {
+	ctx    context.Context
+	fee    FeeFunc
+	report *Report
+}
+
+// quote turns a panic into an error, since a panic mustn't pass through the library.
+func (p *prober) quote(entry, exit C.int64_t) (fee Cents, err error) {
+	returned := false
+	defer func() {
+		if cause := recover(); !returned {
+			err = fmt.Errorf("the fee function panicked: %v", cause)
+		}
+	}()
+	fee, err = p.fee(p.report.time(entry), p.report.time(exit))
+	returned = true
+	return fee, err
+}
+
+//export parkingQuote
+func parkingQuote(handle unsafe.Pointer, entry, exit C.int64_t) C.parking_Answer {
+	p := (*cgo.Handle)(handle).Value().(*prober)
+	if p.ctx.Err() != nil {
+		return C.parking_Answer{kind: C.parking_Answer_stop}
+	}
+	fee, err := p.quote(entry, exit)
+	if err != nil {
+		if p.ctx.Err() != nil {
+			// The cancellation may be why it failed, and then it's no gap in the prices.
+			return C.parking_Answer{kind: C.parking_Answer_stop}
+		}
+		p.report.failures[[2]C.int64_t{entry, exit}] = err
+		return C.parking_Answer{kind: C.parking_Answer_failed}
+	}
+	answer := C.parking_Answer{kind: C.parking_Answer_fee}
+	*payload[Cents](&answer.anon0) = fee
+	return answer
+}

@@ -1,0 +1,110 @@
+package parking
+
+// #include "lib/parking.h"
+import "C"
+
+import (
+	"errors"
+	"fmt"
+	"runtime"
+	"sync"
+	"time"
+)
+
+var (
+	// ErrNotProbed is the answer for a stay that's between grid points, outside the grid, longer
+	// than the grid's LongestStay, or that doesn't end after it begins.
+	ErrNotProbed = errors.New("parking: that stay wasn't probed")
+
+	// ErrGap is the answer for a stay whose quote failed. It's wrapped together with the fee
+	// function's own error.
+	ErrGap = errors.New("parking: the quote failed")
+
+	// ErrClosed is the answer of a report that has been closed.
+	ErrClosed = errors.New("parking: the report is closed")
+)
+
+// A Report holds what a probe found. It never calls the fee function again, and any number of
+// goroutines may use it at once.
+type Report struct {
+	location *time.Location
+	failures map[[2]C.int64_t]error // by entry and exit
+
+	lock    sync.RWMutex
+	handle  *C.parking_Report
+	heap    *C.parking_Heap // nil once the report is closed
+	cleanup runtime.Cleanup
+}
+
+// Close frees the report's memory. The garbage collector would in the end, but it can't see how
+// much there is.
+func (r *Report) Close() {
+	r.lock.Lock()
+	defer r.lock.Unlock()
+	if r.heap != nil {
+		r.cleanup.Stop()
+		freeHeap(r.heap)
+		r.heap = nil
+	}
+}
+
+// query makes a call that reads the report, and has convert copy its result into Go's memory.
+// Each call has its own heap, so calls don't wait for each other.
+func query[Raw, T any](
+	r *Report,
+	call func(*C.parking_Heap, *Raw) C.parking_TryStatus,
+	convert func(*Raw) (T, error),
+) (T, error) {
+	r.lock.RLock()
+	defer r.lock.RUnlock()
+	var nothing T
+	if r.heap == nil {
+		return nothing, ErrClosed
+	}
+	heap := newHeap()
+	defer freeHeap(heap)
+	var raw Raw
+	if err := attempt(func() C.parking_TryStatus { return call(heap, &raw) }); err != nil {
+		return nothing, err
+	}
+	return convert(&raw)
+}
+
+// Fee returns what was quoted for a stay. If there's no fee, the error is ErrGap or ErrNotProbed.
+func (r *Report) Fee(entry, exit time.Time) (Cents, error) {
+	from, to, err := unixSeconds(entry, exit)
+	if err != nil {
+		return 0, err
+	}
+	return query(r, func(heap *C.parking_Heap, price *C.parking_PriceOrNone) C.parking_TryStatus {
+		return C.parking_try_Report_price(heap, r.handle, from, to, price)
+	}, func(price *C.parking_PriceOrNone) (Cents, error) {
+		if !price.is_some {
+			return 0, ErrNotProbed
+		}
+		return r.fee(price.value, from, to)
+	})
+}
+
+func (r *Report) fee(price C.parking_Price, entry, exit C.int64_t) (Cents, error) {
+	if price.kind != C.parking_Price_fee {
+		return 0, r.gap(entry, exit)
+	}
+	return *payload[Cents](&price.anon0), nil
+}
+
+func (r *Report) gap(entry, exit C.int64_t) error {
+	return fmt.Errorf("%w: %w", ErrGap, r.failures[[2]C.int64_t{entry, exit}])
+}
+
+// unixSeconds refuses a fraction of a second, which would otherwise be rounded onto the grid.
+func unixSeconds(entry, exit time.Time) (from, to C.int64_t, err error) {
+	if entry.Nanosecond() != 0 || exit.Nanosecond() != 0 {
+		return 0, 0, ErrNotProbed
+	}
+	return C.int64_t(entry.Unix()), C.int64_t(exit.Unix()), nil
+}
+
+func (r *Report) time(seconds C.int64_t) time.Time {
+	return time.Unix(int64(seconds), 0).In(r.location)
+}

@@ -1,0 +1,12 @@
+const ten_minutes = Settings { start: 6000, end: 6600, step: 60, longest_stay: 300 }
+
+test "a report has a price for probed stays alone" {
+  report = probe(ten_minutes, (entry, exit) => {
+    if entry == 6060 { :failed } else { :fee(exit - entry + 1) }
+  })
+
+  expect report.price(6000, 6120) == :fee(121)
+  expect report.price(6060, 6120) == :gap
+  expect report.price(6000, 6090) is none
+  expect report.price(6000, 6360) is none
+}

@@ -1,0 +1,6 @@
+// Why a probe ended without a report.
+pub type Problem =
+  | step_not_positive
+  | no_stays  // The grid, or its longest stay, is shorter than one step.
+  | too_wide  // The seconds from start to end don't fit in 64 bits.
+  | stopped   // The fee function answered `stop`.
