@@ -1,0 +1,176 @@
+// Merges neighboring stays that have the same price into bands.
+
+import ./grid { Stay }
+import ./quotes { Price, Quotes }
+
+// Both ends are included.
+pub data Range { first: Int, last: Int }
+
+// The price of each stay whose entry, exit and length are all in these ranges. An hourly rate is
+// bounded by lengths and an evening rate by times, so either can be one band for many entries.
+pub data Band { entries: Range, exits: Range, lengths: Range, price: Price }
+
+pub spec fn Band.covers(self, stay: Stay) -> Bool {
+  @entries.first <= stay.entry <= @entries.last
+    and @exits.first <= stay.exit <= @exits.last
+    and @lengths.first <= stay.exit - stay.entry <= @lengths.last
+}
+
+// Some stays in a row, which have the same entry and the same price.
+data Run { entry: Int, exits: Range, price: Price } where 0 <= entry < exits.first <= exits.last
+
+spec fn Run.covers(self, stay: Stay) -> Bool {
+  stay.entry == @entry and @exits.first <= stay.exit <= @exits.last
+}
+
+// Says that each probed stay is in exactly one band, which has its price, and no other is in any.
+pub spec fn is_table_of(bands: [Band], quotes: Quotes) -> Bool {
+  is_accurate(bands, quotes) and every stay: Stay {
+    band_count(bands, stay) == if quotes.grid.has(stay) { 1 } else { 0 }
+  }
+}
+
+spec fn is_accurate(bands: [Band], quotes: Quotes) -> Bool {
+  every band in bands {
+    every stay: Stay {
+      if band.covers(stay) { quotes.grid.has(stay) and quotes.price(stay) == band.price }
+    }
+  }
+}
+
+spec fn band_count(bands: [Band], stay: Stay) -> Int { bands.count(band => band.covers(stay)) }
+
+// Returns the bands in order of their first entry, and then of their first exit.
+pub fn price_table(quotes: Quotes) -> List<Band> {
+  claim is_table_of(result, quotes)
+
+  // These have the band of each run in the previous row and in this one, by the run's first exit.
+  var above = Map<Int, Size>(), here = Map<Int, Size>()
+  var bands = List<Band>()
+  for entry in 0..quotes.grid.last_point {
+    invariant is_accurate(bands, quotes)
+    invariant every stay: Stay {
+      band_count(bands, stay) == if quotes.grid.has(stay) and stay.entry < entry { 1 } else { 0 }
+    }
+
+    var done = entry
+    while done < quotes.grid.last_exit(entry) {
+      invariant entry <= done <= quotes.grid.last_exit(entry) and is_accurate(bands, quotes)
+      invariant every stay: Stay {
+        band_count(bands, stay)
+          == if quotes.grid.has(stay)
+              and (stay.entry < entry or stay.entry == entry and stay.exit <= done) {
+                1
+              } else {
+                0
+              }
+      }
+
+      run = longest_run(quotes, Stay { entry, exit: done + 1 })
+      here[run.exits.first] = place(edit bands, quotes, run, above)
+      done = run.exits.last
+    }
+
+    above = replace(edit here, Map())
+  }
+
+  bands
+}
+
+fn longest_run(quotes: Quotes, first: Stay) -> Run {
+  require quotes.grid.has(first)
+  claim result.entry == first.entry and result.exits.first == first.exit
+  claim result.exits.last <= quotes.grid.last_exit(first.entry)
+  claim is_accurate_run(result, quotes)
+
+  price = quotes.price(first)
+  var last = first.exit
+  while last < quotes.grid.last_exit(first.entry)
+      and quotes.price(Stay { entry: first.entry, exit: last + 1 }) == price {
+    invariant every exit in first.exit..=last {
+      quotes.price(Stay { entry: first.entry, exit }) == price
+    }
+
+    last += 1
+  }
+
+  Run { entry: first.entry, exits: Range { first: first.exit, last }, price }
+}
+
+spec fn is_accurate_run(run: Run, quotes: Quotes) -> Bool {
+  every stay: Stay {
+    if run.covers(stay) { quotes.grid.has(stay) and quotes.price(stay) == run.price }
+  }
+}
+
+// Adds the run to a band of the previous row if it can, or else as a new band, and returns that
+// band's index.
+fn place(edit bands: List<Band>, quotes: Quotes, run: Run, above: Map<Int, Size>) -> Size {
+  proved require is_accurate(bands, quotes) and is_accurate_run(run, quotes)
+  claim is_accurate(bands, quotes)
+  claim every stay: Stay {
+    band_count(bands, stay) == band_count(old bands, stay) + if run.covers(stay) { 1 } else { 0 }
+  }
+
+  // From one entry to the next, a band's first exit either moves along with it or stays put.
+  for first_exit in [run.exits.first - 1, run.exits.first] {
+    invariant bands == old bands
+
+    index = above.get(first_exit) else continue
+    if bands[index].extended_by(run) is some(extended) {
+      bands[index] = extended
+      return index
+    }
+  }
+
+  bands.push(run.band())
+  bands.size - 1
+}
+
+fn Run.band(self) -> Band {
+  claim result.price == @price and every stay: Stay { result.covers(stay) == @covers(stay) }
+
+  Band {
+    entries: Range { first: @entry, last: @entry },
+    exits: @exits,
+    lengths: Range { first: @exits.first - @entry, last: @exits.last - @entry },
+    price: @price,
+  }
+}
+
+// Returns the band that has this one's stays and the run's, if it would have no others.
+fn Band.extended_by(self, run: Run) -> Band? {
+  claim if result is some(band) { band.price == @price == run.price }
+  claim every stay: Stay {
+    if result is some(band) {
+      band.covers(stay) == (@covers(stay) or run.covers(stay))
+        and not (@covers(stay) and run.covers(stay))
+    }
+  }
+
+  if @price != run.price or @entries.last != run.entry - 1 { return none }
+  added = run.band()
+  band = Band {
+    entries: @entries.spanning(added.entries),
+    exits: @exits.spanning(added.exits),
+    lengths: @lengths.spanning(added.lengths),
+    price: @price,
+  }
+
+  // Wider ranges could take in other stays. If they did, it would show in one of these rows.
+  is_exact = band.exits_for(@entries.first) == @exits_for(@entries.first)
+    and band.exits_for(@entries.last) == @exits_for(@entries.last)
+    and band.exits_for(run.entry) == run.exits
+  if is_exact { band } else { none }
+}
+
+fn Band.exits_for(self, entry: Int) -> Range {
+  Range {
+    first: max(@exits.first, entry + @lengths.first),
+    last: min(@exits.last, entry + @lengths.last),
+  }
+}
+
+fn Range.spanning(self, other: Range) -> Range {
+  Range { first: min(@first, other.first), last: max(@last, other.last) }
+}
