@@ -174,3 +174,7 @@ fn Band.exits_for(self, entry: Int) -> Range {
 fn Range.spanning(self, other: Range) -> Range {
   Range { first: min(@first, other.first), last: max(@last, other.last) }
 }
+
+pub fn Range.map(self, convert: fn(Int) -> Int) -> Range {
+  Range { first: convert(@first), last: convert(@last) }
+}

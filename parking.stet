@@ -1,6 +1,7 @@
 // Questions a garage's fee function, to rebuild its price table and find its oddities.
 // Here times are Unix seconds, lengths are seconds and money is cents.
 
+import ./bands { Band, price_table }
 import ./grid { Grid, Stay }
 import ./problems { Problem }
 import ./quotes { Answer, Price, Quotes }
@@ -32,4 +33,38 @@ export fn Report.price(self, entry: Int, exit: Int) -> Price? {
   }
 
   @quotes.price(try @quotes.grid.stay_at(entry, exit))
+}
+
+// Returns the price table. Its ranges are in seconds, and hold only for times on the grid.
+export fn Report.bands(self) -> List<Band> {
+  claim every stay: Stay {
+    if @quotes.grid.has(stay) {
+      result.count(band => holds(band, @quotes.grid, stay)) == 1 and every band in result {
+        if holds(band, @quotes.grid, stay) { band.price == @quotes.price(stay) }
+      }
+    }
+  }
+
+  price_table(@quotes).map(band => in_seconds(band, @quotes.grid))
+}
+
+// Says whether a band that's in seconds covers a stay that's in points.
+spec fn holds(band: Band, probed: Grid, stay: Stay) -> Bool {
+  entry = probed.start + stay.entry * probed.step
+  exit = probed.start + stay.exit * probed.step
+  band.entries.first <= entry <= band.entries.last
+    and band.exits.first <= exit <= band.exits.last
+    and band.lengths.first <= exit - entry <= band.lengths.last
+}
+
+fn in_seconds(band: Band, probed: Grid) -> Band {
+  claim result.price == band.price
+  claim every stay: Stay { holds(result, probed, stay) == band.covers(stay) }
+
+  Band {
+    entries: band.entries.map(point => probed.time_of(point)),
+    exits: band.exits.map(point => probed.time_of(point)),
+    lengths: band.lengths.map(steps => steps * probed.step),
+    price: band.price,
+  }
 }

@@ -10,3 +10,13 @@ test "a report has a price for probed stays alone" {
   expect report.price(6000, 6090) is none
   expect report.price(6000, 6360) is none
 }
+
+test "the table is in seconds" {
+  report = probe(ten_minutes, (entry, exit) => :fee(if exit - entry <= 120 { 0 } else { 250 }))
+  ranges = report.bands().map(band => {
+    [band.entries, band.exits, band.lengths].map(range => (range.first, range.last))
+  })
+
+  expect ranges
+    == [[(6000, 6540), (6060, 6600), (60, 120)], [(6000, 6420), (6180, 6600), (180, 300)]]
+}

@@ -48,3 +48,13 @@ func attempt(call func() C.parking_TryStatus) error {
 func payload[T, Union any](union *Union) *T {
 	return (*T)(unsafe.Pointer(union))
 }
+
+// convertList copies one of the library's lists. It's given the address of the list's pointer, so
+// as not to load that of an empty list, which needn't be valid.
+func convertList[Raw, T any](data **Raw, size C.size_t, convert func(*Raw) T) []T {
+	items := make([]T, size)
+	for i := range items {
+		items[i] = convert(&unsafe.Slice(*data, size)[i])
+	}
+	return items
+}

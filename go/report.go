@@ -1,5 +1,6 @@
 package parking
 
+// #include <stdlib.h>
 // #include "lib/parking.h"
 import "C"
 
@@ -9,6 +10,7 @@ import (
 	"runtime"
 	"sync"
 	"time"
+	"unsafe"
 )
 
 var (
@@ -63,11 +65,14 @@ func query[Raw, T any](
 	}
 	heap := newHeap()
 	defer freeHeap(heap)
-	var raw Raw
-	if err := attempt(func() C.parking_TryStatus { return call(heap, &raw) }); err != nil {
+	// The result stays in C's memory, since its unused pointers could mislead Go's collector.
+	var raw *Raw
+	raw = (*Raw)(C.malloc(C.size_t(unsafe.Sizeof(*raw))))
+	defer C.free(unsafe.Pointer(raw))
+	if err := attempt(func() C.parking_TryStatus { return call(heap, raw) }); err != nil {
 		return nothing, err
 	}
-	return convert(&raw)
+	return convert(raw)
 }
 
 // Fee returns what was quoted for a stay. If there's no fee, the error is ErrGap or ErrNotProbed.

@@ -1,0 +1,45 @@
+package parking
+
+// #include "lib/parking.h"
+import "C"
+
+import "time"
+
+// A Band is a line of the price table. It gives the price of each stay on the grid whose entry,
+// exit and length are all within its limits, which are inclusive. It says nothing about times
+// between grid points.
+type Band struct {
+	FirstEntry, LastEntry time.Time
+	FirstExit, LastExit   time.Time
+	Shortest, Longest     time.Duration
+
+	fee Cents
+	gap error
+}
+
+// Fee returns the band's fee. If the band is a gap, the error is ErrGap, and wraps the fee
+// function's error for the band's first stay.
+func (b Band) Fee() (Cents, error) { return b.fee, b.gap }
+
+// Table returns the price table, in order of FirstEntry and then of FirstExit. Each stay that was
+// probed is in exactly one band.
+func (r *Report) Table() ([]Band, error) {
+	return query(r, func(heap *C.parking_Heap, bands *C.parking_BandList) C.parking_TryStatus {
+		return C.parking_try_Report_bands(heap, r.handle, bands)
+	}, func(bands *C.parking_BandList) ([]Band, error) {
+		return convertList(&bands.data, bands.size, r.band), nil
+	})
+}
+
+func (r *Report) band(raw *C.parking_Band) Band {
+	band := Band{
+		FirstEntry: r.time(raw.entries.first),
+		LastEntry:  r.time(raw.entries.last),
+		FirstExit:  r.time(raw.exits.first),
+		LastExit:   r.time(raw.exits.last),
+		Shortest:   time.Duration(raw.lengths.first) * time.Second,
+		Longest:    time.Duration(raw.lengths.last) * time.Second,
+	}
+	band.fee, band.gap = r.fee(raw.price, raw.entries.first, raw.exits.first)
+	return band
+}
