@@ -34,3 +34,15 @@ pub fn Garage.quotes(self) -> Quotes {
 pub fn quotes_until(last_point: Int, quote: fn(Int, Int) -> Answer) -> Quotes {
   Quotes.collect(Grid(0, last_point, 1, last_point), quote)
 }
+
+// Lists every way to cover a stay by quoted legs, each as the fees of its legs.
+pub fn Garage.all_splits(self, entry: Int, exit: Int, shortest_leg: Int) -> List<List<Int>> {
+  var splits = List<List<Int>>()
+  if @quote(entry, exit) is :fee(fee) { splits.push([fee]) }
+  for middle in entry + shortest_leg..=exit - shortest_leg {
+    :fee(fee) = @quote(entry, middle) else continue
+    for rest in @all_splits(middle, exit, shortest_leg) { splits.push([fee] + rest) }
+  }
+
+  splits
+}

@@ -63,3 +63,19 @@ pub fn Quotes.price(self, stay: Stay) -> Price {
 
   @rows[stay.entry][stay.exit - stay.entry - 1]
 }
+
+// A stay, with the fee that was quoted for it.
+pub data Ticket { stay: Stay, fee: Int }
+
+// Returns none for a gap.
+pub fn Quotes.ticket(self, stay: Stay) -> Ticket? {
+  require @grid.has(stay)
+
+  if @price(stay) is :fee(fee) { Ticket { stay, fee } } else { none }
+}
+
+pub spec fn Quotes.issued(self, ticket: Ticket) -> Bool {
+  @grid.has(ticket.stay) and @price(ticket.stay) == :fee(ticket.fee)
+}
+
+pub spec fn total_fee(tickets: [Ticket]) -> Int { tickets.sum(ticket => ticket.fee) }
