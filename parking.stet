@@ -4,48 +4,79 @@
 import ./bands { Band, price_table }
 import ./grid { Grid, Stay }
 import ./problems { Problem }
-import ./quotes { Answer, Price, Quotes }
+import ./quotes { Answer, Price, Quotes, Ticket }
+import ./splits { Splits }
 
 // The times that are probed are start, start + step and so on, up to end.
 pub data Settings {
   start: Int,
   end: Int,
   step: Int,
-  longest_stay: Int,  // Longer stays aren't probed.
+  longest_stay: Int,      // Longer stays aren't probed.
+  shortest_leg: Int = 0,  // A stay isn't split into legs that are shorter.
 }
 
-pub type Report { quotes: Quotes }
+// A stay on the grid, with the fee that was quoted for it.
+pub data QuotedStay { entry: Int, exit: Int, fee: Int }
+
+// It's a gap if every way to cover the stay has a failed quote in it.
+pub type Split = legs(List<QuotedStay>) | gap
+
+pub type Report { splits: Splits }
 
 // Calls `quote` once with the entry and exit time of each stay on the grid.
 export fn probe(settings: Settings, quote: fn(Int, Int) -> Answer) -> Report fails Problem {
   probed = Grid(settings.start, settings.end, settings.step, settings.longest_stay)
-  Report { quotes: Quotes.collect(probed, quote) }
+  if settings.shortest_leg < 0 { fail :negative_leg }
+  shortest_leg = max(1, settings.shortest_leg.ceil_div(probed.step))
+  Report { splits: Splits(Quotes.collect(probed, quote), shortest_leg) }
 }
 
 // Returns none unless a stay with exactly these times was probed.
 export fn Report.price(self, entry: Int, exit: Int) -> Price? {
   claim if result is not none {
-    any stay: Stay { @quotes.grid.is_at(stay, entry, exit) }
+    any stay: Stay { @splits.quotes.grid.is_at(stay, entry, exit) }
   }
 
   claim every stay: Stay {
-    if @quotes.grid.is_at(stay, entry, exit) { result == @quotes.price(stay) }
+    if @splits.quotes.grid.is_at(stay, entry, exit) { result == @splits.quotes.price(stay) }
   }
 
-  @quotes.price(try @quotes.grid.stay_at(entry, exit))
+  @splits.quotes.price(try @splits.quotes.grid.stay_at(entry, exit))
 }
 
 // Returns the price table. Its ranges are in seconds, and hold only for times on the grid.
 export fn Report.bands(self) -> List<Band> {
   claim every stay: Stay {
-    if @quotes.grid.has(stay) {
-      result.count(band => holds(band, @quotes.grid, stay)) == 1 and every band in result {
-        if holds(band, @quotes.grid, stay) { band.price == @quotes.price(stay) }
+    if @splits.quotes.grid.has(stay) {
+      result.count(band => holds(band, @splits.quotes.grid, stay)) == 1 and every band in result {
+        if holds(band, @splits.quotes.grid, stay) { band.price == @splits.quotes.price(stay) }
       }
     }
   }
 
-  price_table(@quotes).map(band => in_seconds(band, @quotes.grid))
+  price_table(@splits.quotes).map(band => in_seconds(band, @splits.quotes.grid))
+}
+
+// Returns the cheapest way to cover a stay, which is one leg unless reentering costs less. Returns
+// none unless a stay with exactly these times was probed.
+export fn Report.cheapest_split(self, entry: Int, exit: Int) -> Split? {
+  stay = try @splits.quotes.grid.stay_at(entry, exit)
+  legs = @splits.cheapest(stay) else return :gap
+  :legs(legs.map(leg => @with_times(leg)))
+}
+
+fn Report.with_times(self, ticket: Ticket) -> QuotedStay {
+  claim result.fee == ticket.fee
+  claim @splits.quotes.grid.stay_at(result.entry, result.exit) == ticket.stay
+  require @splits.quotes.grid.has(ticket.stay)
+
+  probed = @splits.quotes.grid
+  QuotedStay {
+    entry: probed.time_of(ticket.stay.entry),
+    exit: probed.time_of(ticket.stay.exit),
+    fee: ticket.fee,
+  }
 }
 
 // Says whether a band that's in seconds covers a stay that's in points.

@@ -20,3 +20,11 @@ test "the table is in seconds" {
   expect ranges
     == [[(6000, 6540), (6060, 6600), (60, 120)], [(6000, 6420), (6180, 6600), (180, 300)]]
 }
+
+test "the shortest leg is rounded up to whole steps" {
+  (shortest_leg, leg_count) =
+    each((0, 4), (60, 4), (61, 2), (120, 2), (121, 1), (Int.max_value(), 1))
+  settings = Settings { ..ten_minutes, shortest_leg }
+  report = probe(settings, (entry, exit) => :fee((exit - entry).pow(2)))
+  expect report.cheapest_split(6000, 6240) is some(:legs(legs)) and legs.size == leg_count
+}

@@ -32,14 +32,18 @@ func (c Cents) String() string {
 type FeeFunc func(entry, exit time.Time) (Cents, error)
 
 // A Grid chooses the times that are probed, which are Start, Start+Step and so on, up to End.
-// Start and Step have to be whole seconds. Every time that the library gives out is in Start's
-// location.
+// Start, Step and ShortestLeg have to be whole seconds. Every time that the library gives out is in
+// Start's location.
 type Grid struct {
 	Start, End time.Time
 	Step       time.Duration
 
 	// Stays longer than LongestStay aren't probed. Zero means that all are.
 	LongestStay time.Duration
+
+	// A stay isn't split into legs shorter than ShortestLeg. Set it above the grace period to see
+	// past the driver who reenters each time that's about to end.
+	ShortestLeg time.Duration
 }
 
 // ErrBadGrid is wrapped in the error for a Grid that can't be probed.
@@ -50,8 +54,8 @@ func badGrid(why string) error { return fmt.Errorf("%w: %s", ErrBadGrid, why) }
 func (g Grid) settings() (C.parking_Settings, error) {
 	width := g.End.Sub(g.Start)
 	switch {
-	case g.Start.Nanosecond() != 0 || g.Step%time.Second != 0:
-		return C.parking_Settings{}, badGrid("Start and Step have to be whole seconds")
+	case g.Start.Nanosecond() != 0 || g.Step%time.Second != 0 || g.ShortestLeg%time.Second != 0:
+		return C.parking_Settings{}, badGrid("Start, Step and ShortestLeg have to be whole seconds")
 	case !g.Start.Add(width).Equal(g.End):
 		return C.parking_Settings{}, badGrid("Start and End are too far apart for a time.Duration")
 	}
@@ -63,6 +67,7 @@ func (g Grid) settings() (C.parking_Settings, error) {
 		end:          C.int64_t(g.End.Unix()),
 		step:         C.int64_t(g.Step / time.Second),
 		longest_stay: C.int64_t(g.LongestStay / time.Second),
+		shortest_leg: C.int64_t(g.ShortestLeg / time.Second),
 	}, nil
 }
 
@@ -113,6 +118,8 @@ func problemError(ctx context.Context, problem C.parking_Problem) error {
 		return badGrid("End-Start and LongestStay have to be at least one Step")
 	case C.parking_Problem_too_wide:
 		return badGrid("Start and End are too far apart")
+	case C.parking_Problem_negative_leg:
+		return badGrid("ShortestLeg can't be negative")
 	case C.parking_Problem_stopped:
 		return ctx.Err()
 	}

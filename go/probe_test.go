@@ -61,6 +61,8 @@ func TestNothingIsSaidOffTheGrid(t *testing.T) {
 	} {
 		_, err := report.Fee(stay[0], stay[1])
 		wantError(t, err, parking.ErrNotProbed)
+		_, err = report.CheapestSplit(stay[0], stay[1])
+		wantError(t, err, parking.ErrNotProbed)
 	}
 }
 
@@ -94,6 +96,8 @@ func TestBadGridsAreRefused(t *testing.T) {
 		{Start: at(0), End: at(2), Step: time.Hour, LongestStay: -time.Hour},
 		{Start: at(0), End: at(2), Step: 1500 * time.Millisecond},
 		{Start: at(0).Add(time.Millisecond), End: at(2), Step: time.Hour},
+		{Start: at(0), End: at(2), Step: time.Hour, ShortestLeg: -time.Hour},
+		{Start: at(0), End: at(2), Step: time.Hour, ShortestLeg: time.Millisecond},
 		{End: at(2), Step: time.Hour},
 	} {
 		_, err := parking.Probe(t.Context(), grid, hourly)

@@ -1,0 +1,52 @@
+package parking_test
+
+import (
+	"slices"
+	"testing"
+	"time"
+
+	"parking"
+)
+
+// eveningRate is 3.00 an hour, or 5.00 for any stay that begins at 18:00 or later.
+func eveningRate(entry, exit time.Time) (parking.Cents, error) {
+	if entry.Hour() >= 18 {
+		return 500, nil
+	}
+	return hourly(entry, exit)
+}
+
+func stay(entry, exit int, fee parking.Cents) parking.Stay {
+	return parking.Stay{Entry: at(entry), Exit: at(exit), Fee: fee}
+}
+
+func wantSplit(t *testing.T, report *parking.Report, want ...parking.Stay) {
+	t.Helper()
+	got, err := report.CheapestSplit(want[0].Entry, want[len(want)-1].Exit)
+	if err != nil || !slices.Equal(got, want) {
+		t.Errorf("got %v, %v, want %v", got, err, want)
+	}
+}
+
+func TestCheapestSplit(t *testing.T) {
+	grid := hours(12, 23)
+	report := probe(t, grid, eveningRate)
+	wantSplit(t, report, stay(15, 18, 900), stay(18, 23, 500))
+	wantSplit(t, report, stay(12, 17, 1500))
+
+	grid.ShortestLeg = 2 * time.Hour
+	wantSplit(t, probe(t, grid, eveningRate), stay(17, 19, 600), stay(19, 23, 500))
+}
+
+func TestNoSplitCrossesAGap(t *testing.T) {
+	report := probe(t, hours(0, 3), func(entry, exit time.Time) (parking.Cents, error) {
+		if exit.Hour() == 2 {
+			return 0, errDown
+		}
+		return hourly(entry, exit)
+	})
+	wantSplit(t, report, stay(0, 3, 900))
+	_, err := report.CheapestSplit(at(0), at(2))
+	wantError(t, err, parking.ErrGap)
+	wantError(t, err, errDown)
+}
