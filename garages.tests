@@ -46,3 +46,12 @@ pub fn Garage.all_splits(self, entry: Int, exit: Int, shortest_leg: Int) -> List
 
   splits
 }
+
+// Returns the fee of each quoted stay that has the same entry and a later exit.
+pub fn Garage.later_fees(self, stay: Stay) -> List<Int> {
+  @stays()
+    .filter(other => other.entry == stay.entry and other.exit > stay.exit)
+    .filter_map(other => {
+      if @quote(other.entry, other.exit) is :fee(fee) { fee } else { none }
+    })
+}
