@@ -6,6 +6,8 @@ import ./problems { Problem }
 // A stay from one point to a later one.
 pub data Stay { entry: Int, exit: Int }
 
+pub fn Stay.length(self) -> Int { @exit - @entry }
+
 pub type Grid {
   pub readonly start: Int,
   pub readonly step: Int,

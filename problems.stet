@@ -1,7 +1,8 @@
 // Why a probe ended without a report.
 pub type Problem =
   | step_not_positive
-  | no_stays      // The grid, or its longest stay, is shorter than one step.
-  | too_wide      // The seconds from start to end don't fit in 64 bits.
-  | negative_leg  // The shortest leg is less than zero.
-  | stopped       // The fee function answered `stop`.
+  | no_stays          // The grid, or its longest stay, is shorter than one step.
+  | too_wide          // The seconds from start to end don't fit in 64 bits.
+  | negative_leg      // The shortest leg is less than zero.
+  | saving_too_large  // An oddity's saving doesn't fit in 64 bits, which takes negative fees.
+  | stopped           // The fee function answered `stop`.
