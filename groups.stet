@@ -14,37 +14,130 @@ pub data Cause { kind: Kind, bargain: Int }
 // take hundreds of times the memory.
 pub data Finding { cause: Cause, stay: Stay, saving: Int }
 
-// The findings have the same cause, and the worst is first.
-pub type Group = List<Finding> where not it.is_empty()
-
 // Returns the groups in order of their worst savings. Ties go to the shorter stay, which is easier
 // to check by hand, and then to the earlier one.
-pub fn worst_first(splits: Splits) -> List<Group> fails Problem {
+pub fn worst_first(splits: Splits) -> List<List<Finding>> fails Problem {
+  claim if succeeds {
+    every group in result {
+      every found in group { is_found(splits, found) }
+    }
+  }
+
+  claim every stay: Stay, kind: Kind {
+    if succeeds and is_odd(splits, kind, stay) {
+      any group in result { lists(group, kind, stay) }
+    }
+  }
+
+  claim if succeeds { is_worst_first(result) }
+
   var findings = all_findings(splits)
   findings.sort_by(found => (-found.saving, found.stay.length()))
-  var groups = List<Group>()
-  for _, group in take findings.group_by(found => found.cause) { groups.push(group) }
+  gather(findings)
+}
+
+// Keeps the order of the findings, both within each group and among the groups' first ones.
+fn gather(findings: [Finding]) -> List<List<Finding>> {
+  proved require is_descending(findings)
+  claim is_worst_first(result)
+  claim every group in result {
+    every found in group { findings.has(found) }
+  }
+
+  claim every found in findings {
+    any group in result { group.has(found) }
+  }
+
+  var groups = List<List<Finding>>(), index_of = Map<Cause, Size>()
+  for at, found in findings {
+    invariant is_worst_first(groups)
+    invariant every group in groups {
+      every earlier in group { findings[..at].has(earlier) }
+    }
+
+    invariant every earlier in findings[..at] {
+      any group in groups { group.has(earlier) }
+    }
+
+    if index_of.get(found.cause) is some(index) {
+      groups[index].push(found)
+    } else {
+      index_of[found.cause] = groups.size
+      groups.push([found])
+    }
+  }
+
   groups
 }
 
 fn all_findings(splits: Splits) -> List<Finding> fails Problem {
+  claim if succeeds {
+    every found in result { is_found(splits, found) }
+  }
+
+  claim every stay: Stay, kind: Kind {
+    if succeeds and is_odd(splits, kind, stay) { lists(result, kind, stay) }
+  }
+
   var findings = List<Finding>()
   for entry in 0..splits.quotes.grid.last_point {
-    for exit in entry + 1..=splits.quotes.grid.last_exit(entry) {
-      stay = Stay { entry, exit }
-      for kind in Kind.all {
-        oddity = find_oddity(splits, kind, stay) else continue
-        saving = Int.of(oddity.saving) else fail :saving_too_large
-        findings.push(Finding {
-          cause: Cause { kind, bargain: bargain(oddity.instead).fee },
-          stay,
-          saving,
-        })
+    invariant every found in findings { is_found(splits, found) }
+    invariant every stay: Stay, kind: Kind {
+      if is_odd(splits, kind, stay) and stay.entry < entry { lists(findings, kind, stay) }
+    }
+
+    for exit in entry + 1..splits.quotes.grid.last_exit(entry) + 1 {
+      invariant every found in findings { is_found(splits, found) }
+      invariant every stay: Stay, kind: Kind {
+        if is_odd(splits, kind, stay)
+            and (stay.entry < entry or stay.entry == entry and stay.exit < exit) {
+          lists(findings, kind, stay)
+        }
       }
+
+      if finding(splits, :leave_later, Stay { entry, exit }) is some(found) { findings.push(found) }
+      if finding(splits, :reenter, Stay { entry, exit }) is some(found) { findings.push(found) }
     }
   }
 
   findings
+}
+
+fn finding(splits: Splits, kind: Kind, stay: Stay) -> Finding? fails Problem {
+  require splits.quotes.grid.has(stay)
+  claim if succeeds { (result is not none) == is_odd(splits, kind, stay) }
+  claim if succeeds and result is some(found) {
+    found.stay == stay and found.cause.kind == kind and is_found(splits, found)
+  }
+
+  oddity = try find_oddity(splits, kind, stay)
+  saving = Int.of(oddity.saving) else fail :saving_too_large
+  Finding { cause: Cause { kind, bargain: bargain(oddity.instead).fee }, stay, saving }
+}
+
+spec fn is_odd(splits: Splits, kind: Kind, stay: Stay) -> Bool {
+  splits.quotes.grid.has(stay) and find_oddity(splits, kind, stay) is not none
+}
+
+pub spec fn is_found(splits: Splits, found: Finding) -> Bool {
+  splits.quotes.grid.has(found.stay)
+    and find_oddity(splits, found.cause.kind, found.stay) is some(oddity)
+    and oddity.saving == found.saving
+}
+
+spec fn lists(findings: [Finding], kind: Kind, stay: Stay) -> Bool {
+  any found in findings { found.cause.kind == kind and found.stay == stay }
+}
+
+pub spec fn is_worst_first(groups: [List<Finding>]) -> Bool {
+  (every group in groups { group.size > 0 and is_descending(group) })
+    and every i in 1..groups.size { groups[i - 1][0].saving >= groups[i][0].saving }
+}
+
+spec fn is_descending(findings: [Finding]) -> Bool {
+  every i in 0..findings.size {
+    every j in i..findings.size { findings[i].saving >= findings[j].saving }
+  }
 }
 
 // Returns the first of the tickets that cost least for each step of their time.
