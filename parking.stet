@@ -3,6 +3,8 @@
 
 import ./bands { Band, price_table }
 import ./grid { Grid, Stay }
+import ./groups { Finding, is_found, is_worst_first, worst_first }
+import ./oddities { Kind, find_oddity }
 import ./problems { Problem }
 import ./quotes { Answer, Price, Quotes, Ticket }
 import ./splits { Splits }
@@ -22,14 +24,26 @@ pub data QuotedStay { entry: Int, exit: Int, fee: Int }
 // It's a gap if every way to cover the stay has a failed quote in it.
 pub type Split = legs(List<QuotedStay>) | gap
 
-pub type Report { splits: Splits }
+// A driver who pays for `stay` would save by paying for those in `instead`.
+pub data Oddity { stay: QuotedStay, instead: List<QuotedStay>, saving: Int }
+
+// The oddities of one kind that take advantage of the same fee, which is the bargain.
+pub data Group { kind: Kind, bargain: Int, count: Int, worst: Oddity }
+
+pub type Report { splits: Splits, findings: List<List<Finding>> }
+  claim is_worst_first(@findings)
+  claim every group in @findings {
+    every found in group { is_found(@splits, found) }
+  }
 
 // Calls `quote` once with the entry and exit time of each stay on the grid.
 export fn probe(settings: Settings, quote: fn(Int, Int) -> Answer) -> Report fails Problem {
   probed = Grid(settings.start, settings.end, settings.step, settings.longest_stay)
   if settings.shortest_leg < 0 { fail :negative_leg }
   shortest_leg = max(1, settings.shortest_leg.ceil_div(probed.step))
-  Report { splits: Splits(Quotes.collect(probed, quote), shortest_leg) }
+  splits = Splits(Quotes.collect(probed, quote), shortest_leg)
+  findings = worst_first(splits)
+  Report { splits, findings }
 }
 
 // Returns none unless a stay with exactly these times was probed.
@@ -64,6 +78,41 @@ export fn Report.cheapest_split(self, entry: Int, exit: Int) -> Split? {
   stay = try @splits.quotes.grid.stay_at(entry, exit)
   legs = @splits.cheapest(stay) else return :gap
   :legs(legs.map(leg => @with_times(leg)))
+}
+
+// Returns the groups of oddities, worst first.
+export fn Report.groups(self) -> List<Group> {
+  @findings.map(group => {
+    cause = group[0].cause
+    Group {
+      kind: cause.kind,
+      bargain: cause.bargain,
+      count: group.size,
+      worst: @demonstrate(group[0]),
+    }
+  })
+}
+
+// Returns one of a group's oddities. Both numbers count from 0, which is the worst.
+export fn Report.oddity(self, group: Int, rank: Int) -> Oddity {
+  require 0 <= group < @findings.size and 0 <= rank < @findings[group].size
+
+  @demonstrate(@findings[group][rank])
+}
+
+fn Report.demonstrate(self, found: Finding) -> Oddity {
+  proved require is_found(@splits, found)
+  claim 0 < result.saving == found.saving
+  claim result.saving == result.stay.fee - result.instead.sum(leg => leg.fee)
+  claim @price(result.stay.entry, result.stay.exit) == :fee(result.stay.fee)
+  claim every leg in result.instead { @price(leg.entry, leg.exit) == :fee(leg.fee) }
+
+  oddity = find_oddity(@splits, found.cause.kind, found.stay) else panic("it was found before")
+  Oddity {
+    stay: @with_times(oddity.ticket),
+    instead: oddity.instead.map(ticket => @with_times(ticket)),
+    saving: found.saving,
+  }
 }
 
 fn Report.with_times(self, ticket: Ticket) -> QuotedStay {

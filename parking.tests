@@ -28,3 +28,19 @@ test "the shortest leg is rounded up to whole steps" {
   report = probe(settings, (entry, exit) => :fee((exit - entry).pow(2)))
   expect report.cheapest_split(6000, 6240) is some(:legs(legs)) and legs.size == leg_count
 }
+
+test "a group comes with its worst oddity, and has the others in order" {
+  report = probe(
+    ten_minutes,
+    (entry, exit) => :fee(if entry == 6000 and exit == 6300 { 1 } else { exit - entry }),
+  )
+  [group] = report.groups() else panic("there's one group")
+  worst = Oddity {
+    stay: QuotedStay { entry: 6000, exit: 6240, fee: 240 },
+    instead: [QuotedStay { entry: 6000, exit: 6300, fee: 1 }],
+    saving: 239,
+  }
+
+  expect group == Group { kind: :leave_later, bargain: 1, count: 4, worst }
+  expect List.filled_by(4, rank => report.oddity(0, rank).saving) == [239, 179, 119, 59]
+}

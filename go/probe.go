@@ -49,6 +49,9 @@ type Grid struct {
 // ErrBadGrid is wrapped in the error for a Grid that can't be probed.
 var ErrBadGrid = errors.New("parking: bad grid")
 
+// ErrOverflow means that an oddity's saving doesn't fit in Cents. Only negative fees can cause it.
+var ErrOverflow = errors.New("parking: a saving doesn't fit in 64 bits")
+
 func badGrid(why string) error { return fmt.Errorf("%w: %s", ErrBadGrid, why) }
 
 func (g Grid) settings() (C.parking_Settings, error) {
@@ -120,6 +123,8 @@ func problemError(ctx context.Context, problem C.parking_Problem) error {
 		return badGrid("Start and End are too far apart")
 	case C.parking_Problem_negative_leg:
 		return badGrid("ShortestLeg can't be negative")
+	case C.parking_Problem_saving_too_large:
+		return ErrOverflow
 	case C.parking_Problem_stopped:
 		return ctx.Err()
 	}

@@ -1,6 +1,9 @@
 package parking
 
 // #include "lib/parking.h"
+//
+// // This is a macro as well as a type. With both, cgo thinks that oddities.go means another type.
+// #undef parking_QuotedStayList
 import "C"
 
 import "time"

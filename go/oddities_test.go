@@ -1,0 +1,155 @@
+package parking_test
+
+import (
+	"errors"
+	"math"
+	"reflect"
+	"sync"
+	"testing"
+	"time"
+
+	"parking"
+)
+
+func groups(t *testing.T, report *parking.Report) []parking.Group {
+	t.Helper()
+	found, err := report.Groups()
+	if err != nil {
+		t.Fatal(err)
+	}
+	return found
+}
+
+func TestAnEveningRateIsFound(t *testing.T) {
+	if found := groups(t, probe(t, hours(12, 23), hourly)); len(found) != 0 {
+		t.Error("an hourly rate has no oddities:", found)
+	}
+
+	first := groups(t, probe(t, hours(12, 23), eveningRate))[0]
+	want := parking.Oddity{
+		Stay:    stay(17, 23, 1800),
+		Instead: []parking.Stay{stay(17, 18, 300), stay(18, 23, 500)},
+		Saving:  1000,
+	}
+	if first.Kind != parking.Reenter || first.Bargain != 500 || !reflect.DeepEqual(first.Worst, want) {
+		t.Errorf("%+v", first)
+	}
+}
+
+// replay asks billing again about each of an oddity's stays.
+func replay(t *testing.T, fee parking.FeeFunc, kind parking.Kind, oddity parking.Oddity) {
+	t.Helper()
+	for _, stay := range append([]parking.Stay{oddity.Stay}, oddity.Instead...) {
+		if quoted, err := fee(stay.Entry, stay.Exit); quoted != stay.Fee || err != nil {
+			t.Errorf("billing says %v, %v for %+v", quoted, err, stay)
+		}
+	}
+	parkedUntil, saving := oddity.Stay.Entry, oddity.Stay.Fee
+	for _, leg := range oddity.Instead {
+		if !leg.Entry.Equal(parkedUntil) {
+			t.Errorf("the legs don't join: %+v", oddity)
+		}
+		parkedUntil, saving = leg.Exit, saving-leg.Fee
+	}
+	endsRight := parkedUntil.Equal(oddity.Stay.Exit)
+	if kind == parking.LeaveLater {
+		endsRight = len(oddity.Instead) == 1 && parkedUntil.After(oddity.Stay.Exit)
+	}
+	if !endsRight || saving <= 0 || saving != oddity.Saving {
+		t.Errorf("this doesn't show a saving by %v: %+v", kind, oddity)
+	}
+}
+
+// countOdd counts, for each kind, the stays that have something cheaper, by trying everything.
+func countOdd(fee parking.FeeFunc, lastHour int) (counts [2]int) {
+	var canCover func(entry, exit time.Time, under parking.Cents) bool
+	canCover = func(entry, exit time.Time, under parking.Cents) bool {
+		for middle := entry.Add(time.Hour); !middle.After(exit); middle = middle.Add(time.Hour) {
+			if leg, err := fee(entry, middle); err == nil && canCover(middle, exit, under-leg) {
+				return true
+			}
+		}
+		return entry.Equal(exit) && under > 0
+	}
+	eachStay(lastHour, func(entry, exit time.Time) {
+		whole, err := fee(entry, exit)
+		if err != nil {
+			return
+		}
+		if canCover(entry, exit, whole) {
+			counts[parking.Reenter]++
+		}
+		for hour := exit.Hour() + 1; hour <= lastHour; hour++ {
+			if later, err := fee(entry, at(hour)); err == nil && later < whole {
+				counts[parking.LeaveLater]++
+				break
+			}
+		}
+	})
+	return counts
+}
+
+func TestEveryOddityIsRealAndNoneIsMissed(t *testing.T) {
+	for seed := range uint64(50) {
+		fee := randomGarage(seed)
+		var counts [2]int
+		worst := parking.Cents(math.MaxInt64)
+		for _, group := range groups(t, probe(t, hours(0, 9), fee)) {
+			replay(t, fee, group.Kind, group.Worst)
+			if group.Worst.Saving > worst {
+				t.Errorf("seed %d: the groups are out of order", seed)
+			}
+			worst = group.Worst.Saving
+			previous := worst
+			for oddity, err := range group.Oddities() {
+				if err != nil || oddity.Saving > previous {
+					t.Fatalf("seed %d: %+v, %v", seed, oddity, err)
+				}
+				replay(t, fee, group.Kind, oddity)
+				previous = oddity.Saving
+				counts[group.Kind]++
+			}
+		}
+		if want := countOdd(fee, 9); counts != want {
+			t.Errorf("seed %d: found %v, want %v", seed, counts, want)
+		}
+	}
+}
+
+func TestASavingDoesNotWrap(t *testing.T) {
+	_, err := parking.Probe(t.Context(), hours(0, 2), func(_, _ time.Time) (parking.Cents, error) {
+		return math.MinInt64, nil
+	})
+	wantError(t, err, parking.ErrOverflow)
+}
+
+func TestReadersAndACloseAtOnce(t *testing.T) {
+	report := probe(t, hours(12, 23), eveningRate)
+	first := groups(t, report)[0]
+	var started, finished sync.WaitGroup
+	for range 8 {
+		started.Add(1)
+		finished.Add(1)
+		go func() {
+			defer finished.Done()
+			for round := 0; ; round++ {
+				if round == 20 {
+					started.Done()
+				}
+				for oddity, err := range first.Oddities() {
+					if errors.Is(err, parking.ErrClosed) {
+						return
+					} else if err != nil {
+						t.Error(err)
+					}
+					replay(t, eveningRate, first.Kind, oddity)
+				}
+			}
+		}()
+	}
+	started.Wait()
+	report.Close()
+	finished.Wait()
+	_, err := report.Table()
+	wantError(t, err, parking.ErrClosed)
+}
