@@ -1,0 +1,94 @@
+// Garage probes a made-up garage, and prints its price table and its oddities.
+package main
+
+import (
+	"context"
+	"flag"
+	"fmt"
+	"io"
+	"os"
+	"text/tabwriter"
+	"time"
+
+	"parking"
+)
+
+func main() {
+	start := time.Date(2027, 1, 6, 0, 0, 0, 0, time.UTC)
+	grid := parking.Grid{Start: start}
+	span := flag.Duration("span", 24*time.Hour, "the time from the grid's start to its end")
+	flag.DurationVar(&grid.Step, "step", 15*time.Minute, "the time between grid points")
+	flag.DurationVar(&grid.LongestStay, "longest-stay", 0, "probe no longer stay (0 for no limit)")
+	flag.DurationVar(&grid.ShortestLeg, "shortest-leg", 0, "split stays into no shorter legs")
+	flag.Parse()
+	grid.End = start.Add(*span)
+
+	if err := run(os.Stdout, grid); err != nil {
+		fmt.Fprintln(os.Stderr, err)
+		os.Exit(1)
+	}
+}
+
+func run(out io.Writer, grid parking.Grid) error {
+	report, err := parking.Probe(context.Background(), grid, fee)
+	if err != nil {
+		return err
+	}
+	defer report.Close()
+
+	table, err := report.Table()
+	if err != nil {
+		return err
+	}
+	groups, err := report.Groups()
+	if err != nil {
+		return err
+	}
+
+	fmt.Fprintf(out, "Prices, for times on the %s grid only\n", length(grid.Step))
+	if err := printTable(out, table); err != nil {
+		return err
+	}
+	fmt.Fprintf(out, "\nGroups of oddities, worst first: %d\n", len(groups))
+	for _, group := range groups {
+		printGroup(out, group)
+	}
+	return nil
+}
+
+func printTable(out io.Writer, table []parking.Band) error {
+	columns := tabwriter.NewWriter(out, 0, 0, 2, ' ', 0)
+	fmt.Fprintln(columns, "entry\texit\tlength\tfee")
+	for _, band := range table {
+		fee, err := band.Fee()
+		price := fee.String()
+		if err != nil {
+			price = fmt.Sprintf("GAP (%v)", err)
+		}
+		fmt.Fprintf(columns, "%s\t%s\t%s - %s\t%s\n",
+			times(band.FirstEntry, band.LastEntry), times(band.FirstExit, band.LastExit),
+			length(band.Shortest), length(band.Longest), price)
+	}
+	return columns.Flush()
+}
+
+func printGroup(out io.Writer, group parking.Group) {
+	worst := group.Worst
+	fmt.Fprintf(out, "\nUp to %v saved by %v, thanks to a fee of %v (stays affected: %d)\n",
+		worst.Saving, group.Kind, group.Bargain, group.Count)
+	fmt.Fprintf(out, "  %s costs %v, but\n", times(worst.Stay.Entry, worst.Stay.Exit), worst.Stay.Fee)
+	for _, stay := range worst.Instead {
+		fmt.Fprintf(out, "    %s costs %v\n", times(stay.Entry, stay.Exit), stay.Fee)
+	}
+}
+
+func times(from, to time.Time) string {
+	return from.Format("Jan 2 15:04") + " - " + to.Format("Jan 2 15:04")
+}
+
+func length(d time.Duration) string {
+	if d%time.Minute != 0 {
+		return d.String()
+	}
+	return fmt.Sprintf("%dh%02d", d/time.Hour, d%time.Hour/time.Minute)
+}
