@@ -23,12 +23,7 @@ pub fn worst_first(splits: Splits) -> List<List<Finding>> fails Problem {
     }
   }
 
-  claim every stay: Stay, kind: Kind {
-    if succeeds and is_odd(splits, kind, stay) {
-      any group in result { lists(group, kind, stay) }
-    }
-  }
-
+  claim if succeeds { misses_none(splits, result) }
   claim if succeeds { is_worst_first(result) }
 
   var findings = all_findings(splits)
@@ -123,6 +118,14 @@ pub spec fn is_found(splits: Splits, found: Finding) -> Bool {
   splits.quotes.grid.has(found.stay)
     and find_oddity(splits, found.cause.kind, found.stay) is some(oddity)
     and oddity.saving == found.saving
+}
+
+pub spec fn misses_none(splits: Splits, groups: [List<Finding>]) -> Bool {
+  every stay: Stay, kind: Kind {
+    if is_odd(splits, kind, stay) {
+      any group in groups { lists(group, kind, stay) }
+    }
+  }
 }
 
 spec fn lists(findings: [Finding], kind: Kind, stay: Stay) -> Bool {

@@ -3,10 +3,10 @@
 
 import ./bands { Band, price_table }
 import ./grid { Grid, Stay }
-import ./groups { Finding, is_found, is_worst_first, worst_first }
+import ./groups { Finding, is_found, is_worst_first, misses_none, worst_first }
 import ./oddities { Kind, find_oddity }
 import ./problems { Problem }
-import ./quotes { Answer, Price, Quotes, Ticket }
+import ./quotes { Answer, Price, Quotes, Ticket, total_fee }
 import ./splits { Splits }
 
 // The times that are probed are start, start + step and so on, up to end.
@@ -31,7 +31,7 @@ pub data Oddity { stay: QuotedStay, instead: List<QuotedStay>, saving: Int }
 pub data Group { kind: Kind, bargain: Int, count: Int, worst: Oddity }
 
 pub type Report { splits: Splits, findings: List<List<Finding>> }
-  claim is_worst_first(@findings)
+  claim is_worst_first(@findings) and misses_none(@splits, @findings)
   claim every group in @findings {
     every found in group { is_found(@splits, found) }
   }
@@ -75,6 +75,17 @@ export fn Report.bands(self) -> List<Band> {
 // Returns the cheapest way to cover a stay, which is one leg unless reentering costs less. Returns
 // none unless a stay with exactly these times was probed.
 export fn Report.cheapest_split(self, entry: Int, exit: Int) -> Split? {
+  claim (result is none) == (@price(entry, exit) is none)
+  claim if result is some(:legs(legs)) {
+    every leg in legs { @price(leg.entry, leg.exit) == :fee(leg.fee) }
+  }
+
+  claim every stay: Stay, other: [Ticket] {
+    if @splits.quotes.grid.is_at(stay, entry, exit) and @splits.is_split(other, stay) {
+      result is some(:legs(legs)) and legs.sum(leg => leg.fee) <= total_fee(other)
+    }
+  }
+
   stay = try @splits.quotes.grid.stay_at(entry, exit)
   legs = @splits.cheapest(stay) else return :gap
   :legs(legs.map(leg => @with_times(leg)))
@@ -82,6 +93,11 @@ export fn Report.cheapest_split(self, entry: Int, exit: Int) -> Split? {
 
 // Returns the groups of oddities, worst first.
 export fn Report.groups(self) -> List<Group> {
+  claim result.size == @findings.size
+  claim every i, group in result {
+    group.count == @findings[i].size and group.worst.saving == @findings[i][0].saving
+  }
+
   @findings.map(group => {
     cause = group[0].cause
     Group {
@@ -96,6 +112,7 @@ export fn Report.groups(self) -> List<Group> {
 // Returns one of a group's oddities. Both numbers count from 0, which is the worst.
 export fn Report.oddity(self, group: Int, rank: Int) -> Oddity {
   require 0 <= group < @findings.size and 0 <= rank < @findings[group].size
+  claim result.saving == @findings[group][rank].saving
 
   @demonstrate(@findings[group][rank])
 }
