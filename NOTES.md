@@ -19,3 +19,20 @@
    time, and cost less by just the saving that's shown.
 5. No oddity on the grid is missed, and no split is cheaper than the one that's shown.
 6. The worst comes first.
+
+## Other rules
+- A stay lasts at least one step. The grid ends at its last whole step, `LongestStay` is rounded
+  down to whole steps, and `ShortestLeg` is rounded up.
+- Steps are elapsed time, so where clocks change, the grid's local times shift with them.
+- Leaving later means the cheapest later exit that was probed, and the soonest if several tie. It
+  isn't combined with reentering, so a split ends exactly at the stay's exit.
+- Equal cost is no oddity, and one cent is. A stay can have one oddity of each kind.
+- A stay whose own quote failed has no oddity, but `CheapestSplit` still gives quoted legs that
+  cover it, if there are any.
+- A split's group is chosen by the fee of its leg that costs least for its length, and the first
+  such leg if several tie.
+- Gaps merge into bands whatever their errors were. A band shows the error of its first stay.
+- Each stay is quoted once, with no retry, so the fee function should give the same answer each time.
+- Cancellation is noticed while quotes are being collected, and not in the search that follows.
+- A grid is refused if it has no stay on it, or is wider than a `time.Duration` can hold.
+- If negative fees make a saving too large for 64 bits, the probe fails with `ErrOverflow`.
