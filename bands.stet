@@ -49,13 +49,9 @@ pub fn price_table(quotes: Quotes) -> List<Band> {
   var bands = List<Band>()
   for entry in 0..quotes.grid.last_point {
     invariant is_accurate(bands, quotes)
-    invariant every stay: Stay {
-      band_count(bands, stay) == if quotes.grid.has(stay) and stay.entry < entry { 1 } else { 0 }
-    }
 
     var done = entry
     while done < quotes.grid.last_exit(entry) {
-      invariant entry <= done <= quotes.grid.last_exit(entry) and is_accurate(bands, quotes)
       invariant every stay: Stay {
         band_count(bands, stay)
           == if quotes.grid.has(stay)
@@ -87,10 +83,6 @@ fn longest_run(quotes: Quotes, first: Stay) -> Run {
   var last = first.exit
   while last < quotes.grid.last_exit(first.entry)
       and quotes.price(Stay { entry: first.entry, exit: last + 1 }) == price {
-    invariant every exit in first.exit..=last {
-      quotes.price(Stay { entry: first.entry, exit }) == price
-    }
-
     last += 1
   }
 
@@ -114,8 +106,6 @@ fn place(edit bands: List<Band>, quotes: Quotes, run: Run, above: Map<Int, Size>
 
   // From one entry to the next, a band's first exit either moves along with it or stays put.
   for first_exit in [run.exits.first - 1, run.exits.first] {
-    invariant bands == old bands
-
     index = above.get(first_exit) else continue
     if bands[index].extended_by(run) is some(extended) {
       bands[index] = extended

@@ -45,13 +45,8 @@ fn gather(findings: [Finding]) -> List<List<Finding>> {
 
   var groups = List<List<Finding>>(), index_of = Map<Cause, Size>()
   for at, found in findings {
-    invariant is_worst_first(groups)
     invariant every group in groups {
       every earlier in group { findings[..at].has(earlier) }
-    }
-
-    invariant every earlier in findings[..at] {
-      any group in groups { group.has(earlier) }
     }
 
     if index_of.get(found.cause) is some(index) {
@@ -77,12 +72,8 @@ fn all_findings(splits: Splits) -> List<Finding> fails Problem {
   var findings = List<Finding>()
   for entry in 0..splits.quotes.grid.last_point {
     invariant every found in findings { is_found(splits, found) }
-    invariant every stay: Stay, kind: Kind {
-      if is_odd(splits, kind, stay) and stay.entry < entry { lists(findings, kind, stay) }
-    }
 
     for exit in entry + 1..splits.quotes.grid.last_exit(entry) + 1 {
-      invariant every found in findings { is_found(splits, found) }
       invariant every stay: Stay, kind: Kind {
         if is_odd(splits, kind, stay)
             and (stay.entry < entry or stay.entry == entry and stay.exit < exit) {

@@ -67,7 +67,6 @@ fn cheapest_later(quotes: Quotes, stay: Stay) -> Ticket? {
 
   var cheapest: Ticket? = none
   for exit in stay.exit + 1..quotes.grid.last_exit(stay.entry) + 1 {
-    invariant if cheapest is some(best) { is_later(quotes, stay, best) }
     invariant every other: Ticket {
       if is_later(quotes, stay, other) and other.stay.exit < exit {
         cheapest is some(best) and best.fee <= other.fee

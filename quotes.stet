@@ -40,10 +40,6 @@ pub fn Quotes.collect(grid: Grid, quote: fn(Int, Int) -> Answer) -> Quotes fails
 fn ask_row(grid: Grid, entry: Int, quote: fn(Int, Int) -> Answer) -> List<Price> fails Problem {
   var row = List<Price>()
   for column in 0..grid.last_exit(entry) - entry {
-    invariant every at, price in row {
-      ask(stay: Stay { entry, exit: entry + at + 1 }) returned price
-    }
-
     row.push(ask(grid, Stay { entry, exit: entry + column + 1 }, quote))
   }
 

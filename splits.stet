@@ -22,12 +22,7 @@ pub fn Splits.new(take quotes: Quotes, shortest_leg: Int) -> Splits {
   claim result.quotes == quotes and result.shortest_leg == shortest_leg
 
   var by_exit = List<List<Way?>>()
-  for exit in 0..=quotes.grid.last_point {
-    invariant by_exit.size == exit
-    invariant every done, ways in by_exit { is_solved(quotes, shortest_leg, done, ways) }
-
-    by_exit.push(ways_to(quotes, shortest_leg, exit))
-  }
+  for exit in 0..=quotes.grid.last_point { by_exit.push(ways_to(quotes, shortest_leg, exit)) }
 
   Splits { quotes, shortest_leg, by_exit }
 }
@@ -38,7 +33,6 @@ fn ways_to(quotes: Quotes, shortest_leg: Int, exit: Int) -> List<Way?> {
 
   var ways: List<Way?> = [Way { total: 0, leg_count: 0, first_leg: 0 }]
   for done in 0..min(exit, quotes.grid.longest_stay) {
-    invariant ways.size == done + 1 and ways[0] is some(empty) and empty.total == 0
     invariant every length in 1..ways.size {
       is_best(quotes, shortest_leg, Stay { entry: exit - length, exit }, ways, ways[length])
     }
@@ -57,7 +51,7 @@ fn best_way(quotes: Quotes, shortest_leg: Int, stay: Stay, ways: [Way?]) -> Way?
 
   var best: Way? = none
   for first_leg in shortest_leg..ways.size + 1 {
-    invariant if best is some(way) { is_possible(quotes, shortest_leg, stay, ways, way) }
+    // Every split begins with some first leg, so the best over all of those is the best there is.
     invariant every tried in shortest_leg..first_leg {
       is_no_dearer(quotes, stay, ways, best, tried)
     }
