@@ -77,7 +77,7 @@ export fn Report.bands(self) -> List<Band> {
 export fn Report.cheapest_split(self, entry: Int, exit: Int) -> Split? {
   claim (result is none) == (@price(entry, exit) is none)
   claim if result is some(:legs(legs)) {
-    every leg in legs { @price(leg.entry, leg.exit) == :fee(leg.fee) }
+    @is_parked(legs, entry) and legs[legs.size - 1].exit == exit
   }
 
   claim every stay: Stay, other: [Ticket] {
@@ -95,7 +95,7 @@ export fn Report.cheapest_split(self, entry: Int, exit: Int) -> Split? {
 export fn Report.groups(self) -> List<Group> {
   claim result.size == @findings.size
   claim every i, group in result {
-    group.count == @findings[i].size and group.worst.saving == @findings[i][0].saving
+    group.count == @findings[i].size and @shows(group.worst, @findings[i][0])
   }
 
   @findings.map(group => {
@@ -112,17 +112,14 @@ export fn Report.groups(self) -> List<Group> {
 // Returns one of a group's oddities. Both numbers count from 0, which is the worst.
 export fn Report.oddity(self, group: Int, rank: Int) -> Oddity {
   require 0 <= group < @findings.size and 0 <= rank < @findings[group].size
-  claim result.saving == @findings[group][rank].saving
+  claim @shows(result, @findings[group][rank])
 
   @demonstrate(@findings[group][rank])
 }
 
 fn Report.demonstrate(self, found: Finding) -> Oddity {
   proved require is_found(@splits, found)
-  claim 0 < result.saving == found.saving
-  claim result.saving == result.stay.fee - result.instead.sum(leg => leg.fee)
-  claim @price(result.stay.entry, result.stay.exit) == :fee(result.stay.fee)
-  claim every leg in result.instead { @price(leg.entry, leg.exit) == :fee(leg.fee) }
+  claim @shows(result, found)
 
   oddity = find_oddity(@splits, found.cause.kind, found.stay) else panic("it was found before")
   Oddity {
@@ -130,6 +127,28 @@ fn Report.demonstrate(self, found: Finding) -> Oddity {
     instead: oddity.instead.map(ticket => @with_times(ticket)),
     saving: found.saving,
   }
+}
+
+spec fn Report.shows(self, oddity: Oddity, found: Finding) -> Bool {
+  @splits.quotes.grid.is_at(found.stay, oddity.stay.entry, oddity.stay.exit)
+    and @is_quoted(oddity.stay)
+    and @is_parked(oddity.instead, oddity.stay.entry)
+    and oddity.instead[oddity.instead.size - 1].exit >= oddity.stay.exit
+    and 0 < oddity.saving == found.saving
+    and oddity.saving == oddity.stay.fee - oddity.instead.sum(leg => leg.fee)
+}
+
+// Says that the legs were quoted at these fees, and keep a car parked from `entry` without a break.
+spec fn Report.is_parked(self, legs: [QuotedStay], entry: Int) -> Bool {
+  legs.size > 0
+    and legs[0].entry == entry
+    and (every i in 1..legs.size { legs[i].entry == legs[i - 1].exit })
+    and every leg in legs { @is_quoted(leg) }
+}
+
+spec fn Report.is_quoted(self, stay: QuotedStay) -> Bool {
+  @splits.quotes.grid.stay_at(stay.entry, stay.exit) is some(probed)
+    and @splits.quotes.price(probed) == :fee(stay.fee)
 }
 
 fn Report.with_times(self, ticket: Ticket) -> QuotedStay {
