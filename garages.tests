@@ -1,5 +1,5 @@
-// Made-up garages for the tests. Their grids start at 0 and have a step of 1, so that times and
-// points are the same.
+// Made-up garages for the tests, which are small enough to list every split. Their methods take
+// points, and not times.
 
 import ./grid { Grid, Stay }
 import ./quotes { Answer, Quotes }
@@ -7,8 +7,16 @@ import ./quotes { Answer, Quotes }
 // Prices come from a few values, so that equal prices and ties are common.
 pub type Cell = Int where -2 <= it <= 9
 
-pub data Garage { last_point: Int, longest_stay: Int, seed: u16, cells: List<Cell> }
-  where 1 <= last_point <= 7 and 1 <= longest_stay <= 7
+pub type LegLength = Int where 1 <= it <= 3
+
+pub data Garage {
+  start: i32,
+  step: Int,
+  last_point: Int,
+  longest_stay: Int,  // in steps
+  seed: u16,
+  cells: List<Cell>,
+} where 1 <= step <= 3600 and 1 <= last_point <= 7 and 1 <= longest_stay <= 7
 
 pub fn Garage.quote(self, entry: Int, exit: Int) -> Answer {
   if @cells.is_empty() { return :fee(exit - entry) }
@@ -28,9 +36,12 @@ pub fn Garage.stays(self) -> List<Stay> {
 }
 
 pub fn Garage.quotes(self) -> Quotes {
-  Quotes.collect(Grid(0, @last_point, 1, @longest_stay), (entry, exit) => @quote(entry, exit))
+  start = Int(@start)
+  grid = Grid(start, start + @last_point * @step, @step, @longest_stay * @step)
+  Quotes.collect(grid, (entry, exit) => @quote((entry - start) / @step, (exit - start) / @step))
 }
 
+// This grid starts at 0 and has a step of 1, so that times and points are the same.
 pub fn quotes_until(last_point: Int, quote: fn(Int, Int) -> Answer) -> Quotes {
   Quotes.collect(Grid(0, last_point, 1, last_point), quote)
 }

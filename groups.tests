@@ -1,4 +1,4 @@
-import ./garages { Garage, quotes_until }
+import ./garages { Garage, LegLength, quotes_until }
 import ./quotes { Answer }
 
 fn summaries(last_point: Int, quote: fn(Int, Int) -> Answer) -> List<(Kind, Int, Int, Int)> {
@@ -15,6 +15,18 @@ test "a flat fee, an hourly rate and a garage that's all gaps have no oddities" 
 
 test "a grace period is one group" {
   expect summaries(5, (entry, exit) => :fee((exit - entry - 1) * 100)) == [(:reenter, 0, 400, 10)]
+}
+
+test "legs that outlast the grace period show the rate behind it" {
+  fees = [0, 0, 100, 500, 600]
+  quotes = quotes_until(4, (entry, exit) => :fee(fees[exit - entry]))
+  (shortest, bargain, saving) = each((1, 0, 600), (2, 100, 400))
+  [group] = worst_first(Splits(quotes, shortest)) else panic("there's one group")
+  expect group[0] == Finding {
+    cause: Cause { kind: :reenter, bargain },
+    stay: Stay { entry: 0, exit: 4 },
+    saving,
+  }
 }
 
 test "a day rate that undercuts the hours is one group" {
@@ -43,8 +55,8 @@ test "a saving that's too large to report is refused" {
   ) fails :saving_too_large
 }
 
-test "each oddity is in one group, and the worst come first" (garage: Garage) {
-  splits = Splits(garage.quotes(), 1)
+test "each oddity is in one group, and the worst come first" (garage: Garage, shortest: LegLength) {
+  splits = Splits(garage.quotes(), shortest)
   groups = worst_first(splits)
   expect groups.map(group => -group[0].saving).is_sorted()
   expect Set.of(groups.map(group => group[0].cause)).size == groups.size

@@ -1,4 +1,4 @@
-import ./garages { Garage, quotes_until }
+import ./garages { Garage, LegLength, quotes_until }
 
 fn ticket(entry: Int, exit: Int, fee: Int) -> Ticket { Ticket { stay: Stay { entry, exit }, fee } }
 
@@ -20,19 +20,30 @@ test "reentering is shown by its legs, even to save one cent" {
   }
 }
 
+test "the shortest leg limits reentering, and not leaving later" {
+  fees = [0, 100, 50, 900, 900]
+  splits = Splits(quotes_until(4, (entry, exit) => :fee(fees[exit - entry])), 3)
+  expect find_oddity(splits, :reenter, Stay { entry: 0, exit: 4 }) is none
+  expect find_oddity(splits, :leave_later, Stay { entry: 0, exit: 1 })
+    == Oddity { ticket: ticket(0, 1, 100), instead: [ticket(0, 2, 50)], saving: 50 }
+}
+
 test "a failed quote isn't a bargain" {
   quotes = quotes_until(4, (entry, exit) => if exit == 3 { :failed } else { :fee(exit - entry) })
   stay = Stay { entry: each(0, 1), exit: each(2, 3, 4) }
   expect find_oddity(Splits(quotes, 1), each(Kind.all), stay) is none
 }
 
-test "the saving is the most that a search of everything finds" (garage: Garage) {
-  splits = Splits(garage.quotes(), 1)
+test "the saving is the most that a search of everything finds" (
+  garage: Garage,
+  shortest: LegLength,
+) {
+  splits = Splits(garage.quotes(), shortest)
   for stay in garage.stays() {
     for kind in Kind.all {
       costs = match kind {
         :leave_later => garage.later_fees(stay)
-        :reenter => garage.all_splits(stay.entry, stay.exit, 1).map(fees => fees.sum())
+        :reenter => garage.all_splits(stay.entry, stay.exit, shortest).map(fees => fees.sum())
       }
 
       var expected: i128? = none

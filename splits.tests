@@ -1,4 +1,4 @@
-import ./garages { Garage, quotes_until }
+import ./garages { Garage, LegLength, quotes_until }
 
 fn Splits.legs(self, entry: Int, exit: Int) -> List<(Int, Int, Int)>? {
   @cheapest(Stay { entry, exit })
@@ -25,8 +25,6 @@ test "the largest fees don't overflow" {
   most = Int.max_value()
   expect Splits(quotes_until(3, (_, _) => :fee(most)), 1).legs(0, 3) == some([(0, 3, most)])
 }
-
-type LegLength = Int where 1 <= it <= 3
 
 test "a split is the cheapest of all, with the fewest legs" (garage: Garage, shortest: LegLength) {
   splits = Splits(garage.quotes(), shortest)
