@@ -1,3 +1,5 @@
+import ./model { Model }
+
 const ten_minutes = Settings { start: 6000, end: 6600, step: 60, longest_stay: 300 }
 
 test "a report has a price for probed stays alone" {
@@ -43,4 +45,122 @@ test "a group comes with its worst oddity, and has the others in order" {
 
   expect group == Group { kind: :leave_later, bargain: 1, count: 4, worst }
   expect List.filled_by(4, rank => report.oddity(0, rank).saving) == [239, 179, 119, 59]
+}
+
+test "settings that can't be probed are refused before anything is asked" {
+  (settings, problem) = each(
+    (Settings { ..ten_minutes, step: 0 }, Problem.step_not_positive),
+    (Settings { ..ten_minutes, end: 6059 }, Problem.no_stays),
+    (Settings { ..ten_minutes, longest_stay: 59 }, Problem.no_stays),
+    (Settings { ..ten_minutes, start: Int.min_value() }, Problem.too_wide),
+    (Settings { ..ten_minutes, shortest_leg: -1 }, Problem.negative_leg),
+  )
+
+  var refusal: Problem? = none
+  {
+    _ = probe(settings, (_, _) => panic("nothing should be asked"))
+  } catch e {
+    refusal = e
+  }
+
+  expect refusal == problem
+}
+
+fn Model.report(self) -> Report { probe(@settings, (entry, exit) => @quote(entry, exit)) }
+
+test "billing is asked about the model's stays, once each" (seed: u64) {
+  model = Model.draw(seed)
+  var asked = List<(Int, Int)>()
+  _ = probe(model.settings, (entry, exit) => {
+    asked.push((entry, exit))
+    :failed
+  })
+
+  expect asked == model.fees.keys()
+}
+
+fn Band.has(self, entry: Int, exit: Int) -> Bool {
+  @entries.first <= entry <= @entries.last
+    and @exits.first <= exit <= @exits.last
+    and @lengths.first <= exit - entry <= @lengths.last
+}
+
+test "the table and the lookups have the model's prices, and no others" (seed: u64) {
+  model = Model.draw(seed)
+  report = model.report()
+  bands = report.bands()
+  expect bands.map(band => (band.entries.first, band.exits.first)).is_sorted()
+  for entry in model.times {
+    for exit in model.times {
+      var expected: Price? = none
+      if model.fees.has((entry, exit)) {
+        expected = if model.quoted(entry, exit) is some(stay) { :fee(stay.fee) } else { :gap }
+      }
+
+      covering = bands.filter(band => band.has(entry, exit))
+      expect covering.size <= 1
+      expect covering.first().map(band => band.price) == expected
+      expect report.price(entry, exit) == expected
+      if model.settings.step > 1 {
+        expect report.price(entry + 1, exit) is none and report.price(entry, exit + 1) is none
+      }
+    }
+  }
+}
+
+test "each split is one that the model allows, and as good as its best" (seed: u64) {
+  model = Model.draw(seed)
+  report = model.report()
+  best = model.cheapest_splits()
+  for (entry, exit), _ in model.fees {
+    match report.cheapest_split(entry, exit) else panic("the stay was probed") {
+      :gap => expect not best.has((entry, exit))
+      :legs(legs) => {
+        expect best.get((entry, exit)) == (legs.sum(leg => leg.fee), legs.size)
+        expect [entry] + legs.map(leg => leg.exit) == legs.map(leg => leg.entry) + [exit]
+        for leg in legs {
+          expect model.quoted(leg.entry, leg.exit) == leg
+          expect legs.size == 1 or leg.exit - leg.entry >= model.settings.shortest_leg
+        }
+      }
+    }
+  }
+}
+
+// Returns the model's groups, each with its kind and its bargain. Equally good splits can have
+// different legs, so those come from the report, whose splits the test above checks.
+fn Model.groups(self, report: Report) -> Map<(Kind, Int), List<Oddity>> {
+  var oddities = List<(Kind, Oddity)>()
+  for (entry, exit), _ in @fees {
+    stay = @quoted(entry, exit) else continue
+    var choices = List<(Kind, List<QuotedStay>)>()
+    if @cheapest_later(entry, exit) is some(later) { choices.push((:leave_later, [later])) }
+    if report.cheapest_split(entry, exit) is some(:legs(legs)) { choices.push((:reenter, legs)) }
+    for (kind, instead) in choices {
+      saving = stay.fee - instead.sum(leg => leg.fee)
+      if saving > 0 { oddities.push((kind, Oddity { stay, instead, saving })) }
+    }
+  }
+
+  oddities.sort_by(((_, odd)) => (-odd.saving, odd.stay.exit - odd.stay.entry, odd.stay.entry))
+  var groups = Map<(Kind, Int), List<Oddity>>()
+  for (kind, oddity) in oddities {
+    by_rate = oddity.instead.sorted_by(leg => F64(leg.fee) / F64(leg.exit - leg.entry))
+    groups.get_or_insert((kind, by_rate[0].fee), []).push(oddity)
+  }
+
+  groups
+}
+
+test "the groups and their oddities are the model's, in its order" (seed: u64) {
+  model = Model.draw(seed)
+  report = model.report()
+  groups = report.groups()
+  expected = model.groups(report)
+  expect groups.map(group => (group.kind, group.bargain)) == expected.keys()
+  for index, group in groups {
+    oddities = List.filled_by(group.count, rank => report.oddity(index, rank))
+    expect expected.get((group.kind, group.bargain)) == oddities
+    expect group.worst == oddities[0]
+  }
 }
