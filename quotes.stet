@@ -17,17 +17,36 @@ pub type Quotes { pub readonly grid: Grid, rows: List<List<Price>> }
 // Asks about each stay once, in order of entry and then of exit. `quote` is given their times.
 pub fn Quotes.collect(grid: Grid, quote: fn(Int, Int) -> Answer) -> Quotes fails Problem {
   claim if succeeds { result.grid == grid }
+
+  // Each price is an answer of billing's, and each answer is kept as a price.
   claim every stay: Stay {
-    if succeeds and grid.has(stay) {
-      any ask(stay: asked) returned price { asked == stay and price == result.price(stay) }
+    if succeeds and grid.has(stay) { was_quoted(grid, stay, result.price(stay)) }
+  }
+
+  claim if succeeds {
+    every call_billing(entry, exit) returned answer {
+      grid.stay_at(entry, exit) is some(stay) and result.price(stay).records(answer)
     }
   }
 
+  // Nothing is asked off the grid, or twice, or after a stop.
+  claim before call_billing(entry, exit) { grid.stay_at(entry, exit) is not none }
+  claim before call_billing(entry, exit) { call_billing(entry, exit) never called }
+  claim before call_billing { call_billing never returned :stop }
+  claim fails == (call_billing returned :stop)
+  claim if fails { fails :stopped }
+
   var rows = List<List<Price>>()
   for entry in 0..grid.last_point {
+    invariant every call_billing(from, to) returned answer {
+      grid.stay_at(from, to) is some(stay)
+        and stay.entry < entry
+        and rows[stay.entry][stay.exit - stay.entry - 1].records(answer)
+    }
+
     invariant every done, row in rows {
       every at, price in row {
-        ask(stay: Stay { entry: done, exit: done + at + 1 }) returned price
+        was_quoted(grid, Stay { entry: done, exit: done + at + 1 }, price)
       }
     }
 
@@ -38,8 +57,23 @@ pub fn Quotes.collect(grid: Grid, quote: fn(Int, Int) -> Answer) -> Quotes fails
 }
 
 fn ask_row(grid: Grid, entry: Int, quote: fn(Int, Int) -> Answer) -> List<Price> fails Problem {
+  claim if succeeds {
+    every call_billing(from, to) returned answer {
+      grid.stay_at(from, to) is some(stay)
+        and stay.entry == entry
+        and result[stay.exit - stay.entry - 1].records(answer)
+    }
+  }
+
   var row = List<Price>()
   for column in 0..grid.last_exit(entry) - entry {
+    invariant every call_billing(from, to) returned answer {
+      grid.stay_at(from, to) is some(stay)
+        and stay.entry == entry
+        and stay.exit <= entry + column
+        and row[stay.exit - stay.entry - 1].records(answer)
+    }
+
     row.push(ask(grid, Stay { entry, exit: entry + column + 1 }, quote))
   }
 
@@ -47,10 +81,38 @@ fn ask_row(grid: Grid, entry: Int, quote: fn(Int, Int) -> Answer) -> List<Price>
 }
 
 fn ask(grid: Grid, stay: Stay, quote: fn(Int, Int) -> Answer) -> Price fails Problem {
-  match quote(grid.time_of(stay.entry), grid.time_of(stay.exit)) {
+  require grid.has(stay)
+  claim if succeeds { was_quoted(grid, stay, result) }
+  claim every call_billing(entry, exit) returned answer {
+    grid.is_at(stay, entry, exit) and if succeeds { result.records(answer) }
+  }
+
+  claim fails == (call_billing returned :stop)
+
+  match call_billing(grid.time_of(stay.entry), grid.time_of(stay.exit), quote) {
     :fee(cents) => :fee(cents)
     :failed => :gap
     :stop => fail :stopped
+  }
+}
+
+// A claim can't name the calls of a closure, so they all go through here.
+fn call_billing(entry: Int, exit: Int, quote: fn(Int, Int) -> Answer) -> Answer {
+  quote(entry, exit)
+}
+
+// Says that billing was asked about this stay, by its times, and that the price is its answer.
+spec fn was_quoted(grid: Grid, stay: Stay, price: Price) -> Bool {
+  any call_billing(entry, exit) returned answer {
+    grid.is_at(stay, entry, exit) and price.records(answer)
+  }
+}
+
+// A fee has to be the one that was quoted, and a gap has to be a failure.
+pub spec fn Price.records(self, answer: Answer) -> Bool {
+  match self {
+    :fee(cents) => answer == :fee(cents)
+    :gap => answer == :failed
   }
 }
 
