@@ -25,6 +25,7 @@ pub fn worst_first(splits: Splits) -> List<List<Finding>> fails Problem {
 
   claim if succeeds { misses_none(splits, result) }
   claim if succeeds { is_worst_first(result) }
+  claim if fails { fails :saving_too_large and splits.quotes.has_negative_fee() }
 
   var findings = all_findings(splits)
   findings.sort_by(found => (-found.saving, found.stay.length()))
@@ -69,6 +70,8 @@ fn all_findings(splits: Splits) -> List<Finding> fails Problem {
     if succeeds and is_odd(splits, kind, stay) { lists(result, kind, stay) }
   }
 
+  claim if fails { fails :saving_too_large and splits.quotes.has_negative_fee() }
+
   var findings = List<Finding>()
   for entry in 0..splits.quotes.grid.last_point {
     invariant every found in findings { is_found(splits, found) }
@@ -95,6 +98,8 @@ fn finding(splits: Splits, kind: Kind, stay: Stay) -> Finding? fails Problem {
   claim if succeeds and result is some(found) {
     found.stay == stay and found.cause.kind == kind and is_found(splits, found)
   }
+
+  claim if fails { fails :saving_too_large and splits.quotes.has_negative_fee() }
 
   oddity = try find_oddity(splits, kind, stay)
   saving = Int.of(oddity.saving) else fail :saving_too_large

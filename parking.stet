@@ -18,6 +18,20 @@ pub data Settings {
   shortest_leg: Int = 0,  // A stay isn't split into legs that are shorter.
 }
 
+// Says that these settings ask for a stay to be probed. It's worded without Grid, so as to check
+// it.
+spec fn Settings.includes(self, entry: Int, exit: Int) -> Bool {
+  @step >= 1
+    and @start <= entry < exit <= @end
+    and exit - entry <= @longest_stay
+    and (entry - @start) % @step == 0
+    and (exit - @start) % @step == 0
+}
+
+spec fn Settings.is_valid(self) -> Bool {
+  1 <= @step <= @longest_stay and @step <= @end - @start <= Int.max_value() and @shortest_leg >= 0
+}
+
 // A stay on the grid, with the fee that was quoted for it.
 pub data QuotedStay { entry: Int, exit: Int, fee: Int }
 
@@ -38,7 +52,57 @@ pub type Report { splits: Splits, findings: List<List<Finding>> }
 
 // Calls `quote` once with the entry and exit time of each stay on the grid.
 export fn probe(settings: Settings, quote: fn(Int, Int) -> Answer) -> Report fails Problem {
+  // The report is about the stays that the caller chose, and has the caller's shortest leg.
+  claim every entry: Int, exit: Int {
+    if succeeds {
+      (result.price(entry, exit) is not none) == settings.includes(entry, exit)
+    }
+  }
+
+  claim every entry: Int, exit: Int {
+    if succeeds and settings.includes(entry, exit) {
+      result.is_long_enough(entry, exit) == (exit - entry >= settings.shortest_leg)
+    }
+  }
+
+  // Billing is asked about those stays and no others, once each, until it says to stop.
+  claim before quotes.call_billing(entry, exit) { settings.includes(entry, exit) }
+  claim before quotes.call_billing(entry, exit) { quotes.call_billing(entry, exit) never called }
+  claim before quotes.call_billing { quotes.call_billing never returned :stop }
+
+  // Each price is billing's answer about that stay.
+  claim every entry: Int, exit: Int {
+    if succeeds and result.price(entry, exit) is some(price) {
+      any quotes.call_billing(from, to) returned answer {
+        from == entry and to == exit and price.records(answer)
+      }
+    }
+  }
+
+  // The harm would be a failed quote that passes for free parking, or for any other fee.
+  claim if succeeds {
+    every quotes.call_billing(entry, exit) returned answer {
+      if answer is :failed { result.price(entry, exit) == :gap }
+    }
+  }
+
+  // It takes bad settings, a stop or a negative fee to make a probe fail.
+  claim if succeeds {
+    settings.is_valid() and quotes.call_billing never returned :stop
+  }
+
+  claim if settings.is_valid() and quotes.call_billing never returned :stop {
+    succeeds
+      or fails :saving_too_large and any quotes.call_billing returned :fee(cents) { cents < 0 }
+  }
+
   probed = Grid(settings.start, settings.end, settings.step, settings.longest_stay)
+  prove every entry: Int, exit: Int {
+    (probed.stay_at(entry, exit) is not none) == settings.includes(entry, exit)
+  } by {
+    grid_fits_settings(probed, settings, entry, exit)
+  }
+
   if settings.shortest_leg < 0 { fail :negative_leg }
   shortest_leg = max(1, settings.shortest_leg.ceil_div(probed.step))
   splits = Splits(Quotes.collect(probed, quote), shortest_leg)
@@ -146,6 +210,10 @@ spec fn Report.is_parked(self, legs: [QuotedStay], entry: Int) -> Bool {
     and every leg in legs { @is_quoted(leg) }
 }
 
+spec fn Report.is_long_enough(self, entry: Int, exit: Int) -> Bool {
+  exit - entry >= @splits.shortest_leg * @splits.quotes.grid.step
+}
+
 spec fn Report.is_quoted(self, stay: QuotedStay) -> Bool {
   @splits.quotes.grid.stay_at(stay.entry, stay.exit) is some(probed)
     and @splits.quotes.price(probed) == :fee(stay.fee)
@@ -182,5 +250,22 @@ fn in_seconds(band: Band, probed: Grid) -> Band {
     exits: band.exits.map(point => probed.time_of(point)),
     lengths: band.lengths.map(steps => steps * probed.step),
     price: band.price,
+  }
+}
+
+proof fn grid_fits_settings(probed: Grid, settings: Settings, entry: Int, exit: Int) {
+  require probed.start == settings.start and probed.step == settings.step
+  require probed.last_point == (settings.end - settings.start) / settings.step
+  require probed.longest_stay
+    == min(settings.longest_stay, settings.end - settings.start) / settings.step
+  claim (any stay: Stay { probed.is_at(stay, entry, exit) }) == settings.includes(entry, exit)
+
+  if settings.includes(entry, exit) {
+    stay = Stay {
+      entry: (entry - probed.start) / probed.step,
+      exit: (exit - probed.start) / probed.step,
+    }
+
+    prove probed.is_at(stay, entry, exit)
   }
 }

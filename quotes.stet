@@ -136,4 +136,8 @@ pub spec fn Quotes.issued(self, ticket: Ticket) -> Bool {
   @grid.has(ticket.stay) and @price(ticket.stay) == :fee(ticket.fee)
 }
 
+pub spec fn Quotes.has_negative_fee(self) -> Bool {
+  any ticket: Ticket { @issued(ticket) and ticket.fee < 0 }
+}
+
 pub spec fn total_fee(tickets: [Ticket]) -> Int { tickets.sum(ticket => ticket.fee) }
