@@ -16,6 +16,8 @@ pub spec fn Band.covers(self, stay: Stay) -> Bool {
     and @lengths.first <= stay.exit - stay.entry <= @lengths.last
 }
 
+spec fn Band.first_stay(self) -> Stay { Stay { entry: @entries.first, exit: @exits.first } }
+
 // Some stays in a row, which have the same entry and the same price.
 data Run { entry: Int, exits: Range, price: Price } where 0 <= entry < exits.first <= exits.last
 
@@ -30,9 +32,10 @@ pub spec fn is_table_of(bands: [Band], quotes: Quotes) -> Bool {
   }
 }
 
+// Says that each band covers its first stay, and only covers probed stays that have its price.
 spec fn is_accurate(bands: [Band], quotes: Quotes) -> Bool {
   every band in bands {
-    every stay: Stay {
+    band.covers(band.first_stay()) and every stay: Stay {
       if band.covers(stay) { quotes.grid.has(stay) and quotes.price(stay) == band.price }
     }
   }
@@ -119,6 +122,7 @@ fn place(edit bands: List<Band>, quotes: Quotes, run: Run, above: Map<Int, Size>
 
 fn Run.band(self) -> Band {
   claim result.price == @price and every stay: Stay { result.covers(stay) == @covers(stay) }
+  claim result.covers(result.first_stay())
 
   Band {
     entries: Range { first: @entry, last: @entry },
@@ -131,6 +135,7 @@ fn Run.band(self) -> Band {
 // Returns the band that has this one's stays and the run's, if it would have no others.
 fn Band.extended_by(self, run: Run) -> Band? {
   claim if result is some(band) { band.price == @price == run.price }
+  claim if @covers(@first_stay()) and result is some(band) { band.covers(band.first_stay()) }
   claim every stay: Stay {
     if result is some(band) {
       band.covers(stay) == (@covers(stay) or run.covers(stay))

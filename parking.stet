@@ -133,7 +133,26 @@ export fn Report.bands(self) -> List<Band> {
     }
   }
 
-  price_table(@splits.quotes).map(band => in_seconds(band, @splits.quotes.grid))
+  // No band covers any other stay on the grid's points, even one that's too long or past the end.
+  claim every stay: Stay {
+    if not @splits.quotes.grid.has(stay) {
+      every band in result { not holds(band, @splits.quotes.grid, stay) }
+    }
+  }
+
+  // A band's first entry and first exit make a stay with its price. Go shows that one's error.
+  claim every band in result { @price(band.entries.first, band.exits.first) == band.price }
+
+  in_points = price_table(@splits.quotes)
+  converted = in_points.map(band => in_seconds(band, @splits.quotes.grid))
+
+  // Without this step, the proof that a stay is in one band takes a long search.
+  prove every stay: Stay {
+    converted.count(band => holds(band, @splits.quotes.grid, stay))
+      == in_points.count(band => band.covers(stay))
+  }
+
+  converted
 }
 
 // Returns the cheapest way to cover a stay, which is one leg unless reentering costs less. Returns
@@ -243,6 +262,8 @@ spec fn holds(band: Band, probed: Grid, stay: Stay) -> Bool {
 
 fn in_seconds(band: Band, probed: Grid) -> Band {
   claim result.price == band.price
+  claim result.entries.first == probed.start + band.entries.first * probed.step
+  claim result.exits.first == probed.start + band.exits.first * probed.step
   claim every stay: Stay { holds(result, probed, stay) == band.covers(stay) }
 
   Band {
