@@ -159,9 +159,7 @@ export fn Report.bands(self) -> List<Band> {
 // none unless a stay with exactly these times was probed.
 export fn Report.cheapest_split(self, entry: Int, exit: Int) -> Split? {
   claim (result is none) == (@price(entry, exit) is none)
-  claim if result is some(:legs(legs)) {
-    @is_parked(legs, entry) and legs[legs.size - 1].exit == exit
-  }
+  claim if result is some(:legs(legs)) { @is_split(legs, entry, exit) }
 
   claim every stay: Stay, other: [Ticket] {
     if @splits.quotes.grid.is_at(stay, entry, exit) and @splits.is_split(other, stay) {
@@ -178,7 +176,9 @@ export fn Report.cheapest_split(self, entry: Int, exit: Int) -> Split? {
 export fn Report.groups(self) -> List<Group> {
   claim result.size == @findings.size
   claim every i, group in result {
-    group.count == @findings[i].size and @shows(group.worst, @findings[i][0])
+    group.count == @findings[i].size
+      and group.kind == @findings[i][0].cause.kind
+      and @shows(group.worst, @findings[i][0])
   }
 
   @findings.map(group => {
@@ -215,10 +215,24 @@ fn Report.demonstrate(self, found: Finding) -> Oddity {
 spec fn Report.shows(self, oddity: Oddity, found: Finding) -> Bool {
   @splits.quotes.grid.is_at(found.stay, oddity.stay.entry, oddity.stay.exit)
     and @is_quoted(oddity.stay)
-    and @is_parked(oddity.instead, oddity.stay.entry)
-    and oddity.instead[oddity.instead.size - 1].exit >= oddity.stay.exit
+    and @is_way_to(found.cause.kind, oddity.stay, oddity.instead)
     and 0 < oddity.saving == found.saving
     and oddity.saving == oddity.stay.fee - oddity.instead.sum(leg => leg.fee)
+}
+
+// Says that a driver who pays for `legs` in place of `stay` has done just what `kind` says.
+spec fn Report.is_way_to(self, kind: Kind, stay: QuotedStay, legs: [QuotedStay]) -> Bool {
+  match kind {
+    :leave_later => legs.size == 1 and @is_parked(legs, stay.entry) and legs[0].exit > stay.exit
+    :reenter => legs.size >= 2 and @is_split(legs, stay.entry, stay.exit)
+  }
+}
+
+// A stay that's left whole may be shorter than the shortest leg.
+spec fn Report.is_split(self, legs: [QuotedStay], entry: Int, exit: Int) -> Bool {
+  @is_parked(legs, entry)
+    and legs[legs.size - 1].exit == exit
+    and (legs.size == 1 or every leg in legs { @is_long_enough(leg.entry, leg.exit) })
 }
 
 // Says that the legs were quoted at these fees, and keep a car parked from `entry` without a break.
@@ -241,6 +255,8 @@ spec fn Report.is_quoted(self, stay: QuotedStay) -> Bool {
 fn Report.with_times(self, ticket: Ticket) -> QuotedStay {
   claim result.fee == ticket.fee
   claim @splits.quotes.grid.stay_at(result.entry, result.exit) == ticket.stay
+  claim @is_long_enough(result.entry, result.exit)
+    == (ticket.stay.exit - ticket.stay.entry >= @splits.shortest_leg)
   require @splits.quotes.grid.has(ticket.stay)
 
   probed = @splits.quotes.grid
