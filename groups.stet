@@ -114,6 +114,7 @@ pub spec fn is_found(splits: Splits, found: Finding) -> Bool {
   splits.quotes.grid.has(found.stay)
     and find_oddity(splits, found.cause.kind, found.stay) is some(oddity)
     and oddity.saving == found.saving
+    and has_bargain(oddity.instead, found.cause.bargain)
 }
 
 pub spec fn misses_none(splits: Splits, groups: [List<Finding>]) -> Bool {
@@ -142,13 +143,45 @@ spec fn is_descending(findings: [Finding]) -> Bool {
 // Returns the first of the tickets that cost least for each step of their time.
 fn bargain(tickets: [Ticket]) -> Ticket {
   require not tickets.is_empty()
+  proved require every ticket in tickets { ticket.stay.entry < ticket.stay.exit }
+  claim has_bargain(tickets, result.fee)
 
-  var best = tickets[0]
-  for ticket in tickets[1..] {
-    if i128(ticket.fee) * best.stay.length() < i128(best.fee) * ticket.stay.length() {
-      best = ticket
+  var best = 0
+  for next in 1..tickets.size {
+    invariant best < next and is_first_best(tickets[..next], best)
+
+    if has_lower_rate(tickets[next], tickets[best]) {
+      prove every i in 0..next { is_better(tickets[next], tickets[i]) } by {
+        rates_are_ordered(tickets[next], tickets[best], tickets[i])
+      }
+
+      best = next
     }
   }
 
-  best
+  tickets[best]
+}
+
+fn has_lower_rate(ticket: Ticket, other: Ticket) -> Bool {
+  i128(ticket.fee) * other.stay.length() < i128(other.fee) * ticket.stay.length()
+}
+
+pub spec fn has_bargain(tickets: [Ticket], fee: Int) -> Bool {
+  any at, ticket in tickets { ticket.fee == fee and is_first_best(tickets, at) }
+}
+
+pub spec fn is_first_best(tickets: [Ticket], at: Int) -> Bool {
+  0 <= at < tickets.size and every i, other in tickets {
+    if i < at { is_better(tickets[at], other) } else { not is_better(other, tickets[at]) }
+  }
+}
+
+// Says that `a` costs less for each step than `b` does.
+spec fn is_better(a: Ticket, b: Ticket) -> Bool {
+  a.fee * (b.stay.exit - b.stay.entry) < b.fee * (a.stay.exit - a.stay.entry)
+}
+
+proof fn rates_are_ordered(a: Ticket, b: Ticket, c: Ticket) {
+  require a.stay.entry < a.stay.exit and b.stay.entry < b.stay.exit and c.stay.entry < c.stay.exit
+  claim if is_better(a, b) and not is_better(c, b) { is_better(a, c) }
 }

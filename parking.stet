@@ -3,7 +3,9 @@
 
 import ./bands { Band, price_table }
 import ./grid { Grid, Stay }
-import ./groups { Finding, is_found, is_worst_first, misses_none, worst_first }
+import ./groups {
+  Finding, has_bargain, is_first_best, is_found, is_worst_first, misses_none, worst_first,
+}
 import ./oddities { Kind, find_oddity }
 import ./problems { Problem }
 import ./quotes { Answer, Price, Quotes, Ticket, total_fee }
@@ -178,6 +180,7 @@ export fn Report.groups(self) -> List<Group> {
   claim every i, group in result {
     group.count == @findings[i].size
       and group.kind == @findings[i][0].cause.kind
+      and group.bargain == @findings[i][0].cause.bargain
       and @shows(group.worst, @findings[i][0])
   }
 
@@ -205,17 +208,16 @@ fn Report.demonstrate(self, found: Finding) -> Oddity {
   claim @shows(result, found)
 
   oddity = find_oddity(@splits, found.cause.kind, found.stay) else panic("it was found before")
-  Oddity {
-    stay: @with_times(oddity.ticket),
-    instead: oddity.instead.map(ticket => @with_times(ticket)),
-    saving: found.saving,
-  }
+  instead = oddity.instead.map(ticket => @with_times(ticket))
+  proof bargain_in_seconds(oddity.instead, instead, @splits.quotes.grid.step, found.cause.bargain)
+  Oddity { stay: @with_times(oddity.ticket), instead, saving: found.saving }
 }
 
 spec fn Report.shows(self, oddity: Oddity, found: Finding) -> Bool {
   @splits.quotes.grid.is_at(found.stay, oddity.stay.entry, oddity.stay.exit)
     and @is_quoted(oddity.stay)
     and @is_way_to(found.cause.kind, oddity.stay, oddity.instead)
+    and is_bargain(found.cause.bargain, oddity.instead)
     and 0 < oddity.saving == found.saving
     and oddity.saving == oddity.stay.fee - oddity.instead.sum(leg => leg.fee)
 }
@@ -225,6 +227,15 @@ spec fn Report.is_way_to(self, kind: Kind, stay: QuotedStay, legs: [QuotedStay])
   match kind {
     :leave_later => legs.size == 1 and @is_parked(legs, stay.entry) and legs[0].exit > stay.exit
     :reenter => legs.size >= 2 and @is_split(legs, stay.entry, stay.exit)
+  }
+}
+
+// Says that this is the fee of a leg that costs least for its length.
+spec fn is_bargain(fee: Int, legs: [QuotedStay]) -> Bool {
+  any best in legs {
+    best.fee == fee and every leg in legs {
+      best.fee * (leg.exit - leg.entry) <= leg.fee * (best.exit - best.entry)
+    }
   }
 }
 
@@ -255,6 +266,7 @@ spec fn Report.is_quoted(self, stay: QuotedStay) -> Bool {
 fn Report.with_times(self, ticket: Ticket) -> QuotedStay {
   claim result.fee == ticket.fee
   claim @splits.quotes.grid.stay_at(result.entry, result.exit) == ticket.stay
+  claim is_scaled(result, ticket, @splits.quotes.grid.step)
   claim @is_long_enough(result.entry, result.exit)
     == (ticket.stay.exit - ticket.stay.entry >= @splits.shortest_leg)
   require @splits.quotes.grid.has(ticket.stay)
@@ -304,5 +316,23 @@ proof fn grid_fits_settings(probed: Grid, settings: Settings, entry: Int, exit: 
     }
 
     prove probed.is_at(stay, entry, exit)
+  }
+}
+
+spec fn is_scaled(leg: QuotedStay, ticket: Ticket, step: Int) -> Bool {
+  leg.fee == ticket.fee and leg.exit - leg.entry == (ticket.stay.exit - ticket.stay.entry) * step
+}
+
+proof fn bargain_in_seconds(tickets: [Ticket], legs: [QuotedStay], step: Int, fee: Int) {
+  require step >= 1 and legs.size == tickets.size and has_bargain(tickets, fee)
+  require every i, leg in legs { is_scaled(leg, tickets[i], step) }
+  claim is_bargain(fee, legs)
+
+  prove every at, best in legs {
+    if is_first_best(tickets, at) {
+      every leg in legs {
+        best.fee * (leg.exit - leg.entry) <= leg.fee * (best.exit - best.entry)
+      }
+    }
   }
 }
