@@ -24,7 +24,10 @@ pub fn worst_first(splits: Splits) -> List<List<Finding>> fails Problem {
   }
 
   claim if succeeds { misses_none(splits, result) }
-  claim if succeeds { is_worst_first(result) }
+  claim if succeeds {
+    is_worst_first(result) and is_by_cause(result) and repeats_none(result)
+  }
+
   claim if fails { fails :saving_too_large and splits.quotes.has_negative_fee() }
 
   var findings = all_findings(splits)
@@ -35,7 +38,11 @@ pub fn worst_first(splits: Splits) -> List<List<Finding>> fails Problem {
 // Keeps the order of the findings, both within each group and among the groups' first ones.
 fn gather(findings: [Finding]) -> List<List<Finding>> {
   proved require is_descending(findings)
-  claim is_worst_first(result)
+  claim is_worst_first(result) and is_by_cause(result)
+  claim every stay: Stay, kind: Kind {
+    result.sum(group => times_listed(group, kind, stay)) == times_listed(findings, kind, stay)
+  }
+
   claim every group in result {
     every found in group { findings.has(found) }
   }
@@ -49,6 +56,17 @@ fn gather(findings: [Finding]) -> List<List<Finding>> {
     invariant every group in groups {
       every earlier in group { findings[..at].has(earlier) }
     }
+
+    invariant every stay: Stay, kind: Kind {
+      groups.sum(group => times_listed(group, kind, stay))
+        == times_listed(findings[..at], kind, stay)
+    }
+
+    invariant every cause, index in index_of {
+      index < groups.size and groups[index][0].cause == cause
+    }
+
+    invariant every index, group in groups { index_of.get(group[0].cause) == index }
 
     if index_of.get(found.cause) is some(index) {
       groups[index].push(found)
@@ -70,6 +88,10 @@ fn all_findings(splits: Splits) -> List<Finding> fails Problem {
     if succeeds and is_odd(splits, kind, stay) { lists(result, kind, stay) }
   }
 
+  claim every stay: Stay, kind: Kind {
+    if succeeds { times_listed(result, kind, stay) <= 1 }
+  }
+
   claim if fails { fails :saving_too_large and splits.quotes.has_negative_fee() }
 
   var findings = List<Finding>()
@@ -82,6 +104,11 @@ fn all_findings(splits: Splits) -> List<Finding> fails Problem {
             and (stay.entry < entry or stay.entry == entry and stay.exit < exit) {
           lists(findings, kind, stay)
         }
+      }
+
+      invariant every stay: Stay, kind: Kind {
+        times_listed(findings, kind, stay)
+          <= if stay.entry < entry or stay.entry == entry and stay.exit < exit { 1 } else { 0 }
       }
 
       if finding(splits, :leave_later, Stay { entry, exit }) is some(found) { findings.push(found) }
@@ -127,6 +154,23 @@ pub spec fn misses_none(splits: Splits, groups: [List<Finding>]) -> Bool {
 
 spec fn lists(findings: [Finding], kind: Kind, stay: Stay) -> Bool {
   any found in findings { found.cause.kind == kind and found.stay == stay }
+}
+
+pub spec fn repeats_none(groups: [List<Finding>]) -> Bool {
+  every stay: Stay, kind: Kind { groups.sum(group => times_listed(group, kind, stay)) <= 1 }
+}
+
+spec fn times_listed(findings: [Finding], kind: Kind, stay: Stay) -> Int {
+  findings.count(found => found.cause.kind == kind and found.stay == stay)
+}
+
+// Says that two findings are in the same group just when they have the same cause.
+pub spec fn is_by_cause(groups: [List<Finding>]) -> Bool {
+  every i, group in groups {
+    group.size > 0
+      and (every found in group { found.cause == group[0].cause })
+      and every earlier in 0..i { groups[earlier][0].cause != group[0].cause }
+  }
 }
 
 pub spec fn is_worst_first(groups: [List<Finding>]) -> Bool {

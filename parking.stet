@@ -4,7 +4,8 @@
 import ./bands { Band, price_table }
 import ./grid { Grid, Stay }
 import ./groups {
-  Finding, has_bargain, is_first_best, is_found, is_worst_first, misses_none, worst_first,
+  Finding, has_bargain, is_by_cause, repeats_none, is_first_best, is_found, is_worst_first,
+  misses_none, worst_first,
 }
 import ./oddities { Kind, find_oddity }
 import ./problems { Problem }
@@ -47,7 +48,8 @@ pub data Oddity { stay: QuotedStay, instead: List<QuotedStay>, saving: Int }
 pub data Group { kind: Kind, bargain: Int, count: Int, worst: Oddity }
 
 pub type Report { splits: Splits, findings: List<List<Finding>> }
-  claim is_worst_first(@findings) and misses_none(@splits, @findings)
+  claim is_worst_first(@findings) and is_by_cause(@findings)
+  claim misses_none(@splits, @findings) and repeats_none(@findings)
   claim every group in @findings {
     every found in group { is_found(@splits, found) }
   }
@@ -184,6 +186,13 @@ export fn Report.groups(self) -> List<Group> {
       and @shows(group.worst, @findings[i][0])
   }
 
+  claim every i, group in result {
+    every earlier in result[..i] {
+      earlier.worst.saving >= group.worst.saving
+        and (earlier.kind != group.kind or earlier.bargain != group.bargain)
+    }
+  }
+
   @findings.map(group => {
     cause = group[0].cause
     Group {
@@ -199,6 +208,10 @@ export fn Report.groups(self) -> List<Group> {
 export fn Report.oddity(self, group: Int, rank: Int) -> Oddity {
   require 0 <= group < @findings.size and 0 <= rank < @findings[group].size
   claim @shows(result, @findings[group][rank])
+
+  // It has the kind and the bargain that its group shows.
+  claim @is_way_to(@groups()[group].kind, result.stay, result.instead)
+  claim is_bargain(@groups()[group].bargain, result.instead)
 
   @demonstrate(@findings[group][rank])
 }
