@@ -1,7 +1,7 @@
 // Gathers the oddities of every stay into groups, and puts the worst first.
 
 import ./grid { Stay }
-import ./oddities { Kind, find_oddity }
+import ./oddities { Kind, find_oddity, is_odd }
 import ./problems { Problem }
 import ./quotes { Ticket }
 import ./splits { Splits }
@@ -131,10 +131,6 @@ fn finding(splits: Splits, kind: Kind, stay: Stay) -> Finding? fails Problem {
   oddity = try find_oddity(splits, kind, stay)
   saving = Int.of(oddity.saving) else fail :saving_too_large
   Finding { cause: Cause { kind, bargain: bargain(oddity.instead).fee }, stay, saving }
-}
-
-spec fn is_odd(splits: Splits, kind: Kind, stay: Stay) -> Bool {
-  splits.quotes.grid.has(stay) and find_oddity(splits, kind, stay) is not none
 }
 
 pub spec fn is_found(splits: Splits, found: Finding) -> Bool {

@@ -13,6 +13,7 @@ pub data Oddity { ticket: Ticket, instead: List<Ticket>, saving: i128 }
 pub fn find_oddity(splits: Splits, kind: Kind, stay: Stay) -> Oddity? {
   require splits.quotes.grid.has(stay)
 
+  claim (result is not none) == is_odd(splits, kind, stay)
   claim if result is some(found) { found.ticket.stay == stay and is_real(splits, kind, found) }
   claim every other: [Ticket] {
     if splits.quotes.price(stay) is :fee(fee)
@@ -40,13 +41,20 @@ pub fn find_oddity(splits: Splits, kind: Kind, stay: Stay) -> Oddity? {
   if saving > 0 { Oddity { ticket, instead, saving } } else { none }
 }
 
+// Says that the stay was quoted, and that some way of this kind costs less.
+pub spec fn is_odd(splits: Splits, kind: Kind, stay: Stay) -> Bool {
+  splits.quotes.grid.has(stay) and splits.quotes.price(stay) is :fee(fee) and any other: [Ticket] {
+    is_alternative(splits, kind, stay, other) and total_fee(other) < fee
+  }
+}
+
 pub spec fn is_real(splits: Splits, kind: Kind, oddity: Oddity) -> Bool {
   splits.quotes.issued(oddity.ticket)
     and is_alternative(splits, kind, oddity.ticket.stay, oddity.instead)
     and 0 < oddity.saving == oddity.ticket.fee - total_fee(oddity.instead)
 }
 
-spec fn is_alternative(splits: Splits, kind: Kind, stay: Stay, tickets: [Ticket]) -> Bool {
+pub spec fn is_alternative(splits: Splits, kind: Kind, stay: Stay, tickets: [Ticket]) -> Bool {
   match kind {
     :leave_later => tickets.size == 1 and is_later(splits.quotes, stay, tickets[0])
     :reenter => splits.is_split(tickets, stay)

@@ -1,13 +1,15 @@
 // Questions a garage's fee function, to rebuild its price table and find its oddities.
 // Here times are Unix seconds, lengths are seconds and money is cents.
 
+part proofs/parking
+
 import ./bands { Band, price_table }
 import ./grid { Grid, Stay }
 import ./groups {
-  Finding, has_bargain, is_by_cause, repeats_none, is_first_best, is_found, is_worst_first,
-  misses_none, worst_first,
+  Finding, has_bargain, is_by_cause, is_first_best, is_found, is_worst_first, misses_none,
+  repeats_none, worst_first,
 }
-import ./oddities { Kind, find_oddity }
+import ./oddities { Kind, find_oddity, is_alternative, is_odd }
 import ./problems { Problem }
 import ./quotes { Answer, Price, Quotes, Ticket, total_fee }
 import ./splits { Splits }
@@ -21,8 +23,7 @@ pub data Settings {
   shortest_leg: Int = 0,  // A stay isn't split into legs that are shorter.
 }
 
-// Says that these settings ask for a stay to be probed. It's worded without Grid, so as to check
-// it.
+// Says that these settings ask for a stay to be probed. It checks Grid, so it mustn't use it.
 spec fn Settings.includes(self, entry: Int, exit: Int) -> Bool {
   @step >= 1
     and @start <= entry < exit <= @end
@@ -216,6 +217,46 @@ export fn Report.oddity(self, group: Int, rank: Int) -> Oddity {
   @demonstrate(@findings[group][rank])
 }
 
+// The harm would be a driver who finds a cheaper split than the report's.
+pub proof fn no_split_is_cheaper(report: Report, entry: Int, exit: Int, other: [QuotedStay]) {
+  require report.price(entry, exit) is not none and report.is_split(other, entry, exit)
+  claim report.cheapest_split(entry, exit) is some(:legs(legs))
+    and legs.sum(leg => leg.fee) <= other.sum(leg => leg.fee)
+
+  if report.splits.quotes.grid.stay_at(entry, exit) is some(stay) {
+    split_in_points(report, stay, entry, exit, other)
+  }
+}
+
+// The harm would be a driver who finds a saving that isn't in the report, or a larger one.
+pub proof fn no_saving_is_missed(
+  report: Report,
+  kind: Kind,
+  stay: QuotedStay,
+  other: [QuotedStay],
+) {
+  require report.is_quoted(stay) and report.is_way_to(kind, stay, other)
+  require other.sum(leg => leg.fee) < stay.fee
+  claim any group in report.findings {
+    any found in group {
+      found.cause.kind == kind
+        and report.splits.quotes.grid.is_at(found.stay, stay.entry, stay.exit)
+        and found.saving >= stay.fee - other.sum(leg => leg.fee)
+    }
+  }
+
+  if report.splits.quotes.grid.stay_at(stay.entry, stay.exit) is some(probed) {
+    tickets = report.in_points(other)
+    legs_in_points(report, other)
+    if kind is :reenter {
+      split_in_points(report, probed, stay.entry, stay.exit, other)
+    }
+
+    prove is_alternative(report.splits, kind, probed, tickets)
+    prove is_odd(report.splits, kind, probed)
+  }
+}
+
 fn Report.demonstrate(self, found: Finding) -> Oddity {
   proved require is_found(@splits, found)
   claim @shows(result, found)
@@ -312,40 +353,5 @@ fn in_seconds(band: Band, probed: Grid) -> Band {
     exits: band.exits.map(point => probed.time_of(point)),
     lengths: band.lengths.map(steps => steps * probed.step),
     price: band.price,
-  }
-}
-
-proof fn grid_fits_settings(probed: Grid, settings: Settings, entry: Int, exit: Int) {
-  require probed.start == settings.start and probed.step == settings.step
-  require probed.last_point == (settings.end - settings.start) / settings.step
-  require probed.longest_stay
-    == min(settings.longest_stay, settings.end - settings.start) / settings.step
-  claim (any stay: Stay { probed.is_at(stay, entry, exit) }) == settings.includes(entry, exit)
-
-  if settings.includes(entry, exit) {
-    stay = Stay {
-      entry: (entry - probed.start) / probed.step,
-      exit: (exit - probed.start) / probed.step,
-    }
-
-    prove probed.is_at(stay, entry, exit)
-  }
-}
-
-spec fn is_scaled(leg: QuotedStay, ticket: Ticket, step: Int) -> Bool {
-  leg.fee == ticket.fee and leg.exit - leg.entry == (ticket.stay.exit - ticket.stay.entry) * step
-}
-
-proof fn bargain_in_seconds(tickets: [Ticket], legs: [QuotedStay], step: Int, fee: Int) {
-  require step >= 1 and legs.size == tickets.size and has_bargain(tickets, fee)
-  require every i, leg in legs { is_scaled(leg, tickets[i], step) }
-  claim is_bargain(fee, legs)
-
-  prove every at, best in legs {
-    if is_first_best(tickets, at) {
-      every leg in legs {
-        best.fee * (leg.exit - leg.entry) <= leg.fee * (best.exit - best.entry)
-      }
-    }
   }
 }
