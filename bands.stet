@@ -1,6 +1,6 @@
 // Merges neighboring stays that have the same price into bands.
 
-import ./grid { Stay }
+import ./grid { Grid, Stay }
 import ./quotes { Price, Quotes }
 
 // Both ends are included.
@@ -18,6 +18,12 @@ pub spec fn Band.covers(self, stay: Stay) -> Bool {
 
 spec fn Band.first_stay(self) -> Stay { Stay { entry: @entries.first, exit: @exits.first } }
 
+spec fn Band.is_within(self, grid: Grid) -> Bool {
+  0 <= @entries.first <= @entries.last <= grid.last_point
+    and 0 <= @exits.first <= @exits.last <= grid.last_point
+    and 0 <= @lengths.first <= @lengths.last <= grid.last_point
+}
+
 // Some stays in a row, which have the same entry and the same price.
 data Run { entry: Int, exits: Range, price: Price } where 0 <= entry < exits.first <= exits.last
 
@@ -32,10 +38,11 @@ pub spec fn is_table_of(bands: [Band], quotes: Quotes) -> Bool {
   }
 }
 
-// Says that each band covers its first stay, and only covers probed stays that have its price.
+// Says that each band lies on the grid, covers its first stay, and only covers probed stays that
+// have its price.
 spec fn is_accurate(bands: [Band], quotes: Quotes) -> Bool {
   every band in bands {
-    band.covers(band.first_stay()) and every stay: Stay {
+    band.is_within(quotes.grid) and band.covers(band.first_stay()) and every stay: Stay {
       if band.covers(stay) { quotes.grid.has(stay) and quotes.price(stay) == band.price }
     }
   }
@@ -46,6 +53,7 @@ spec fn band_count(bands: [Band], stay: Stay) -> Int { bands.count(band => band.
 // Returns the bands in order of their first entry, and then of their first exit.
 pub fn price_table(quotes: Quotes) -> List<Band> {
   claim is_table_of(result, quotes)
+  claim never panics
 
   // These have the band of each run in the previous row and in this one, by the run's first exit.
   var above = Map<Int, Size>(), here = Map<Int, Size>()
@@ -102,7 +110,11 @@ spec fn is_accurate_run(run: Run, quotes: Quotes) -> Bool {
 // band's index.
 fn place(edit bands: List<Band>, quotes: Quotes, run: Run, above: Map<Int, Size>) -> Size {
   proved require is_accurate(bands, quotes) and is_accurate_run(run, quotes)
+  proved require run.exits.last <= quotes.grid.last_point
+  proved require every _, index in above { index < bands.size }
   claim is_accurate(bands, quotes)
+  claim result < bands.size and bands.size >= (old bands).size
+  claim never panics
   claim every stay: Stay {
     band_count(bands, stay) == band_count(old bands, stay) + if run.covers(stay) { 1 } else { 0 }
   }

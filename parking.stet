@@ -57,6 +57,8 @@ pub type Report { splits: Splits, findings: List<List<Finding>> }
 
 // Calls `quote` once with the entry and exit time of each stay on the grid.
 export fn probe(settings: Settings, quote: fn(Int, Int) -> Answer) -> Report fails Problem {
+  claim never panics
+
   // The report is about the stays that the caller chose, and has the caller's shortest leg.
   claim every entry: Int, exit: Int {
     if succeeds {
@@ -117,6 +119,7 @@ export fn probe(settings: Settings, quote: fn(Int, Int) -> Answer) -> Report fai
 
 // Returns none unless a stay with exactly these times was probed.
 export fn Report.price(self, entry: Int, exit: Int) -> Price? {
+  claim never panics
   claim if result is not none {
     any stay: Stay { @splits.quotes.grid.is_at(stay, entry, exit) }
   }
@@ -130,6 +133,7 @@ export fn Report.price(self, entry: Int, exit: Int) -> Price? {
 
 // Returns the price table. Its ranges are in seconds, and hold only for times on the grid.
 export fn Report.bands(self) -> List<Band> {
+  claim never panics
   claim every stay: Stay {
     if @splits.quotes.grid.has(stay) {
       result.count(band => holds(band, @splits.quotes.grid, stay)) == 1 and every band in result {
@@ -163,6 +167,7 @@ export fn Report.bands(self) -> List<Band> {
 // Returns the cheapest way to cover a stay, which is one leg unless reentering costs less. Returns
 // none unless a stay with exactly these times was probed.
 export fn Report.cheapest_split(self, entry: Int, exit: Int) -> Split? {
+  claim never panics
   claim (result is none) == (@price(entry, exit) is none)
   claim if result is some(:legs(legs)) { @is_split(legs, entry, exit) }
 
@@ -179,6 +184,7 @@ export fn Report.cheapest_split(self, entry: Int, exit: Int) -> Split? {
 
 // Returns the groups of oddities, worst first.
 export fn Report.groups(self) -> List<Group> {
+  claim never panics
   claim result.size == @findings.size
   claim every i, group in result {
     group.count == @findings[i].size
@@ -208,6 +214,7 @@ export fn Report.groups(self) -> List<Group> {
 // Returns one of a group's oddities. Both numbers count from 0, which is the worst.
 export fn Report.oddity(self, group: Int, rank: Int) -> Oddity {
   require 0 <= group < @findings.size and 0 <= rank < @findings[group].size
+  claim never panics
   claim @shows(result, @findings[group][rank])
 
   // It has the kind and the bargain that its group shows.

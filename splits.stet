@@ -37,6 +37,8 @@ fn ways_to(quotes: Quotes, shortest_leg: Int, exit: Int) -> List<Way?> {
       is_best(quotes, shortest_leg, Stay { entry: exit - length, exit }, ways, ways[length])
     }
 
+    invariant every length, way in ways { is_bounded(way, length) }
+
     ways.push(best_way(quotes, shortest_leg, Stay { entry: exit - done - 1, exit }, ways))
   }
 
@@ -47,7 +49,9 @@ fn ways_to(quotes: Quotes, shortest_leg: Int, exit: Int) -> List<Way?> {
 // the one with fewer legs wins, so a stay is only split if that saves something.
 fn best_way(quotes: Quotes, shortest_leg: Int, stay: Stay, ways: [Way?]) -> Way? {
   require shortest_leg >= 1 and quotes.grid.has(stay) and ways.size == stay.exit - stay.entry
-  claim is_best(quotes, shortest_leg, stay, ways, result)
+  proved require every length, way in ways { is_bounded(way, length) }
+  claim is_best(quotes, shortest_leg, stay, ways, result) and is_bounded(result, ways.size)
+  claim never panics
 
   var best: Way? = none
   for first_leg in shortest_leg..ways.size + 1 {
@@ -123,6 +127,14 @@ spec fn Splits.is_chain(self, legs: [Ticket], stay: Stay) -> Bool {
     and every leg in legs {
       @quotes.issued(leg) and leg.stay.exit - leg.stay.entry >= @shortest_leg
     }
+}
+
+// This is why a way's sums can't overflow.
+spec fn is_bounded(best: Way?, length: Int) -> Bool {
+  if best is some(way) {
+    0 <= way.leg_count <= length
+      and length * Int.min_value() <= way.total <= length * Int.max_value()
+  }
 }
 
 spec fn is_solved(quotes: Quotes, shortest_leg: Int, exit: Int, ways: [Way?]) -> Bool {
