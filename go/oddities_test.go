@@ -1,9 +1,12 @@
 package parking_test
 
 import (
+	"cmp"
 	"errors"
+	"fmt"
 	"math"
 	"reflect"
+	"slices"
 	"sync"
 	"testing"
 	"time"
@@ -61,10 +64,13 @@ func replay(t *testing.T, fee parking.FeeFunc, kind parking.Kind, oddity parking
 }
 
 // countOdd counts, for each kind, the stays that have something cheaper, by trying everything.
-func countOdd(fee parking.FeeFunc, lastHour int) (counts [2]int) {
+func countOdd(fee parking.FeeFunc, lastHour int, shortestLeg time.Duration) (counts [2]int) {
 	var canCover func(entry, exit time.Time, under parking.Cents) bool
 	canCover = func(entry, exit time.Time, under parking.Cents) bool {
 		for middle := entry.Add(time.Hour); !middle.After(exit); middle = middle.Add(time.Hour) {
+			if middle.Sub(entry) < shortestLeg {
+				continue
+			}
 			if leg, err := fee(entry, middle); err == nil && canCover(middle, exit, under-leg) {
 				return true
 			}
@@ -89,30 +95,64 @@ func countOdd(fee parking.FeeFunc, lastHour int) (counts [2]int) {
 	return counts
 }
 
+// bargain returns the fee of the first leg that costs least for its length.
+func bargain(legs []parking.Stay) parking.Cents {
+	rate := func(leg parking.Stay) float64 { return float64(leg.Fee) / leg.Exit.Sub(leg.Entry).Hours() }
+	return slices.MinFunc(legs, func(a, b parking.Stay) int { return cmp.Compare(rate(a), rate(b)) }).Fee
+}
+
 func TestEveryOddityIsRealAndNoneIsMissed(t *testing.T) {
-	for seed := range uint64(50) {
-		fee := randomGarage(seed)
-		var counts [2]int
-		worst := parking.Cents(math.MaxInt64)
-		for _, group := range groups(t, probe(t, hours(0, 9), fee)) {
-			replay(t, fee, group.Kind, group.Worst)
-			if group.Worst.Saving > worst {
-				t.Errorf("seed %d: the groups are out of order", seed)
-			}
-			worst = group.Worst.Saving
-			previous := worst
-			for oddity, err := range group.Oddities() {
-				if err != nil || oddity.Saving > previous {
-					t.Fatalf("seed %d: %+v, %v", seed, oddity, err)
+	for _, shortestLeg := range []time.Duration{0, time.Hour + time.Second, 3 * time.Hour} {
+		for _, longestStay := range []time.Duration{0, 6*time.Hour + 59*time.Minute} {
+			t.Run(fmt.Sprint("legs from ", shortestLeg, ", stays to ", longestStay), func(t *testing.T) {
+				grid := hours(0, 9)
+				grid.ShortestLeg, grid.LongestStay = shortestLeg, longestStay
+				for seed := range uint64(50) {
+					checkOddities(t, grid, seed)
 				}
-				replay(t, fee, group.Kind, oddity)
-				previous = oddity.Saving
-				counts[group.Kind]++
+			})
+		}
+	}
+}
+
+func checkOddities(t *testing.T, grid parking.Grid, seed uint64) {
+	garage := randomGarage(seed)
+	// For the checks, a stay that's too long to be probed has no fee.
+	fee := func(entry, exit time.Time) (parking.Cents, error) {
+		if grid.LongestStay != 0 && exit.Sub(entry) > grid.LongestStay {
+			return 0, parking.ErrNotProbed
+		}
+		return garage(entry, exit)
+	}
+
+	var counts [2]int
+	worst := parking.Cents(math.MaxInt64)
+	for _, group := range groups(t, probe(t, grid, garage)) {
+		replay(t, fee, group.Kind, group.Worst)
+		if group.Worst.Saving > worst {
+			t.Errorf("seed %d: the groups are out of order", seed)
+		}
+		worst = group.Worst.Saving
+		previous := worst
+		for oddity, err := range group.Oddities() {
+			if err != nil || oddity.Saving > previous {
+				t.Fatalf("seed %d: %+v, %v", seed, oddity, err)
 			}
+			replay(t, fee, group.Kind, oddity)
+			if bargain(oddity.Instead) != group.Bargain {
+				t.Errorf("seed %d: the bargain of %+v isn't %v", seed, oddity, group.Bargain)
+			}
+			for _, leg := range oddity.Instead {
+				if group.Kind == parking.Reenter && leg.Exit.Sub(leg.Entry) < grid.ShortestLeg {
+					t.Errorf("seed %d: a leg is too short in %+v", seed, oddity)
+				}
+			}
+			previous = oddity.Saving
+			counts[group.Kind]++
 		}
-		if want := countOdd(fee, 9); counts != want {
-			t.Errorf("seed %d: found %v, want %v", seed, counts, want)
-		}
+	}
+	if want := countOdd(fee, grid.End.Hour(), grid.ShortestLeg); counts != want {
+		t.Errorf("seed %d: found %v, want %v", seed, counts, want)
 	}
 }
 
