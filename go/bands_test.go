@@ -2,6 +2,7 @@ package parking_test
 
 import (
 	"errors"
+	"fmt"
 	"math/rand/v2"
 	"testing"
 	"time"
@@ -28,6 +29,15 @@ func eachStay(lastHour int, visit func(entry, exit time.Time)) {
 	}
 }
 
+func table(t *testing.T, report *parking.Report) []parking.Band {
+	t.Helper()
+	bands, err := report.Table()
+	if err != nil {
+		t.Fatal(err)
+	}
+	return bands
+}
+
 func covers(band parking.Band, entry, exit time.Time) bool {
 	return !entry.Before(band.FirstEntry) && !entry.After(band.LastEntry) &&
 		!exit.Before(band.FirstExit) && !exit.After(band.LastExit) &&
@@ -37,14 +47,11 @@ func covers(band parking.Band, entry, exit time.Time) bool {
 func TestTableReproducesEveryQuote(t *testing.T) {
 	for seed := range uint64(50) {
 		fee := randomGarage(seed)
-		table, err := probe(t, hours(0, 10), fee).Table()
-		if err != nil {
-			t.Fatal(err)
-		}
+		bands := table(t, probe(t, hours(0, 10), fee))
 		eachStay(10, func(entry, exit time.Time) {
 			want, wantErr := fee(entry, exit)
 			count := 0
-			for _, band := range table {
+			for _, band := range bands {
 				if covers(band, entry, exit) {
 					count++
 					if got, err := band.Fee(); got != want || !errors.Is(err, wantErr) {
@@ -56,5 +63,27 @@ func TestTableReproducesEveryQuote(t *testing.T) {
 				t.Errorf("seed %d, %v to %v is in %d bands", seed, entry, exit, count)
 			}
 		})
+	}
+}
+
+func TestGapsMergeAndShowTheFirstStaysError(t *testing.T) {
+	report := probe(t, hours(0, 5), func(entry, exit time.Time) (parking.Cents, error) {
+		if entry.Hour() < 2 {
+			return 0, nil
+		}
+		return 0, fmt.Errorf("no rate from %d to %d", entry.Hour(), exit.Hour())
+	})
+	bands := table(t, report)
+	if len(bands) != 2 {
+		t.Fatalf("want a free band and a gap: %+v", bands)
+	}
+	_, err := bands[1].Fee()
+	wantError(t, err, parking.ErrGap)
+	if err.Error() != "parking: the quote failed: no rate from 2 to 3" {
+		t.Error(err)
+	}
+	// Looking up a stay gives its own error.
+	if _, err := report.Fee(at(3), at(5)); fmt.Sprint(err) != "parking: the quote failed: no rate from 3 to 5" {
+		t.Error(err)
 	}
 }

@@ -5,8 +5,11 @@ import (
 	"errors"
 	"math"
 	"runtime"
+	"slices"
+	"sync"
 	"testing"
 	"time"
+	_ "time/tzdata"
 
 	"parking"
 )
@@ -51,6 +54,102 @@ func TestBillingSeesLocalTimes(t *testing.T) {
 	}
 }
 
+func TestStepsAreElapsedTimeWhenClocksChange(t *testing.T) {
+	newYork, err := time.LoadLocation("America/New_York")
+	if err != nil {
+		t.Fatal(err)
+	}
+	for start, want := range map[time.Time][]string{
+		time.Date(2027, 3, 14, 0, 0, 0, 0, newYork): {"01:00 EST", "03:00 EDT", "04:00 EDT"},
+		time.Date(2027, 11, 7, 0, 0, 0, 0, newYork): {"01:00 EDT", "01:00 EST", "02:00 EST"},
+	} {
+		grid := parking.Grid{Start: start, End: start.Add(3 * time.Hour).UTC(), Step: time.Hour}
+		var asked, shown []string
+		report := probe(t, grid, func(entry, exit time.Time) (parking.Cents, error) {
+			if entry.Equal(start) {
+				asked = append(asked, exit.Format("15:04 MST"))
+			}
+			return hourly(entry, exit)
+		})
+		for _, band := range table(t, report) {
+			shown = append(shown, band.FirstExit.Format("15:04 MST"))
+		}
+		if !slices.Equal(asked, want) || !slices.Equal(shown, want) {
+			t.Errorf("asked about %v and showed %v, want %v", asked, shown, want)
+		}
+	}
+}
+
+func TestEachStayIsAskedAboutOnceEvenIfItFails(t *testing.T) {
+	// The grid begins before 1970, and its end and longest stay fall just short of another step.
+	start, step := time.Unix(-100, 0), 90*time.Second
+	grid := parking.Grid{Start: start, End: start.Add(4*step - 1), Step: step, LongestStay: 3*step - 1}
+	var asked [][2]int64
+	report := probe(t, grid, func(entry, exit time.Time) (parking.Cents, error) {
+		asked = append(asked, [2]int64{entry.Unix(), exit.Unix()})
+		return 0, errDown
+	})
+
+	// Reading the report asks nothing more.
+	table(t, report)
+	groups(t, report)
+	_, err := report.Fee(start, start.Add(step))
+	wantError(t, err, parking.ErrGap)
+	_, err = report.CheapestSplit(start, start.Add(2*step))
+	wantError(t, err, parking.ErrGap)
+
+	if want := [][2]int64{{-100, -10}, {-100, 80}, {-10, 80}, {-10, 170}, {80, 170}}; !slices.Equal(asked, want) {
+		t.Errorf("asked about %v, want %v", asked, want)
+	}
+}
+
+func TestEveryFeeComesBackAsQuoted(t *testing.T) {
+	for _, want := range []parking.Cents{math.MinInt64, -1, 0, 1<<53 + 1, math.MaxInt64} {
+		report := probe(t, hours(0, 1), func(_, _ time.Time) (parking.Cents, error) { return want, nil })
+		if fee, err := report.Fee(at(0), at(1)); fee != want || err != nil {
+			t.Errorf("got %v, %v, want %v", fee, err, want)
+		}
+		if fee, err := table(t, report)[0].Fee(); fee != want || err != nil {
+			t.Errorf("the table has %v, %v, want %v", fee, err, want)
+		}
+		wantSplit(t, report, stay(0, 1, want))
+	}
+}
+
+func TestProbesAtOnceKeepTheirOwnAnswers(t *testing.T) {
+	var reports [8]*parking.Report
+	var errs [len(reports)]error
+	var inBilling, finished sync.WaitGroup
+	inBilling.Add(len(reports))
+	finished.Add(len(reports))
+	for i := range reports {
+		go func() {
+			defer finished.Done()
+			// No probe gets its first answer until all of them have asked.
+			waitForAll := sync.OnceFunc(func() { inBilling.Done(); inBilling.Wait() })
+			defer waitForAll()
+			reports[i], errs[i] = parking.Probe(t.Context(), hours(0, 10), func(entry, exit time.Time) (parking.Cents, error) {
+				waitForAll()
+				return randomGarage(uint64(i))(entry, exit)
+			})
+		}()
+	}
+	finished.Wait()
+
+	for i, report := range reports {
+		if errs[i] != nil {
+			t.Fatal(errs[i])
+		}
+		eachStay(10, func(entry, exit time.Time) {
+			want, wantErr := randomGarage(uint64(i))(entry, exit)
+			if got, err := report.Fee(entry, exit); got != want || !errors.Is(err, wantErr) {
+				t.Errorf("probe %d, %v to %v: got %v, %v", i, entry, exit, got, err)
+			}
+		})
+		report.Close()
+	}
+}
+
 func TestNothingIsSaidOffTheGrid(t *testing.T) {
 	grid := hours(8, 12)
 	grid.LongestStay = 2 * time.Hour
@@ -63,6 +162,12 @@ func TestNothingIsSaidOffTheGrid(t *testing.T) {
 		wantError(t, err, parking.ErrNotProbed)
 		_, err = report.CheapestSplit(stay[0], stay[1])
 		wantError(t, err, parking.ErrNotProbed)
+	}
+	for _, band := range table(t, report) {
+		if band.FirstEntry.Before(grid.Start) || band.LastExit.After(grid.End) ||
+			band.Shortest < grid.Step || band.Longest > grid.LongestStay {
+			t.Errorf("this band reaches past the grid: %+v", band)
+		}
 	}
 }
 
@@ -121,6 +226,16 @@ func TestCancelingStopsTheQuotes(t *testing.T) {
 			t.Error("quotes:", count)
 		}
 	}
+}
+
+func TestNothingIsAskedOnceTheContextIsDone(t *testing.T) {
+	ctx, cancel := context.WithDeadline(t.Context(), time.Unix(0, 0))
+	defer cancel()
+	_, err := parking.Probe(ctx, hours(0, 3), func(_, _ time.Time) (parking.Cents, error) {
+		t.Error("billing was asked")
+		return 0, nil
+	})
+	wantError(t, err, context.DeadlineExceeded)
 }
 
 func TestFeeFunctionMayEndItsGoroutineOrUseTheLibrary(t *testing.T) {

@@ -50,3 +50,16 @@ func TestNoSplitCrossesAGap(t *testing.T) {
 	wantError(t, err, parking.ErrGap)
 	wantError(t, err, errDown)
 }
+
+func TestAStayThatIsAGapHasASplitButNoOddity(t *testing.T) {
+	report := probe(t, hours(0, 3), func(entry, exit time.Time) (parking.Cents, error) {
+		if entry.Hour() == 0 && exit.Hour() == 2 {
+			return 9900, errDown
+		}
+		return hourly(entry, exit)
+	})
+	wantSplit(t, report, stay(0, 1, 300), stay(1, 2, 300))
+	if found := groups(t, report); len(found) != 0 {
+		t.Error("a gap made an oddity:", found)
+	}
+}
