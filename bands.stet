@@ -59,8 +59,6 @@ pub fn price_table(quotes: Quotes) -> List<Band> {
   var above = Map<Int, Size>(), here = Map<Int, Size>()
   var bands = List<Band>()
   for entry in 0..quotes.grid.last_point {
-    invariant is_accurate(bands, quotes)
-
     var done = entry
     while done < quotes.grid.last_exit(entry) {
       invariant every stay: Stay {

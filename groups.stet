@@ -96,8 +96,6 @@ fn all_findings(splits: Splits) -> List<Finding> fails Problem {
 
   var findings = List<Finding>()
   for entry in 0..splits.quotes.grid.last_point {
-    invariant every found in findings { is_found(splits, found) }
-
     for exit in entry + 1..splits.quotes.grid.last_exit(entry) + 1 {
       invariant every stay: Stay, kind: Kind {
         if is_odd(splits, kind, stay)
@@ -190,13 +188,7 @@ fn bargain(tickets: [Ticket]) -> Ticket {
   for next in 1..tickets.size {
     invariant best < next and is_first_best(tickets[..next], best)
 
-    if has_lower_rate(tickets[next], tickets[best]) {
-      prove every i in 0..next { is_better(tickets[next], tickets[i]) } by {
-        rates_are_ordered(tickets[next], tickets[best], tickets[i])
-      }
-
-      best = next
-    }
+    if has_lower_rate(tickets[next], tickets[best]) { best = next }
   }
 
   tickets[best]
@@ -206,22 +198,19 @@ fn has_lower_rate(ticket: Ticket, other: Ticket) -> Bool {
   i128(ticket.fee) * other.stay.length() < i128(other.fee) * ticket.stay.length()
 }
 
+// Says that this is the fee of the first ticket with the lowest rate.
 pub spec fn has_bargain(tickets: [Ticket], fee: Int) -> Bool {
   any at, ticket in tickets { ticket.fee == fee and is_first_best(tickets, at) }
 }
 
-pub spec fn is_first_best(tickets: [Ticket], at: Int) -> Bool {
+spec fn is_first_best(tickets: [Ticket], at: Int) -> Bool {
   0 <= at < tickets.size and every i, other in tickets {
     if i < at { is_better(tickets[at], other) } else { not is_better(other, tickets[at]) }
   }
 }
 
-// Says that `a` costs less for each step than `b` does.
+// Says that `a` costs less for each step than `b` does. It checks `has_lower_rate`, so keep them
+// apart.
 spec fn is_better(a: Ticket, b: Ticket) -> Bool {
   a.fee * (b.stay.exit - b.stay.entry) < b.fee * (a.stay.exit - a.stay.entry)
-}
-
-proof fn rates_are_ordered(a: Ticket, b: Ticket, c: Ticket) {
-  require a.stay.entry < a.stay.exit and b.stay.entry < b.stay.exit and c.stay.entry < c.stay.exit
-  claim if is_better(a, b) and not is_better(c, b) { is_better(a, c) }
 }

@@ -6,8 +6,8 @@ part proofs/parking
 import ./bands { Band, price_table }
 import ./grid { Grid, Stay }
 import ./groups {
-  Finding, has_bargain, is_by_cause, is_first_best, is_found, is_worst_first, misses_none,
-  repeats_none, worst_first,
+  Finding, has_bargain, is_by_cause, is_found, is_worst_first, misses_none, repeats_none,
+  worst_first,
 }
 import ./oddities { Kind, find_oddity, is_alternative, is_odd }
 import ./problems { Problem }

@@ -37,8 +37,6 @@ fn ways_to(quotes: Quotes, shortest_leg: Int, exit: Int) -> List<Way?> {
       is_best(quotes, shortest_leg, Stay { entry: exit - length, exit }, ways, ways[length])
     }
 
-    invariant every length, way in ways { is_bounded(way, length) }
-
     ways.push(best_way(quotes, shortest_leg, Stay { entry: exit - done - 1, exit }, ways))
   }
 

@@ -27,14 +27,6 @@ proof fn bargain_in_seconds(tickets: [Ticket], legs: [QuotedStay], step: Int, fe
   require step >= 1 and legs.size == tickets.size and has_bargain(tickets, fee)
   require every i, leg in legs { is_scaled(leg, tickets[i], step) }
   claim is_bargain(fee, legs)
-
-  prove every at, best in legs {
-    if is_first_best(tickets, at) {
-      every leg in legs {
-        best.fee * (leg.exit - leg.entry) <= leg.fee * (best.exit - best.entry)
-      }
-    }
-  }
 }
 
 // It's only used on legs that were quoted, which never reach the `else`.
