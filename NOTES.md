@@ -26,6 +26,10 @@
 - Steps are elapsed time, so where clocks change, the grid's local times shift with them.
 - Leaving later means the cheapest later exit that was probed, and the soonest if several tie. It
   isn't combined with reentering, so a split ends exactly at the stay's exit.
+- `ShortestLeg` only limits reentering. A shorter stay is still priced, and can be undercut by a
+  later exit.
+- Of equally cheap splits, one with the fewest legs is shown.
+- Of two equal savings, the one on the shorter stay comes first, and then the earlier one.
 - Equal cost is no oddity, and one cent is. A stay can have one oddity of each kind.
 - A stay whose own quote failed has no oddity, but `CheapestSplit` still gives quoted legs that
   cover it, if there are any.

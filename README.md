@@ -92,22 +92,61 @@ Memory grows with the number of stays, and time with that times the steps in the
 | A week, every 5 minutes | 2,030,000 | 10 s | 280 MB |
 
 ## What's proved
-These hold for any grid and any quotes, whenever the library returns an answer:
-- Each stay on the grid is in exactly one band, which has the fee that was recorded for it, or its gap.
-- Looking up a stay gives a price only for the exact times of one that was probed.
-- A split's legs join up, were all quoted at the fees shown, and cost no more than any other split
-  on the grid whose legs are long enough.
-- An oddity's stays were all quoted at the fees shown, so none is a gap. They keep the car parked
-  from the stay's entry until its exit or later, and save just the amount shown.
-- Each quoted stay that has a cheaper later exit on the grid, or a cheaper split, is in a group, with
-  the largest such saving. Groups, and the oddities in each, are in order of saving.
+These hold of the Stet library, for any grid and any answers from billing. Its claims are in
+parking.stet.
+
+**Probing**
+- The report has a price for just the stays that the chosen grid has, by their exact times. It has
+  none for a stay that's between grid points, outside the grid or too long.
+- Billing is asked about each of those stays once, and about no other. Nothing is asked once Go
+  has answered "stop", as it does when it notices a cancel.
+- Each price is what billing answered for that stay. A failed quote is a gap, and never a fee.
+- Bad settings are refused, and a stopped probe gives no report. Any other probe gives one, unless
+  a negative fee was quoted, which can make it fail with an overflow.
+
+**The table**
+- Each probed stay is in exactly one band, which has its fee or its gap.
+- No band is empty, and none covers an unprobed stay whose times are whole steps from the start.
+
+**Splits**
+- A split's legs join up from the stay's entry to its exit, and were all quoted at the fees shown.
+  If there are several, none is shorter than the chosen shortest leg.
+- No other such split costs less, and the answer is a gap only if there's none.
+
+**Oddities**
+- An oddity's stays were all quoted at the fees shown, so none is a gap, and it saves just the amount
+  shown, which is at least a cent.
+- Leaving later is shown by one stay with the same entry and a later exit. Reentering is shown by a
+  split of two or more legs, as above.
+- Each quoted stay that has a cheaper later exit on the grid, or a cheaper split, is listed once for
+  that kind, with the largest such saving.
+- Each oddity is of its group's kind, and the group's bargain is the fee of a leg of that oddity that
+  costs least for its length. No two groups have the same kind and bargain.
+- Groups, and the oddities in each, are in order of saving.
+
+No call panics, unless it asks for an oddity that isn't in the report, which gives Go an error.
+
+## Where the proofs stop
+- They end at the library's exports. None of the Go code is proved, and it's Go that converts times
+  to seconds, turns an error or a panic of the fee function into a failed quote, and notices a cancel.
+- They're about calls that finish. That a call ends, or has enough memory, isn't proved.
+- "Billing is asked" means a call of `call_billing` in quotes.stet, whose one line calls the fee
+  function. That it passes the times and the answer on, and that nothing goes round it, is only tested.
+  So is a fee function that calls this library itself.
+- A band's ranges also span the times between grid points, where it says nothing about the price.
+  `report.Fee` refuses those times.
+- Stet's standard library is taken to work as it says.
 
 ## What's only tested
-- That the fee function is asked once about each stay, by the right times, and that its answer or
-  failure is what's recorded.
-- That the grid and the shortest leg are the ones that the caller chose.
-- That the table is compact. Merging is greedy, so it needn't be the smallest possible.
-- Which group an oddity is put in, that it's there only once, and how ties are broken.
-- All of the Go code, including time zones, cancellation and use from several goroutines.
+- How ties are broken, as NOTES.md gives it. That includes leaving a stay whole when a split of it
+  would cost the same.
+- That the table is compact, and the order of its bands. Merging is greedy, so the table needn't be
+  the smallest possible.
+- All of the Go code, including time zones and clock changes, the error that a gap shows,
+  cancellation and use from several goroutines.
 
-That the library never panics isn't proved. If it did, Go would get an error.
+Whole reports are also compared with a slow, plain model (model.tests), on drawn garages of up to 30
+steps with various starts, steps, longest stays and shortest legs. To run every check:
+
+    stet prove --thorough
+    stet test --thorough --scripts
