@@ -80,6 +80,35 @@ func TestStepsAreElapsedTimeWhenClocksChange(t *testing.T) {
 	}
 }
 
+// driftingTimes returns the same whole second twice. Both come from time.Now, and the second one's
+// monotonic reading is a little behind the first one's.
+func driftingTimes(t *testing.T) (time.Time, time.Time) {
+	first := time.Now()
+	first = first.Add(-time.Duration(first.Nanosecond()))
+	for range 100_000 {
+		second := time.Now()
+		second = second.Add(first.Round(0).Sub(second))
+		if second.Before(first) {
+			return first, second
+		} else if first.Before(second) {
+			return second, first
+		}
+	}
+	t.Skip("this machine's two clocks never differ")
+	return first, first
+}
+
+func TestAGridFromTimeNowHasItsLongestStay(t *testing.T) {
+	start, behind := driftingTimes(t)
+	end := behind.Add(3 * time.Hour)
+	for _, step := range []time.Duration{time.Hour, 3 * time.Hour} {
+		report := probe(t, parking.Grid{Start: start, End: end, Step: step}, hourly)
+		if fee, err := report.Fee(start, end); fee != 900 || err != nil {
+			t.Error(fee, err)
+		}
+	}
+}
+
 func TestEachStayIsAskedAboutOnceEvenIfItFails(t *testing.T) {
 	// The grid begins before 1970, and its end and longest stay fall just short of another step.
 	start, step := time.Unix(-100, 0), 90*time.Second
