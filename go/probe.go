@@ -55,6 +55,9 @@ var ErrOverflow = errors.New("parking: a saving doesn't fit in 64 bits")
 func badGrid(why string) error { return fmt.Errorf("%w: %s", ErrBadGrid, why) }
 
 func (g Grid) settings() (C.parking_Settings, error) {
+	// The grid is on the wall clock. Round(0) drops the monotonic reading that time.Now adds, which
+	// Sub and Equal would use instead.
+	g.Start, g.End = g.Start.Round(0), g.End.Round(0)
 	width := g.End.Sub(g.Start)
 	switch {
 	case g.Start.Nanosecond() != 0 || g.Step%time.Second != 0 || g.ShortestLeg%time.Second != 0:
