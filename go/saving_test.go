@@ -1,0 +1,57 @@
+package parking_test
+
+import (
+	"bytes"
+	"encoding/gob"
+	"encoding/json"
+	"errors"
+	"testing"
+
+	"parking"
+)
+
+// reloaded returns what comes back when a value is saved and loaded, by JSON and by gob.
+func reloaded[T any](t *testing.T, value T) (copies [2]T) {
+	t.Helper()
+	var text, binary bytes.Buffer
+	err := errors.Join(
+		json.NewEncoder(&text).Encode(value), json.NewDecoder(&text).Decode(&copies[0]),
+		gob.NewEncoder(&binary).Encode(value), gob.NewDecoder(&binary).Decode(&copies[1]))
+	if err != nil {
+		t.Fatal(err)
+	}
+	return copies
+}
+
+func TestAReloadedBandGivesBillingsFeeOrAnError(t *testing.T) {
+	for seed := range uint64(20) {
+		fee := randomGarage(seed)
+		for _, bands := range reloaded(t, table(t, probe(t, hours(0, 6), fee))) {
+			for _, band := range bands {
+				want, wantErr := fee(band.FirstEntry, band.FirstExit)
+				if got, err := band.Fee(); err == nil && (got != want || wantErr != nil) {
+					t.Fatalf("seed %d: got %v, but billing says %v, %v", seed, got, want, wantErr)
+				}
+			}
+		}
+	}
+	if fee, err := (parking.Band{}).Fee(); err == nil {
+		t.Error("a band that nobody quoted costs", fee)
+	}
+}
+
+func TestAReloadedGroupGivesRealOdditiesOrAnError(t *testing.T) {
+	for seed := range uint64(20) {
+		fee := randomGarage(seed)
+		for _, found := range reloaded(t, groups(t, probe(t, hours(0, 6), fee))) {
+			for _, group := range found {
+				replay(t, fee, group.Kind, group.Worst)
+				for oddity, err := range group.Oddities() {
+					if err == nil {
+						replay(t, fee, group.Kind, oddity)
+					}
+				}
+			}
+		}
+	}
+}
