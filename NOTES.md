@@ -36,6 +36,8 @@
 - A split's group is chosen by the fee of its leg that costs least for its length, and the first
   such leg if several tie.
 - Gaps merge into bands whatever their errors were. A band shows the error of its first stay.
+- A band's price and a group's list of oddities aren't kept by JSON or gob. Asking a decoded band or
+  group for them gives `ErrNoReport`.
 - Each stay is quoted once, with no retry, so the fee function should give the same answer each time.
 - Cancellation is noticed while quotes are being collected, and not in the search that follows.
 - A grid is refused if it has no stay on it, or is wider than a `time.Duration` can hold.

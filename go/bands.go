@@ -13,13 +13,20 @@ type Band struct {
 	FirstExit, LastExit   time.Time
 	Shortest, Longest     time.Duration
 
-	fee Cents
-	gap error
+	fee        Cents
+	gap        error
+	fromReport bool
 }
 
 // Fee returns the band's fee. If the band is a gap, the error is ErrGap, and wraps the fee
-// function's error for the band's first stay.
-func (b Band) Fee() (Cents, error) { return b.fee, b.gap }
+// function's error for the band's first stay. Encoders such as JSON's leave the price out, so to
+// save a table, save what this returns too. A decoded band gives ErrNoReport.
+func (b Band) Fee() (Cents, error) {
+	if !b.fromReport {
+		return 0, ErrNoReport
+	}
+	return b.fee, b.gap
+}
 
 // Table returns the price table, in order of FirstEntry and then of FirstExit. Each stay that was
 // probed is in exactly one band.
@@ -39,6 +46,7 @@ func (r *Report) band(raw *C.parking_Band) Band {
 		LastExit:   r.time(raw.exits.last),
 		Shortest:   time.Duration(raw.lengths.first) * time.Second,
 		Longest:    time.Duration(raw.lengths.last) * time.Second,
+		fromReport: true,
 	}
 	band.fee, band.gap = r.fee(raw.price, raw.entries.first, raw.exits.first)
 	return band

@@ -60,6 +60,10 @@ func (r *Report) Groups() ([]Group, error) {
 // they're needed, so it has to be open. An error ends the sequence.
 func (g Group) Oddities() iter.Seq2[Oddity, error] {
 	return func(yield func(Oddity, error) bool) {
+		if g.report == nil {
+			yield(Oddity{}, ErrNoReport)
+			return
+		}
 		for rank := range g.Count {
 			oddity, err := g.report.oddityAt(g.index, rank)
 			if !yield(oddity, err) || err != nil {

@@ -24,6 +24,10 @@ var (
 
 	// ErrClosed is the answer of a report that has been closed.
 	ErrClosed = errors.New("parking: the report is closed")
+
+	// ErrNoReport is the answer of a Band or a Group that a report didn't make, such as one that
+	// was decoded from JSON.
+	ErrNoReport = errors.New("parking: that value didn't come from a report")
 )
 
 // A Report holds what a probe found. It never calls the fee function again, and any number of

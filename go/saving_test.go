@@ -35,9 +35,8 @@ func TestAReloadedBandGivesBillingsFeeOrAnError(t *testing.T) {
 			}
 		}
 	}
-	if fee, err := (parking.Band{}).Fee(); err == nil {
-		t.Error("a band that nobody quoted costs", fee)
-	}
+	_, err := parking.Band{}.Fee()
+	wantError(t, err, parking.ErrNoReport)
 }
 
 func TestAReloadedGroupGivesRealOdditiesOrAnError(t *testing.T) {
@@ -49,6 +48,8 @@ func TestAReloadedGroupGivesRealOdditiesOrAnError(t *testing.T) {
 				for oddity, err := range group.Oddities() {
 					if err == nil {
 						replay(t, fee, group.Kind, oddity)
+					} else {
+						wantError(t, err, parking.ErrNoReport)
 					}
 				}
 			}
