@@ -239,6 +239,15 @@ func TestBadGridsAreRefused(t *testing.T) {
 	}
 }
 
+func TestAMissingContextOrFeeFunctionIsRefused(t *testing.T) {
+	if _, err := parking.Probe(nil, hours(0, 3), hourly); err == nil {
+		t.Error("a probe ran with no context")
+	}
+	if _, err := parking.Probe(t.Context(), hours(0, 3), nil); err == nil {
+		t.Error("a probe ran with no fee function")
+	}
+}
+
 func TestCancelingStopsTheQuotes(t *testing.T) {
 	for _, last := range []int{2, 6} { // The grid has six stays.
 		ctx, cancel := context.WithCancel(t.Context())
