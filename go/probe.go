@@ -80,6 +80,9 @@ func (g Grid) settings() (C.parking_Settings, error) {
 // Probe calls fee once for each stay on the grid, one call at a time, and works out a report from
 // the answers. It looks at ctx before each quote, and gives up if that's done.
 func Probe(ctx context.Context, grid Grid, fee FeeFunc) (*Report, error) {
+	if ctx == nil {
+		return nil, errors.New("parking: there's no context")
+	}
 	if fee == nil {
 		return nil, errors.New("parking: there's no fee function")
 	}
