@@ -12,3 +12,15 @@ go build -o ../tmp/garage ./cmd/garage
 ../tmp/garage -step 1m > ../tmp/minutes.txt
 test "$(grep -c '^Jan' ../tmp/minutes.txt)" = 17
 grep -q '^Groups of oddities, worst first: 2$' ../tmp/minutes.txt
+
+# README.md's example runs in a module of its own, whether or not that vendors its dependencies.
+rm -rf ../tmp/operator
+mkdir ../tmp/operator
+cd ../tmp/operator
+awk '/^```/ { is_go = ($0 == "```go"); next } is_go' ../../README.md > main.go
+printf 'module operator\n\ngo 1.24\n' > go.mod
+go mod edit -require parking@v0.0.0 -replace parking=../../go
+expected='reentering saves up to 10.00 on 24 stays'
+test "$(go run .)" = "$expected"
+go mod vendor
+test "$(go run -mod=vendor .)" = "$expected"
