@@ -6,17 +6,17 @@ package parking
 import "C"
 
 import (
-	_ "embed"
+	"embed"
 	"fmt"
 	"runtime"
 	"unsafe"
 )
 
-// Go's build cache doesn't look at an archive in LDFLAGS. Embedding it makes the cache notice a
-// new build, and the linker leaves the unused copy out.
+// Go's build cache and `go mod vendor` only see the files in lib if they're embedded. The linker
+// leaves the unused copies out.
 //
-//go:embed lib/libparking.a
-var _ string
+//go:embed lib/libparking.a lib/*.h lib/*.c
+var _ embed.FS
 
 // newHeap returns memory for the library's values. The library keeps pointers to it, so it can't
 // be Go's.
