@@ -47,3 +47,8 @@ Up to 14.00 saved by reentering, thanks to a fee of 6.00 (stays affected: 289)
     Jan 6 18:00 - Jan 6 22:15 costs 6.00
 `)
 }
+
+func TestTimesKeepTheirSeconds(t *testing.T) {
+	wantParts(t, output(t, 450*time.Second, 0),
+		"Jan 6 00:00:00 - Jan 6 02:45:00  Jan 6 00:07:30 - Jan 6 02:52:30  7m30s - 0h15")
+}
