@@ -1,6 +1,9 @@
 package main
 
 import (
+	"cmp"
+	"regexp"
+	"slices"
 	"strings"
 	"testing"
 	"time"
@@ -8,10 +11,14 @@ import (
 	"parking"
 )
 
-func output(t *testing.T, step, shortestLeg time.Duration) string {
+var start = time.Date(2027, 1, 6, 0, 0, 0, 0, time.UTC)
+
+func day(step, shortestLeg time.Duration) parking.Grid {
+	return parking.Grid{Start: start, End: start.Add(24 * time.Hour), Step: step, ShortestLeg: shortestLeg}
+}
+
+func output(t *testing.T, grid parking.Grid) string {
 	t.Helper()
-	start := time.Date(2027, 1, 6, 0, 0, 0, 0, time.UTC)
-	grid := parking.Grid{Start: start, End: start.Add(24 * time.Hour), Step: step, ShortestLeg: shortestLeg}
 	var out strings.Builder
 	if err := run(&out, grid); err != nil {
 		t.Fatal(err)
@@ -31,7 +38,7 @@ func wantParts(t *testing.T, text string, parts ...string) {
 }
 
 func TestTheGracePeriodIsWorst(t *testing.T) {
-	wantParts(t, output(t, 15*time.Minute, 0),
+	wantParts(t, output(t, day(15*time.Minute, 0)),
 		"Jan 6 03:00 - Jan 6 03:45  0h15 - 3h45    GAP (parking: the quote failed: the rate table is locked)\n",
 		"Jan 6 18:00 - Jan 6 23:30  Jan 6 18:30 - Jan 7 00:00  0h30 - 6h00    6.00\n",
 		"worst first: 2\n",
@@ -40,7 +47,7 @@ func TestTheGracePeriodIsWorst(t *testing.T) {
 }
 
 func TestLongerLegsShowTheEveningRate(t *testing.T) {
-	wantParts(t, output(t, 15*time.Minute, time.Hour), `
+	wantParts(t, output(t, day(15*time.Minute, time.Hour)), `
 Up to 14.00 saved by reentering, thanks to a fee of 6.00 (stays affected: 289)
   Jan 6 17:00 - Jan 6 22:15 costs 24.00, but
     Jan 6 17:00 - Jan 6 18:00 costs 4.00
@@ -49,6 +56,59 @@ Up to 14.00 saved by reentering, thanks to a fee of 6.00 (stays affected: 289)
 }
 
 func TestTimesKeepTheirSeconds(t *testing.T) {
-	wantParts(t, output(t, 450*time.Second, 0),
+	wantParts(t, output(t, day(450*time.Second, 0)),
 		"Jan 6 00:00:00 - Jan 6 02:45:00  Jan 6 00:07:30 - Jan 6 02:52:30  7m30s - 0h15")
+}
+
+var printedTime = regexp.MustCompile(`(\w{3} \d+)( \d{4})? (\d\d:\d\d)(:\d\d)?`)
+
+// readTimes reads times as a person would: in the grid's first year and on the minute, unless the
+// text says otherwise.
+func readTimes(t *testing.T, text string) (found []time.Time) {
+	t.Helper()
+	for _, part := range printedTime.FindAllStringSubmatch(text, -1) {
+		full := part[1] + cmp.Or(part[2], " 2027") + " " + part[3] + cmp.Or(part[4], ":00")
+		read, err := time.Parse("Jan 2 2006 15:04:05", full)
+		if err != nil {
+			t.Fatal(err)
+		}
+		found = append(found, read)
+	}
+	return found
+}
+
+// reportedTimes returns the times of the table and of each group's worst oddity.
+func reportedTimes(t *testing.T, grid parking.Grid) (found []time.Time) {
+	t.Helper()
+	report, err := parking.Probe(t.Context(), grid, fee)
+	if err != nil {
+		t.Fatal(err)
+	}
+	defer report.Close()
+	table, tableErr := report.Table()
+	groups, groupsErr := report.Groups()
+	if err := cmp.Or(tableErr, groupsErr); err != nil {
+		t.Fatal(err)
+	}
+	for _, band := range table {
+		found = append(found, band.FirstEntry, band.LastEntry, band.FirstExit, band.LastExit)
+	}
+	for _, group := range groups {
+		for _, stay := range append([]parking.Stay{group.Worst.Stay}, group.Worst.Instead...) {
+			found = append(found, stay.Entry, stay.Exit)
+		}
+	}
+	return found
+}
+
+func TestEveryPrintedTimeIsTheReportsTime(t *testing.T) {
+	// The steps run from a second to over a year.
+	for step := time.Second; step < 30_000*time.Hour; step *= 3 {
+		for _, step := range []time.Duration{step, step.Truncate(time.Minute) + time.Minute} {
+			grid := parking.Grid{Start: start, End: start.Add(20 * step), Step: step}
+			if !slices.EqualFunc(readTimes(t, output(t, grid)), reportedTimes(t, grid), time.Time.Equal) {
+				t.Errorf("with a step of %v, the printed times aren't the report's", step)
+			}
+		}
+	}
 }
