@@ -45,18 +45,19 @@ func run(out io.Writer, grid parking.Grid) error {
 		return err
 	}
 
+	layout := layoutFor(grid)
 	fmt.Fprintf(out, "Prices, for times on the %s grid only\n", length(grid.Step))
-	if err := printTable(out, table); err != nil {
+	if err := printTable(out, layout, table); err != nil {
 		return err
 	}
 	fmt.Fprintf(out, "\nGroups of oddities, worst first: %d\n", len(groups))
 	for _, group := range groups {
-		printGroup(out, group)
+		printGroup(out, layout, group)
 	}
 	return nil
 }
 
-func printTable(out io.Writer, table []parking.Band) error {
+func printTable(out io.Writer, layout timeLayout, table []parking.Band) error {
 	columns := tabwriter.NewWriter(out, 0, 0, 2, ' ', 0)
 	fmt.Fprintln(columns, "entry\texit\tlength\tfee")
 	for _, band := range table {
@@ -66,24 +67,38 @@ func printTable(out io.Writer, table []parking.Band) error {
 			price = fmt.Sprintf("GAP (%v)", err)
 		}
 		fmt.Fprintf(columns, "%s\t%s\t%s - %s\t%s\n",
-			times(band.FirstEntry, band.LastEntry), times(band.FirstExit, band.LastExit),
+			layout.times(band.FirstEntry, band.LastEntry), layout.times(band.FirstExit, band.LastExit),
 			length(band.Shortest), length(band.Longest), price)
 	}
 	return columns.Flush()
 }
 
-func printGroup(out io.Writer, group parking.Group) {
+func printGroup(out io.Writer, layout timeLayout, group parking.Group) {
 	worst := group.Worst
 	fmt.Fprintf(out, "\nUp to %v saved by %v, thanks to a fee of %v (stays affected: %d)\n",
 		worst.Saving, group.Kind, group.Bargain, group.Count)
-	fmt.Fprintf(out, "  %s costs %v, but\n", times(worst.Stay.Entry, worst.Stay.Exit), worst.Stay.Fee)
+	fmt.Fprintf(out, "  %s costs %v, but\n", layout.times(worst.Stay.Entry, worst.Stay.Exit), worst.Stay.Fee)
 	for _, stay := range worst.Instead {
-		fmt.Fprintf(out, "    %s costs %v\n", times(stay.Entry, stay.Exit), stay.Fee)
+		fmt.Fprintf(out, "    %s costs %v\n", layout.times(stay.Entry, stay.Exit), stay.Fee)
 	}
 }
 
-func times(from, to time.Time) string {
-	return from.Format("Jan 2 15:04") + " - " + to.Format("Jan 2 15:04")
+type timeLayout string
+
+// layoutFor shows seconds and years only if the grid's times need them. The grid starts on a minute.
+func layoutFor(grid parking.Grid) timeLayout {
+	date, clock := "Jan 2", "15:04"
+	if grid.End.Year() != grid.Start.Year() {
+		date += " 2006"
+	}
+	if grid.Step%time.Minute != 0 {
+		clock += ":05"
+	}
+	return timeLayout(date + " " + clock)
+}
+
+func (l timeLayout) times(from, to time.Time) string {
+	return from.Format(string(l)) + " - " + to.Format(string(l))
 }
 
 func length(d time.Duration) string {
