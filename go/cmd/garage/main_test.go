@@ -2,6 +2,7 @@ package main
 
 import (
 	"cmp"
+	"errors"
 	"regexp"
 	"slices"
 	"strings"
@@ -110,5 +111,32 @@ func TestEveryPrintedTimeIsTheReportsTime(t *testing.T) {
 				t.Errorf("with a step of %v, the printed times aren't the report's", step)
 			}
 		}
+	}
+}
+
+var errFull = errors.New("the disk is full")
+
+// A disk takes this many more bytes.
+type disk struct{ room int }
+
+func (d *disk) Write(data []byte) (int, error) {
+	written := min(len(data), d.room)
+	d.room -= written
+	if written < len(data) {
+		return written, errFull
+	}
+	return written, nil
+}
+
+func TestAReportThatIsCutOffIsAnError(t *testing.T) {
+	grid := day(3*time.Hour, 0)
+	size := len(output(t, grid))
+	for room := range size {
+		if err := run(&disk{room}, grid); !errors.Is(err, errFull) {
+			t.Fatalf("with room for %d of %d bytes, the error is %v", room, size, err)
+		}
+	}
+	if err := run(&disk{size}, grid); err != nil {
+		t.Error(err)
 	}
 }
