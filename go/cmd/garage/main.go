@@ -2,6 +2,7 @@
 package main
 
 import (
+	"bufio"
 	"context"
 	"flag"
 	"fmt"
@@ -29,7 +30,7 @@ func main() {
 	}
 }
 
-func run(out io.Writer, grid parking.Grid) error {
+func run(file io.Writer, grid parking.Grid) error {
 	report, err := parking.Probe(context.Background(), grid, fee)
 	if err != nil {
 		return err
@@ -45,6 +46,7 @@ func run(out io.Writer, grid parking.Grid) error {
 		return err
 	}
 
+	out := bufio.NewWriter(file) // It keeps the first error of any write, for Flush to return.
 	layout := layoutFor(grid)
 	fmt.Fprintf(out, "Prices, for times on the %s grid only\n", length(grid.Step))
 	if err := printTable(out, layout, table); err != nil {
@@ -54,7 +56,7 @@ func run(out io.Writer, grid parking.Grid) error {
 	for _, group := range groups {
 		printGroup(out, layout, group)
 	}
-	return nil
+	return out.Flush()
 }
 
 func printTable(out io.Writer, layout timeLayout, table []parking.Band) error {
