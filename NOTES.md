@@ -8,8 +8,10 @@
   quoted, and oddities may use it. Billing code that returns -1 for "no price" has to be wrapped so
   that it returns an error.
 - **What makes oddities a group, and one worse than another?** The spec doesn't say. A group has
-  the oddities of one kind that take advantage of the same low fee, and worse means that the driver
-  would save more cents on one stay.
+  the oddities of one kind whose best-value leg has the same fee, and worse means that the driver
+  would save more cents on one stay. That leg needn't be the cause: with `-shortest-leg 1h`, the
+  made-up garage's evening rate is spread over five groups, four of them under ordinary hourly fees.
+  Grouping by the time of reentry would join those, but would scatter a grace period's.
 
 ## Rules that must always hold
 1. The table shows what billing quoted for every stay on the grid, to the cent.

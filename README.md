@@ -18,7 +18,7 @@ That probes a day at a made-up garage, every 15 minutes. Here's some of what it 
     Jan 6 00:00 - Jan 6 17:45  Jan 6 04:00 - Jan 6 21:45  3h15 - 4h00    16.00
     Jan 6 18:00 - Jan 6 23:30  Jan 6 18:30 - Jan 7 00:00  0h30 - 6h00    6.00
 
-    Up to 14.00 saved by reentering, thanks to a fee of 6.00 (stays affected: 289)
+    Up to 14.00 saved by reentering, where the best value is a fee of 6.00 (stays affected: 289)
       Jan 6 17:00 - Jan 6 22:15 costs 24.00, but
         Jan 6 17:00 - Jan 6 18:00 costs 4.00
         Jan 6 18:00 - Jan 6 22:15 costs 6.00

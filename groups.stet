@@ -6,8 +6,8 @@ import ./problems { Problem }
 import ./quotes { Ticket }
 import ./splits { Splits }
 
-// What a group's oddities have in common. The bargain is the fee that they take advantage of, so
-// a grace period or an evening rate makes one group, however many stays it undercuts.
+// What a group's oddities have in common. The bargain is the fee of the leg that costs least for
+// its length. That's usually the rate that makes the saving, but it can be an ordinary leg.
 pub data Cause { kind: Kind, bargain: Int }
 
 // An oddity without the stays that show it. Those can be found again, and keeping them all could

@@ -45,7 +45,8 @@ pub type Split = legs(List<QuotedStay>) | gap
 // A driver who pays for `stay` would save by paying for those in `instead`.
 pub data Oddity { stay: QuotedStay, instead: List<QuotedStay>, saving: Int }
 
-// The oddities of one kind that take advantage of the same fee, which is the bargain.
+// The oddities of one kind that have the same bargain, which is the fee of the leg that costs least
+// for its length.
 pub data Group { kind: Kind, bargain: Int, count: Int, worst: Oddity }
 
 pub type Report { splits: Splits, findings: List<List<Finding>> }

@@ -28,11 +28,12 @@ type Oddity struct {
 	Saving  Cents
 }
 
-// A Group has the oddities of one kind that take advantage of the same fee.
+// A Group has the oddities of one kind that have the same Bargain.
 type Group struct {
 	Kind Kind
 
-	// Bargain is the fee of the later exit, or of the leg that costs least for its length.
+	// Bargain is the fee of the later exit, or of the leg that costs least for its length. That
+	// leg needn't be the one that makes the saving, so one rate can show up in several groups.
 	Bargain Cents
 
 	Count int

@@ -77,7 +77,7 @@ func printTable(out io.Writer, layout timeLayout, table []parking.Band) error {
 
 func printGroup(out io.Writer, layout timeLayout, group parking.Group) {
 	worst := group.Worst
-	fmt.Fprintf(out, "\nUp to %v saved by %v, thanks to a fee of %v (stays affected: %d)\n",
+	fmt.Fprintf(out, "\nUp to %v saved by %v, where the best value is a fee of %v (stays affected: %d)\n",
 		worst.Saving, group.Kind, group.Bargain, group.Count)
 	fmt.Fprintf(out, "  %s costs %v, but\n", layout.times(worst.Stay.Entry, worst.Stay.Exit), worst.Stay.Fee)
 	for _, stay := range worst.Instead {

@@ -43,13 +43,13 @@ func TestTheGracePeriodIsWorst(t *testing.T) {
 		"Jan 6 03:00 - Jan 6 03:45  0h15 - 3h45    GAP (parking: the quote failed: the rate table is locked)\n",
 		"Jan 6 18:00 - Jan 6 23:30  Jan 6 18:30 - Jan 7 00:00  0h30 - 6h00    6.00\n",
 		"worst first: 2\n",
-		"Up to 24.00 saved by reentering, thanks to a fee of 0.00",
-		"Up to 13.00 saved by leaving later, thanks to a fee of 11.00")
+		"Up to 24.00 saved by reentering, where the best value is a fee of 0.00",
+		"Up to 13.00 saved by leaving later, where the best value is a fee of 11.00")
 }
 
 func TestLongerLegsShowTheEveningRate(t *testing.T) {
 	wantParts(t, output(t, day(15*time.Minute, time.Hour)), `
-Up to 14.00 saved by reentering, thanks to a fee of 6.00 (stays affected: 289)
+Up to 14.00 saved by reentering, where the best value is a fee of 6.00 (stays affected: 289)
   Jan 6 17:00 - Jan 6 22:15 costs 24.00, but
     Jan 6 17:00 - Jan 6 18:00 costs 4.00
     Jan 6 18:00 - Jan 6 22:15 costs 6.00
