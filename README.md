@@ -107,6 +107,7 @@ parking.stet.
 **The table**
 - Each probed stay is in exactly one band, which has its fee or its gap.
 - No band is empty, and none covers an unprobed stay whose times are whole steps from the start.
+- A band's limits are times on the grid, and its lengths are whole steps.
 
 **Splits**
 - A split's legs join up from the stay's entry to its exit, and were all quoted at the fees shown.

@@ -18,7 +18,7 @@ pub spec fn Band.covers(self, stay: Stay) -> Bool {
 
 spec fn Band.first_stay(self) -> Stay { Stay { entry: @entries.first, exit: @exits.first } }
 
-spec fn Band.is_within(self, grid: Grid) -> Bool {
+pub spec fn Band.is_within(self, grid: Grid) -> Bool {
   0 <= @entries.first <= @entries.last <= grid.last_point
     and 0 <= @exits.first <= @exits.last <= grid.last_point
     and 0 <= @lengths.first <= @lengths.last <= grid.last_point

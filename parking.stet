@@ -3,7 +3,7 @@
 
 part proofs/parking
 
-import ./bands { Band, price_table }
+import ./bands { Band, Range, price_table }
 import ./grid { Grid, Stay }
 import ./groups {
   Finding, has_bargain, is_by_cause, is_found, is_worst_first, misses_none, repeats_none,
@@ -152,6 +152,17 @@ export fn Report.bands(self) -> List<Band> {
 
   // A band's first entry and first exit make a stay with its price. Go shows that one's error.
   claim every band in result { @price(band.entries.first, band.exits.first) == band.price }
+
+  // That stay is in the band, so no band is empty.
+  claim every band in result {
+    any stay: Stay {
+      @splits.quotes.grid.is_at(stay, band.entries.first, band.exits.first)
+        and holds(band, @splits.quotes.grid, stay)
+    }
+  }
+
+  // The harm would be a limit, such as "up to 29 minutes", that no probe could have found.
+  claim every band in result { is_on_points(band, @splits.quotes.grid) }
 
   in_points = price_table(@splits.quotes)
   converted = in_points.map(band => in_seconds(band, @splits.quotes.grid))
@@ -350,8 +361,22 @@ spec fn holds(band: Band, probed: Grid, stay: Stay) -> Bool {
     and band.lengths.first <= exit - entry <= band.lengths.last
 }
 
+// Says that a band that's in seconds begins and ends on the grid's points, and on whole steps.
+spec fn is_on_points(band: Band, probed: Grid) -> Bool {
+  is_in_steps(band.entries, probed.start, probed)
+    and is_in_steps(band.exits, probed.start, probed)
+    and is_in_steps(band.lengths, 0, probed)
+}
+
+spec fn is_in_steps(range: Range, origin: Int, probed: Grid) -> Bool {
+  origin <= range.first <= range.last <= origin + probed.last_point * probed.step
+    and (range.first - origin) % probed.step == 0
+    and (range.last - origin) % probed.step == 0
+}
+
 fn in_seconds(band: Band, probed: Grid) -> Band {
   claim result.price == band.price
+  claim if band.is_within(probed) { is_on_points(result, probed) }
   claim result.entries.first == probed.start + band.entries.first * probed.step
   claim result.exits.first == probed.start + band.exits.first * probed.step
   claim every stay: Stay { holds(result, probed, stay) == band.covers(stay) }
