@@ -141,8 +141,8 @@ No call panics, unless it asks for an oddity that isn't in the report, which giv
 ## What's only tested
 - How ties are broken, as NOTES.md gives it. That includes leaving a stay whole when a split of it
   would cost the same.
-- That the table is compact, and the order of its bands. Merging is greedy, so the table needn't be
-  the smallest possible.
+- That no two bands could be merged into one, and the order of the bands. Merging is greedy, so the
+  table needn't be the smallest possible.
 - All of the Go code, including time zones and clock changes, the error that a gap shows,
   cancellation and use from several goroutines.
 

@@ -38,12 +38,7 @@ test "each stay is in one band, which has its price and is no wider than its sta
   quotes = garage.quotes()
   var covered = List<Stay>()
   for band in price_table(quotes) {
-    stays = garage.stays().filter(stay => {
-      band.entries.has(stay.entry)
-        and band.exits.has(stay.exit)
-        and band.lengths.has(stay.exit - stay.entry)
-    })
-
+    stays = garage.stays_in(band)
     expect stays.all(stay => quotes.price(stay) == band.price)
     expect band.entries == range_of(stays.map(stay => stay.entry))
     expect band.exits == range_of(stays.map(stay => stay.exit))
@@ -52,6 +47,31 @@ test "each stay is in one band, which has its price and is no wider than its sta
   }
 
   expect covered.sorted_by(stay => (stay.entry, stay.exit)) == garage.stays()
+}
+
+fn Garage.stays_in(self, band: Band) -> List<Stay> {
+  @stays().filter(stay => {
+    band.entries.has(stay.entry)
+      and band.exits.has(stay.exit)
+      and band.lengths.has(stay.exit - stay.entry)
+  })
+}
+
+test "no two bands with the same price could be one" (garage: Garage) {
+  bands = price_table(garage.quotes())
+  for i, band in bands {
+    for other in bands[..i].filter(earlier => earlier.price == band.price) {
+      stays = garage.stays_in(band) + garage.stays_in(other)
+      smallest = Band {
+        entries: range_of(stays.map(stay => stay.entry)),
+        exits: range_of(stays.map(stay => stay.exit)),
+        lengths: range_of(stays.map(stay => stay.exit - stay.entry)),
+        price: band.price,
+      }
+
+      expect garage.stays_in(smallest).size > stays.size
+    }
+  }
 }
 
 fn range_of(numbers: [Int]) -> Range {
