@@ -163,6 +163,32 @@ func TestASavingDoesNotWrap(t *testing.T) {
 	wantError(t, err, parking.ErrOverflow)
 }
 
+func TestAnOddityThatIsNotThereIsAnErrorAndHarmsNothing(t *testing.T) {
+	report := probe(t, hours(12, 23), eveningRate)
+	group := groups(t, report)[0]
+	count := group.Count
+	group.Count += 2
+	askTooFar := func() {
+		var errs []error
+		for _, err := range group.Oddities() {
+			errs = append(errs, err)
+		}
+		if len(errs) != count+1 || errors.Join(errs[:count]...) != nil || errs[count] == nil {
+			t.Errorf("want %d oddities and then an error, got %v", count, errs)
+		}
+	}
+
+	askTooFar()
+	wantSplit(t, report, stay(15, 18, 900), stay(18, 23, 500))
+
+	// Nor does it harm a probe that's under way on the same thread.
+	other := probe(t, hours(0, 3), func(entry, exit time.Time) (parking.Cents, error) {
+		askTooFar()
+		return hourly(entry, exit)
+	})
+	wantSplit(t, other, stay(0, 3, 900))
+}
+
 func TestReadersAndACloseAtOnce(t *testing.T) {
 	report := probe(t, hours(12, 23), eveningRate)
 	first := groups(t, report)[0]
