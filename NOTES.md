@@ -1,6 +1,10 @@
 # Notes
 
 ## Open questions
+- **Should reentering and leaving later be combined?** They're searched separately, so a stay that
+  only gets cheaper by doing both isn't listed. With `-shortest-leg 1h`, the made-up garage has 354
+  such stays. 05:00 to 10:15 costs 24.00, but reentering at 06:00 and staying until 16:00 costs 15.00.
+  They could be a third kind of oddity.
 - **May a driver come straight back in?** The fee function sees one stay at a time, so it can't
   tell us about a no-return rule. A split takes it that the driver leaves and reenters at the same
   grid time, and pays for each leg as a stay of its own.
@@ -12,6 +16,15 @@
   would save more cents on one stay. That leg needn't be the cause: with `-shortest-leg 1h`, the
   made-up garage's evening rate is spread over five groups, four of them under ordinary hourly fees.
   Grouping by the time of reentry would join those, but would scatter a grace period's.
+- **Should a cancel stop the search too?** It only stops the quotes. A week every 5 minutes, with a
+  deadline of 3 s, returned its report after 15 s. The search could look at the context as it goes.
+- **Should a huge grid be refused?** There's no limit, and the report takes about 140 bytes a stay
+  in the caller's process. A day by the second would need 500 GB, so the system may kill that
+  process before the library can return an error. A limit on the number of stays would prevent it.
+- **Is the table compact enough?** A band is one range of entries, of exits and of lengths, so a
+  rate that repeats daily is listed again for each day. On a week every 15 minutes, the made-up
+  garage has 275 bands, and a charge for each clock hour touched has 14,196. Fewer would take bands
+  that repeat, or that hold a formula.
 
 ## Rules that must always hold
 1. The table shows what billing quoted for every stay on the grid, to the cent.
@@ -19,7 +32,7 @@
 3. A failed quote is a gap. It's never shown as a fee, and never helps to make anything look cheap.
 4. Every oddity is real: its stays were quoted at those fees, keep the car parked for the whole
    time, and cost less by just the saving that's shown.
-5. No oddity on the grid is missed, and no split is cheaper than the one that's shown.
+5. No oddity of either kind on the grid is missed, and no split is cheaper than the one that's shown.
 6. The worst comes first.
 
 ## Other rules

@@ -91,6 +91,9 @@ Memory grows with the number of stays, and time with that times the steps in the
 | A day, every minute | 1,040,000 | 3 s | 150 MB |
 | A week, every 5 minutes | 2,030,000 | 10 s | 280 MB |
 
+No grid is refused for having too many stays. The context is only looked at between quotes, so it
+doesn't stop the search that follows them, which is most of those times.
+
 ## What's proved
 These hold of the Stet library, for any grid and any answers from billing. Its claims are in
 parking.stet.
