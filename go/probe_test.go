@@ -28,6 +28,18 @@ func hourly(entry, exit time.Time) (parking.Cents, error) {
 	return 300 * parking.Cents(exit.Sub(entry)/time.Hour), nil
 }
 
+var monday = time.Date(2027, 1, 4, 0, 0, 0, 0, time.UTC)
+
+func fromMonday(span, step time.Duration) parking.Grid {
+	return parking.Grid{Start: monday, End: monday.Add(span), Step: step}
+}
+
+// cappedHourly is 4.00 for each hour that's begun, up to 24.00 for each 24 hours.
+func cappedHourly(entry, exit time.Time) (parking.Cents, error) {
+	begun := parking.Cents((exit.Sub(entry) + time.Hour - 1) / time.Hour)
+	return begun/24*2400 + min(begun%24*400, 2400), nil
+}
+
 func probe(t *testing.T, grid parking.Grid, fee parking.FeeFunc) *parking.Report {
 	t.Helper()
 	report, err := parking.Probe(t.Context(), grid, fee)
