@@ -1,6 +1,7 @@
 package parking_test
 
 import (
+	"errors"
 	"fmt"
 	"strings"
 	"testing"
@@ -31,6 +32,78 @@ func TestAPanicThatCannotBePrintedIsAGap(t *testing.T) {
 	for _, entry := range []time.Time{monday, one} {
 		if fee, err := report.Fee(entry, entry.Add(time.Hour)); fee != 400 || err != nil {
 			t.Error(fee, err)
+		}
+	}
+}
+
+// Each of these panics with what it holds, in one of the methods that fmt calls.
+type (
+	badError     struct{ cause any }
+	badStringer  struct{ cause any }
+	badFormatter struct{ cause any }
+)
+
+func (b *badError) Error() string              { panic(b.cause) }
+func (b *badStringer) String() string          { panic(b.cause) }
+func (b *badFormatter) Error() string          { return "only fmt can't print this" }
+func (b *badFormatter) Format(fmt.State, rune) { panic(b.cause) }
+
+// awkwardValues returns every value that's made of up to this many layers of trouble.
+func awkwardValues(layers int) []any {
+	values := []any{nil, "no rate", errDown, selfPanic{}, (*badError)(nil)}
+	if layers > 0 {
+		for _, inner := range awkwardValues(layers - 1) {
+			values = append(values, &badError{inner}, &badStringer{inner}, &badFormatter{inner},
+				[]any{inner}, struct{ Cause any }{inner})
+		}
+	}
+	return values
+}
+
+// printedGaps returns the error of a one-stay grid, from each call that shows it, once it has
+// printed them in every way.
+func printedGaps(t *testing.T, fee parking.FeeFunc) []error {
+	t.Helper()
+	report := probe(t, hours(0, 1), fee)
+	_, ofStay := report.Fee(at(0), at(1))
+	_, ofSplit := report.CheapestSplit(at(0), at(1))
+	_, ofBand := table(t, report)[0].Fee()
+	gaps := []error{ofStay, ofSplit, ofBand}
+	for _, gap := range gaps {
+		wantError(t, gap, parking.ErrGap)
+		_ = fmt.Sprintf("%v %+[1]v %#[1]v %[1]s %[1]q", gap)
+		if !strings.HasPrefix(gap.Error(), "parking: the quote failed: ") {
+			t.Error(gap)
+		}
+	}
+	return gaps
+}
+
+func TestWhateverBillingPanicsWithIsAGapThatPrints(t *testing.T) {
+	for _, value := range awkwardValues(3) {
+		printedGaps(t, func(_, _ time.Time) (parking.Cents, error) { panic(value) })
+	}
+}
+
+func TestWhateverErrorBillingReturnsIsAGapThatPrintsAndWrapsIt(t *testing.T) {
+	for i, value := range awkwardValues(3) {
+		if cause, isError := value.(error); isError {
+			for _, gap := range printedGaps(t, func(_, _ time.Time) (parking.Cents, error) { return 0, cause }) {
+				if !errors.Is(gap, cause) {
+					t.Errorf("the gap doesn't wrap value %d", i)
+				}
+			}
+		}
+	}
+}
+
+func TestAGapShowsAPanicThatCanBePrinted(t *testing.T) {
+	for value, want := range map[any]string{
+		"no rate": "no rate", errDown: "billing is down", time.Hour: "1h0m0s", struct{ code int }{7}: "{7}",
+	} {
+		gap := printedGaps(t, func(_, _ time.Time) (parking.Cents, error) { panic(value) })[0]
+		if gap.Error() != "parking: the quote failed: the fee function panicked: "+want {
+			t.Error(gap)
 		}
 	}
 }
