@@ -34,6 +34,8 @@
    time, and cost less by just the saving that's shown.
 5. No oddity of either kind on the grid is missed, and no split is cheaper than the one that's shown.
 6. The worst comes first.
+7. Whatever the fee function panics with or returns as an error, that stay is a gap, and the gap's
+   error is safe to print.
 
 ## Other rules
 - A stay lasts at least one step. The grid ends at its last whole step, `LongestStay` is rounded
@@ -51,6 +53,7 @@
 - A split's group is chosen by the fee of its leg that costs least for its length, and the first
   such leg if several tie.
 - Gaps merge into bands whatever their errors were. A band shows the error of its first stay.
+- If printing the fee function's error or panic would itself panic, a gap's error gives its type.
 - A band's price and a group's list of oddities aren't kept by JSON or gob. Asking a decoded band or
   group for them gives `ErrNoReport`.
 - Each stay is quoted once, with no retry, so the fee function should give the same answer each time.

@@ -149,7 +149,7 @@ func (p *prober) quote(entry, exit C.int64_t) (fee Cents, err error) {
 	returned := false
 	defer func() {
 		if cause := recover(); !returned {
-			err = fmt.Errorf("the fee function panicked: %v", cause)
+			err = errors.New("the fee function panicked: " + describe(cause))
 		}
 	}()
 	fee, err = p.fee(p.report.time(entry), p.report.time(exit))

@@ -6,7 +6,6 @@ import "C"
 
 import (
 	"errors"
-	"fmt"
 	"runtime"
 	"sync"
 	"time"
@@ -103,7 +102,7 @@ func (r *Report) fee(price C.parking_Price, entry, exit C.int64_t) (Cents, error
 }
 
 func (r *Report) gap(entry, exit C.int64_t) error {
-	return fmt.Errorf("%w: %w", ErrGap, r.failures[[2]C.int64_t{entry, exit}])
+	return newGapError(r.failures[[2]C.int64_t{entry, exit}])
 }
 
 // unixSeconds refuses a fraction of a second, which would otherwise be rounded onto the grid.
