@@ -1,30 +1,11 @@
 # Notes
 
 ## Open questions
-- **Should reentering and leaving later be combined?** They're searched separately, so a stay that
-  only gets cheaper by doing both isn't listed. With `-shortest-leg 1h`, the made-up garage has 354
-  such stays. 05:00 to 10:15 costs 24.00, but reentering at 06:00 and staying until 16:00 costs 15.00.
-  They could be a third kind of oddity.
-- **May a driver come straight back in?** The fee function sees one stay at a time, so it can't
-  tell us about a no-return rule. A split takes it that the driver leaves and reenters at the same
-  grid time, and pays for each leg as a stay of its own.
-- **Is a negative fee a fee?** The spec says that every quoted fee is reproduced, so it's shown as
-  quoted, and oddities may use it. Billing code that returns -1 for "no price" has to be wrapped so
-  that it returns an error.
-- **What makes oddities a group, and one worse than another?** The spec doesn't say. A group has
-  the oddities of one kind whose best-value leg has the same fee, and worse means that the driver
-  would save more cents on one stay. That leg needn't be the cause: with `-shortest-leg 1h`, the
-  made-up garage's evening rate is spread over five groups, four of them under ordinary hourly fees.
-  Grouping by the time of reentry would join those, but would scatter a grace period's.
 - **Should a cancel stop the search too?** It only stops the quotes. A week every 5 minutes, with a
   deadline of 3 s, returned its report after 15 s. The search could look at the context as it goes.
 - **Should a huge grid be refused?** There's no limit, and the report takes about 140 bytes a stay
   in the caller's process. A day by the second would need 500 GB, so the system may kill that
   process before the library can return an error. A limit on the number of stays would prevent it.
-- **Is the table compact enough?** A band is one range of entries, of exits and of lengths, so a
-  rate that repeats daily is listed again for each day. On a week every 15 minutes, the made-up
-  garage has 275 bands, and a charge for each clock hour touched has 14,196. Fewer would take bands
-  that repeat, or that hold a formula.
 
 ## Rules that must always hold
 1. The table shows what billing quoted for every stay on the grid, to the cent.
@@ -41,8 +22,15 @@
 - A stay lasts at least one step. The grid ends at its last whole step, `LongestStay` is rounded
   down to whole steps, and `ShortestLeg` is rounded up.
 - Steps are elapsed time, so where clocks change, the grid's local times shift with them.
-- Leaving later means the cheapest later exit that was probed, and the soonest if several tie. It
-  isn't combined with reentering, so a split ends exactly at the stay's exit.
+- Leaving later means the cheapest later exit that was probed, and the soonest if several tie.
+- Reentering and leaving later are two separate kinds, so a split ends exactly at the stay's exit.
+  A stay that gets cheaper only by doing both isn't listed.
+- A driver may come straight back in, at the same grid time, and pays for each leg as a stay of its own.
+- A negative fee is a fee. It's shown as quoted, and oddities may use it.
+- A group has the oddities of one kind whose best-value leg has the same fee. That leg needn't be
+  the cause, so one rate can show up in several groups. Worse means more cents saved on one stay.
+- A band is one range of entries, of exits and of lengths, so a rate that repeats daily is listed
+  again for each day.
 - `ShortestLeg` only limits reentering. A shorter stay is still priced, and can be undercut by a
   later exit.
 - Of equally cheap splits, one with the fewest legs is shown.

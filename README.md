@@ -79,6 +79,13 @@ func main() {
 | `report.Fee(entry, exit)` | The quoted fee, or `ErrGap` or `ErrNotProbed` |
 | `report.CheapestSplit(entry, exit)` | The legs of the cheapest way to cover a stay |
 
+When you read a report, keep in mind that:
+- Reentering and leaving later are two separate kinds. A stay that gets cheaper only by doing both
+  isn't listed.
+- A driver may come straight back in. If your garage has a no-return rule, the report doesn't know.
+- A negative fee is a fee, and is shown as quoted. If your billing code returns -1 for "no price",
+  have the fee function return an error instead.
+
 `go doc -all` in go/ has the details, and NOTES.md has the choices that the spec left open.
 
 Memory grows with the number of stays, and time with that times the steps in the longest one, so set
