@@ -14,13 +14,16 @@ import ./problems { Problem }
 import ./quotes { Answer, Price, Quotes, Ticket, total_fee }
 import ./splits { Splits }
 
+export const default_most_stays = 10_000_000
+
 // The times that are probed are start, start + step and so on, up to end.
 pub data Settings {
   start: Int,
   end: Int,
   step: Int,
-  longest_stay: Int,      // Longer stays aren't probed.
-  shortest_leg: Int = 0,  // A stay isn't split into legs that are shorter.
+  longest_stay: Int,                     // Longer stays aren't probed.
+  shortest_leg: Int = 0,                 // A stay isn't split into legs that are shorter.
+  most_stays: Int = default_most_stays,  // A grid with more stays is refused.
 }
 
 // Says that these settings ask for a stay to be probed. It checks Grid, so it mustn't use it.
@@ -30,6 +33,15 @@ spec fn Settings.includes(self, entry: Int, exit: Int) -> Bool {
     and exit - entry <= @longest_stay
     and (entry - @start) % @step == 0
     and (exit - @start) % @step == 0
+}
+
+// Counts the stays that are included, by trying each pair of the grid's times.
+spec fn Settings.stay_count(self) -> Int {
+  if @step < 1 { return 0 }
+  points = range_list(0, (@end - @start) / @step + 1)
+  points.sum(
+    entry => points.count(exit => @includes(@start + entry * @step, @start + exit * @step))
+  )
 }
 
 spec fn Settings.is_valid(self) -> Bool {
@@ -77,6 +89,10 @@ export fn probe(settings: Settings, quote: fn(Int, Int) -> Answer) -> Report fai
   claim before quotes.call_billing(entry, exit) { settings.includes(entry, exit) }
   claim before quotes.call_billing(entry, exit) { quotes.call_billing(entry, exit) never called }
   claim before quotes.call_billing { quotes.call_billing never returned :stop }
+
+  // The harm would be more quotes than the caller allowed, or any for a grid that's too large.
+  claim quotes.call_billing.calls.size <= max(0, settings.most_stays)
+  claim before quotes.call_billing { settings.stay_count() <= settings.most_stays }
 
   // Each price is billing's answer about that stay.
   claim every entry: Int, exit: Int {

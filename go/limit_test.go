@@ -2,6 +2,8 @@ package parking_test
 
 import (
 	"context"
+	"fmt"
+	"math"
 	"regexp"
 	"slices"
 	"strings"
@@ -40,4 +42,65 @@ func wantTooMany(t *testing.T, grid parking.Grid, numbers ...string) {
 
 func TestADayByTheSecondIsRefused(t *testing.T) {
 	wantTooMany(t, fromMonday(24*time.Hour, time.Second), "3732523200", "10000000")
+}
+
+// wantExactLimit checks that a grid is accepted with a limit of its own count, and not with less.
+func wantExactLimit(t *testing.T, grid parking.Grid, stays int) {
+	t.Helper()
+	for _, grid.MostStays = range []int{stays, stays + 1, math.MaxInt} {
+		quotes := 0
+		probe(t, grid, func(entry, exit time.Time) (parking.Cents, error) {
+			quotes++
+			return cappedHourly(entry, exit)
+		})
+		if quotes != stays {
+			t.Errorf("%+v took %d quotes, want %d", grid, quotes, stays)
+		}
+	}
+	if grid.MostStays = stays - 1; grid.MostStays > 0 {
+		wantTooMany(t, grid, fmt.Sprint(stays), fmt.Sprint(stays-1))
+	}
+	for _, grid.MostStays = range []int{-1, math.MinInt} {
+		wantRefusal(t, grid)
+	}
+}
+
+func TestTheLimitCountsJustTheStaysThatAreQuoted(t *testing.T) {
+	wantExactLimit(t, fromMonday(4*time.Hour, time.Hour), 10)
+
+	grid := fromMonday(270*time.Minute, time.Hour)
+	grid.LongestStay = 150 * time.Minute
+	wantExactLimit(t, grid, 7)
+}
+
+func TestEverySmallGridHasAnExactLimit(t *testing.T) {
+	for span := time.Hour; span < 9*time.Hour; span += 20 * time.Minute {
+		for longest := time.Hour; longest < 10*time.Hour; longest += 20 * time.Minute {
+			stays := 0
+			eachStay(int(span.Hours()), func(entry, exit time.Time) {
+				if exit.Sub(entry) <= longest {
+					stays++
+				}
+			})
+			grid := fromMonday(span, time.Hour)
+			grid.LongestStay, grid.ShortestLeg = longest, 2*time.Hour
+			wantExactLimit(t, grid, stays)
+		}
+	}
+}
+
+func TestTheWidestGridsAreRefusedAtOnce(t *testing.T) {
+	began := time.Now()
+	grid := parking.Grid{Start: monday, End: monday.AddDate(290, 0, 0), Step: time.Second, MostStays: math.MaxInt}
+	wantTooMany(t, grid, "9223372036854775807")
+
+	// These two are on either side of the largest count that fits in 64 bits.
+	wantTooMany(t, fromMonday((1<<32-1)*time.Second, time.Second), "9223372034707292160", "10000000")
+	wantTooMany(t, fromMonday((1<<32)*time.Second, time.Second), "10000000")
+
+	grid.LongestStay, grid.MostStays = time.Second, 0
+	wantTooMany(t, grid, fmt.Sprint(grid.End.Unix()-monday.Unix()), "10000000")
+	if took := time.Since(began); took > time.Second {
+		t.Error("the refusals took", took)
+	}
 }

@@ -44,6 +44,9 @@ type Grid struct {
 	// A stay isn't split into legs shorter than ShortestLeg. Set it above the grace period to see
 	// past the driver who reenters each time that's about to end.
 	ShortestLeg time.Duration
+
+	// A grid with more stays to quote than MostStays is refused. Zero means 10,000,000.
+	MostStays int
 }
 
 // ErrBadGrid is wrapped in the error for a Grid that can't be probed.
@@ -68,12 +71,16 @@ func (g Grid) settings() (C.parking_Settings, error) {
 	if g.LongestStay == 0 {
 		g.LongestStay = width
 	}
+	if g.MostStays == 0 {
+		g.MostStays = C.parking_default_most_stays
+	}
 	return C.parking_Settings{
 		start:        C.int64_t(g.Start.Unix()),
 		end:          C.int64_t(g.End.Unix()),
 		step:         C.int64_t(g.Step / time.Second),
 		longest_stay: C.int64_t(g.LongestStay / time.Second),
 		shortest_leg: C.int64_t(g.ShortestLeg / time.Second),
+		most_stays:   C.int64_t(g.MostStays),
 	}, nil
 }
 
