@@ -3,9 +3,6 @@
 ## Open questions
 - **Should a cancel stop the search too?** It only stops the quotes. A week every 5 minutes, with a
   deadline of 3 s, returned its report after 15 s. The search could look at the context as it goes.
-- **Should a huge grid be refused?** There's no limit, and the report takes about 140 bytes a stay
-  in the caller's process. A day by the second would need 500 GB, so the system may kill that
-  process before the library can return an error. A limit on the number of stays would prevent it.
 
 ## Rules that must always hold
 1. The table shows what billing quoted for every stay on the grid, to the cent.
@@ -17,6 +14,8 @@
 6. The worst comes first.
 7. Whatever the fee function panics with or returns as an error, that stay is a gap, and the gap's
    error is safe to print.
+8. Billing is never asked for more quotes than the limit, and for none if the grid is refused.
+9. A grid is refused for its size only if it really has more stays than the limit.
 
 ## Other rules
 - A stay lasts at least one step. The grid ends at its last whole step, `LongestStay` is rounded
@@ -46,5 +45,8 @@
   group for them gives `ErrNoReport`.
 - Each stay is quoted once, with no retry, so the fee function should give the same answer each time.
 - Cancellation is noticed while quotes are being collected, and not in the search that follows.
-- A grid is refused if it has no stay on it, or is wider than a `time.Duration` can hold.
+- A grid is refused if it has no stay on it, or is wider than a `time.Duration` can hold (292
+  years). Its stays aren't counted then, so that message doesn't give the limit.
+- The limit counts just the stays that would be quoted, and a grid with exactly that many is accepted.
+  A negative limit is a bad grid.
 - If negative fees make a saving too large for 64 bits, the probe fails with `ErrOverflow`.

@@ -98,8 +98,11 @@ Memory grows with the number of stays, and time with that times the steps in the
 | A day, every minute | 1,040,000 | 3 s | 150 MB |
 | A week, every 5 minutes | 2,030,000 | 10 s | 280 MB |
 
-No grid is refused for having too many stays. The context is only looked at between quotes, so it
-doesn't stop the search that follows them, which is most of those times.
+A grid with more than 10,000,000 stays is refused with `ErrBadGrid`, before any quote, and the message
+says how many it has. `Grid.MostStays` sets a lower or a higher limit.
+
+The context is only looked at between quotes, so it doesn't stop the search that follows them, which
+is most of those times.
 
 ## What's proved
 These hold of the Stet library, for any grid and any answers from billing. Its claims are in
@@ -110,6 +113,9 @@ parking.stet.
   none for a stay that's between grid points, outside the grid or too long.
 - Billing is asked about each of those stays once, and about no other. Nothing is asked once Go
   has answered "stop", as it does when it notices a cancel.
+- Billing is never asked for more quotes than the limit, and for none if the grid has more stays than
+  that. Only such a grid is refused for its size, and the refusal has its true count if that fits in
+  64 bits.
 - Each price is what billing answered for that stay. A failed quote is a gap, and never a fee.
 - Bad settings are refused, and a stopped probe gives no report. Any other probe gives one, unless
   a negative fee was quoted, which can make it fail with an overflow.

@@ -45,6 +45,33 @@ pub fn Grid.last_exit(self, entry: Int) -> Int {
   entry + min(@longest_stay, @last_point - entry)
 }
 
+pub fn Grid.stay_count(self) -> i128 {
+  claim result == @stays_before(@last_point)
+
+  // Each entry has `longest` exits, but the grid's end cuts 1, 2 and so on from the last ones.
+  longest = i128(@longest_stay)
+  proof stays_before_in_closed_form(self, @last_point)
+  longest * @last_point - longest * (longest - 1) / 2
+}
+
+// Counts the stays whose entry is before this point.
+pub spec fn Grid.stays_before(self, point: Int) -> Int {
+  if point <= 0 {
+    0
+  } else {
+    @stays_before(point - 1) + min(@longest_stay, @last_point - (point - 1))
+  }
+}
+
+proof fn stays_before_in_closed_form(grid: Grid, point: Int) {
+  require 0 <= point <= grid.last_point
+
+  spec cut = max(0, point - 1 + grid.longest_stay - grid.last_point)
+  claim 2 * grid.stays_before(point) == 2 * grid.longest_stay * point - cut * (cut + 1)
+
+  if point > 0 { stays_before_in_closed_form(grid, point - 1) }
+}
+
 pub fn Grid.time_of(self, point: Int) -> Int {
   require 0 <= point <= @last_point
 

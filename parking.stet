@@ -38,14 +38,19 @@ spec fn Settings.includes(self, entry: Int, exit: Int) -> Bool {
 // Counts the stays that are included, by trying each pair of the grid's times.
 spec fn Settings.stay_count(self) -> Int {
   if @step < 1 { return 0 }
-  points = range_list(0, (@end - @start) / @step + 1)
-  points.sum(
-    entry => points.count(exit => @includes(@start + entry * @step, @start + exit * @step))
-  )
+  points = (@end - @start) / @step + 1
+  range_list(0, points).sum(entry => @exit_count(entry, points))
+}
+
+spec fn Settings.exit_count(self, entry: Int, points: Int) -> Int {
+  range_list(0, points).count(exit => @includes(@start + entry * @step, @start + exit * @step))
 }
 
 spec fn Settings.is_valid(self) -> Bool {
-  1 <= @step <= @longest_stay and @step <= @end - @start <= Int.max_value() and @shortest_leg >= 0
+  1 <= @step <= @longest_stay
+    and @step <= @end - @start <= Int.max_value()
+    and @shortest_leg >= 0
+    and @stay_count() <= @most_stays
 }
 
 // A stay on the grid, with the fee that was quoted for it.
@@ -94,6 +99,16 @@ export fn probe(settings: Settings, quote: fn(Int, Int) -> Answer) -> Report fai
   claim quotes.call_billing.calls.size <= max(0, settings.most_stays)
   claim before quotes.call_billing { settings.stay_count() <= settings.most_stays }
 
+  // A grid is refused for its size only if it's really too large, and with its true count.
+  claim if fails :too_many_stays(count) {
+    settings.stay_count() > settings.most_stays
+      and if count is some(stays) {
+        stays == settings.stay_count()
+      } else {
+        settings.stay_count() > Int.max_value()
+      }
+  }
+
   // Each price is billing's answer about that stay.
   claim every entry: Int, exit: Int {
     if succeeds and result.price(entry, exit) is some(price) {
@@ -128,6 +143,11 @@ export fn probe(settings: Settings, quote: fn(Int, Int) -> Answer) -> Report fai
   }
 
   if settings.shortest_leg < 0 { fail :negative_leg }
+  if settings.most_stays < 0 { fail :negative_limit }
+  stays = probed.stay_count()
+  proof counts_agree(probed, settings, probed.last_point + 1)
+  if stays > settings.most_stays { fail :too_many_stays(Int.of(stays)) }
+
   shortest_leg = max(1, settings.shortest_leg.ceil_div(probed.step))
   splits = Splits(Quotes.collect(probed, quote), shortest_leg)
   findings = worst_first(splits)

@@ -54,6 +54,18 @@ test "settings that can't be probed are refused before anything is asked" {
     (Settings { ..ten_minutes, longest_stay: 59 }, Problem.no_stays),
     (Settings { ..ten_minutes, start: Int.min_value() }, Problem.too_wide),
     (Settings { ..ten_minutes, shortest_leg: -1 }, Problem.negative_leg),
+    (Settings { ..ten_minutes, most_stays: -1 }, Problem.negative_limit),
+    (Settings { ..ten_minutes, most_stays: 39 }, Problem.too_many_stays(40)),
+    (
+      Settings {
+        start: 0,
+        end: Int.max_value(),
+        step: 1,
+        longest_stay: Int.max_value(),
+        most_stays: Int.max_value(),
+      },
+      Problem.too_many_stays(none),
+    ),
   )
 
   var refusal: Problem? = none
@@ -77,6 +89,16 @@ test "billing is asked about the model's stays, once each" (seed: u64) {
   })
 
   expect asked == model.fees.keys()
+}
+
+test "the limit has to allow the model's stays, and no more" (seed: u64) {
+  model = Model.draw(seed)
+  stays = model.fees.size
+  _ = probe(Settings { ..model.settings, most_stays: stays }, (_, _) => :failed)
+  expect probe(
+    Settings { ..model.settings, most_stays: stays - 1 },
+    (_, _) => panic("nothing should be asked"),
+  ) fails :too_many_stays(count) and count == stays
 }
 
 fn Band.has(self, entry: Int, exit: Int) -> Bool {

@@ -1,8 +1,10 @@
 // Why a probe ended without a report.
 pub type Problem =
   | step_not_positive
-  | no_stays          // The grid, or its longest stay, is shorter than one step.
-  | too_wide          // The seconds from start to end don't fit in 64 bits.
-  | negative_leg      // The shortest leg is less than zero.
-  | saving_too_large  // An oddity's saving doesn't fit in 64 bits, which takes negative fees.
-  | stopped           // The fee function answered `stop`.
+  | no_stays              // The grid, or its longest stay, is shorter than one step.
+  | too_wide              // The seconds from start to end don't fit in 64 bits.
+  | negative_leg          // The shortest leg is less than zero.
+  | negative_limit        // The limit on the number of stays is less than zero.
+  | too_many_stays(Int?)  // It holds their number, if that fits in 64 bits.
+  | saving_too_large      // An oddity's saving doesn't fit in 64 bits, which takes negative fees.
+  | stopped               // The fee function answered `stop`.

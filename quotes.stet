@@ -33,11 +33,13 @@ pub fn Quotes.collect(grid: Grid, quote: fn(Int, Int) -> Answer) -> Quotes fails
   claim before call_billing(entry, exit) { grid.stay_at(entry, exit) is not none }
   claim before call_billing(entry, exit) { call_billing(entry, exit) never called }
   claim before call_billing { call_billing never returned :stop }
+  claim call_billing.calls.size <= grid.stays_before(grid.last_point)
   claim fails == (call_billing returned :stop)
   claim if fails { fails :stopped }
 
   var rows = List<List<Price>>()
   for entry in 0..grid.last_point {
+    invariant call_billing.calls.size == grid.stays_before(entry)
     invariant every call_billing(from, to) returned answer {
       grid.stay_at(from, to) is some(stay)
         and stay.entry < entry

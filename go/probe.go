@@ -117,7 +117,7 @@ func Probe(ctx context.Context, grid Grid, fee FeeFunc) (*Report, error) {
 		return nil, err
 	}
 	if result.kind != C.parking_ReportOrProblem_ok {
-		return nil, problemError(ctx, *payload[C.parking_Problem](&result.anon0))
+		return nil, problemError(ctx, settings, payload[C.parking_Problem](&result.anon0))
 	}
 
 	handed := *payload[C.parking_Report](&result.anon0)
@@ -126,8 +126,8 @@ func Probe(ctx context.Context, grid Grid, fee FeeFunc) (*Report, error) {
 	return report, nil
 }
 
-func problemError(ctx context.Context, problem C.parking_Problem) error {
-	switch problem {
+func problemError(ctx context.Context, settings C.parking_Settings, problem *C.parking_Problem) error {
+	switch problem.kind {
 	case C.parking_Problem_step_not_positive:
 		return badGrid("Step has to be positive")
 	case C.parking_Problem_no_stays:
@@ -136,12 +136,22 @@ func problemError(ctx context.Context, problem C.parking_Problem) error {
 		return badGrid("Start and End are too far apart")
 	case C.parking_Problem_negative_leg:
 		return badGrid("ShortestLeg can't be negative")
+	case C.parking_Problem_negative_limit:
+		return badGrid("MostStays can't be negative")
+	case C.parking_Problem_too_many_stays:
+		stays := "too many stays to count"
+		if count := payload[C.parking_IntOrNone](&problem.anon0); count.is_some {
+			stays = fmt.Sprint(count.value, " stays")
+		}
+		return badGrid(fmt.Sprintf(
+			"it has %s, and the limit (MostStays) is %d; a longer Step or a shorter LongestStay makes fewer",
+			stays, settings.most_stays))
 	case C.parking_Problem_saving_too_large:
 		return ErrOverflow
 	case C.parking_Problem_stopped:
 		return ctx.Err()
 	}
-	panic(fmt.Sprint("parking: unknown problem ", problem))
+	panic(fmt.Sprint("parking: unknown problem ", problem.kind))
 }
 
 // A prober is what the library's calls to parkingQuote need.

@@ -2,11 +2,16 @@
 
 part of parking
 
+spec fn is_grid_of(probed: Grid, settings: Settings) -> Bool {
+  probed.start == settings.start
+    and probed.step == settings.step
+    and probed.last_point == (settings.end - settings.start) / settings.step
+    and probed.longest_stay
+      == min(settings.longest_stay, settings.end - settings.start) / settings.step
+}
+
 proof fn grid_fits_settings(probed: Grid, settings: Settings, entry: Int, exit: Int) {
-  require probed.start == settings.start and probed.step == settings.step
-  require probed.last_point == (settings.end - settings.start) / settings.step
-  require probed.longest_stay
-    == min(settings.longest_stay, settings.end - settings.start) / settings.step
+  require is_grid_of(probed, settings)
   claim (any stay: Stay { probed.is_at(stay, entry, exit) }) == settings.includes(entry, exit)
 
   if settings.includes(entry, exit) {
@@ -52,4 +57,29 @@ proof fn split_in_points(report: Report, stay: Stay, entry: Int, exit: Int, legs
   claim total_fee(report.in_points(legs)) == legs.sum(leg => leg.fee)
 
   legs_in_points(report, legs)
+}
+
+// Says that the settings and the grid have the same count of stays, for the first few entries.
+proof fn counts_agree(probed: Grid, settings: Settings, entries: Int) {
+  require is_grid_of(probed, settings) and 0 <= entries <= probed.last_point + 1
+  claim range_list(0, entries).sum(entry => settings.exit_count(entry, probed.last_point + 1))
+    == probed.stays_before(entries)
+
+  if entries > 0 {
+    counts_agree(probed, settings, entries - 1)
+    exits_agree(probed, settings, entries - 1, probed.last_point + 1)
+  }
+}
+
+proof fn exits_agree(probed: Grid, settings: Settings, entry: Int, points: Int) {
+  require is_grid_of(probed, settings) and 0 <= entry and 0 <= points <= probed.last_point + 1
+  claim settings.exit_count(entry, points) == max(0, min(probed.longest_stay, points - 1 - entry))
+
+  if points > 0 {
+    exits_agree(probed, settings, entry, points - 1)
+    prove settings.includes(
+      settings.start + entry * settings.step,
+      settings.start + (points - 1) * settings.step,
+    ) == (0 < points - 1 - entry <= probed.longest_stay)
+  }
 }
