@@ -99,7 +99,7 @@ Memory grows with the number of stays, and time with that times the steps in the
 | A week, every 5 minutes | 2,030,000 | 10 s | 280 MB |
 
 A grid with more than 10,000,000 stays is refused with `ErrBadGrid`, before any quote, and the message
-says how many it has. `Grid.MostStays` sets a lower or a higher limit.
+says how many it has. `Grid.MostStays`, or garage's `-most-stays`, sets a lower or a higher limit.
 
 The context is only looked at between quotes, so it doesn't stop the search that follows them, which
 is most of those times.

@@ -13,6 +13,20 @@ go build -o ../tmp/garage ./cmd/garage
 test "$(grep -c '^Jan' ../tmp/minutes.txt)" = 17
 grep -q '^Groups of oddities, worst first: 2$' ../tmp/minutes.txt
 
+# The usual grid has 4,656 stays. One that's over its limit prints only the refusal.
+../tmp/garage > ../tmp/usual.txt
+../tmp/garage -most-stays 4656 > ../tmp/limited.txt
+cmp ../tmp/usual.txt ../tmp/limited.txt
+expect_refusal() {
+  status=0
+  ../tmp/garage "$1" "$2" > ../tmp/out.txt 2> ../tmp/error.txt || status=$?
+  test $status = 1
+  test ! -s ../tmp/out.txt
+  grep -q "^parking: bad grid: it has $3 stays, and the limit (MostStays) is $4; " ../tmp/error.txt
+}
+expect_refusal -most-stays 4655 4656 4655
+expect_refusal -step 1s 3732523200 10000000
+
 # README.md's example runs in a module of its own, whether or not that vendors its dependencies.
 rm -rf ../tmp/operator
 mkdir ../tmp/operator

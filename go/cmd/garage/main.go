@@ -21,6 +21,7 @@ func main() {
 	flag.DurationVar(&grid.Step, "step", 15*time.Minute, "the time between grid points")
 	flag.DurationVar(&grid.LongestStay, "longest-stay", 0, "probe no longer stay (0 for no limit)")
 	flag.DurationVar(&grid.ShortestLeg, "shortest-leg", 0, "split stays into no shorter legs")
+	flag.IntVar(&grid.MostStays, "most-stays", 0, "refuse a grid with more stays (0 for 10000000)")
 	flag.Parse()
 	grid.End = start.Add(*span)
 
