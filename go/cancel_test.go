@@ -2,29 +2,38 @@ package parking_test
 
 import (
 	"context"
+	"flag"
+	"fmt"
+	"math"
+	"math/rand/v2"
+	"runtime"
 	"testing"
 	"time"
 
 	"parking"
 )
 
-// wantPromptStop cancels a probe a while after the last of its stays is quoted.
-func wantPromptStop(t *testing.T, grid parking.Grid, stays int, fee parking.FeeFunc, wait time.Duration) {
+// cancelLater cancels a probe a while after the last of its stays is quoted, and checks that it's
+// over within a second of that. It returns what Probe did, and how long that took after the quotes.
+func cancelLater(
+	t *testing.T, grid parking.Grid, stays int, fee parking.FeeFunc, wait time.Duration,
+) (*parking.Report, time.Duration, error) {
 	t.Helper()
 	ctx, cancel := context.WithCancel(t.Context())
 	defer cancel()
-	var due time.Time
+	var lastQuote time.Time
 	report, err := parking.Probe(ctx, grid, func(entry, exit time.Time) (parking.Cents, error) {
 		if stays--; stays == 0 {
-			due = time.Now().Add(wait)
+			lastQuote = time.Now()
 			time.AfterFunc(wait, cancel)
 		}
 		return fee(entry, exit)
 	})
-	if late := time.Since(due); late > time.Second {
-		t.Errorf("the probe went on for %v after the cancel", late)
+	took := time.Since(lastQuote)
+	if took > wait+time.Second {
+		t.Errorf("a probe went on for %v after a cancel %v into its search", took-wait, wait)
 	}
-	wantCanceled(t, report, err)
+	return report, took, err
 }
 
 func wantCanceled(t *testing.T, report *parking.Report, err error) {
@@ -35,7 +44,9 @@ func wantCanceled(t *testing.T, report *parking.Report, err error) {
 }
 
 func TestACancelStopsTheSearch(t *testing.T) {
-	wantPromptStop(t, fromMonday(7*24*time.Hour, 5*time.Minute), 2_033_136, cappedHourly, 100*time.Millisecond)
+	week := fromMonday(7*24*time.Hour, 5*time.Minute)
+	report, _, err := cancelLater(t, week, 2_033_136, cappedHourly, 100*time.Millisecond)
+	wantCanceled(t, report, err)
 }
 
 func TestACancelDuringTheLastQuoteGivesNoReport(t *testing.T) {
@@ -61,5 +72,111 @@ func TestALaterCancelLeavesTheReportAlone(t *testing.T) {
 	defer report.Close()
 	if fee, err := report.Fee(monday, monday.Add(4*time.Hour)); fee != 1600 || err != nil {
 		t.Error(fee, err)
+	}
+}
+
+func TestACancelInAnyQuoteGivesNoReportWhateverBillingAnswers(t *testing.T) {
+	for _, fee := range []parking.FeeFunc{
+		hourly,
+		randomGarage(1),
+		func(_, _ time.Time) (parking.Cents, error) { panic("no rate") },
+		func(_, _ time.Time) (parking.Cents, error) { return math.MinInt64, nil }, // It would overflow.
+	} {
+		for lastHour := 1; lastHour <= 5; lastHour++ {
+			for last := 1; last <= lastHour*(lastHour+1)/2; last++ {
+				ctx, cancel := context.WithCancel(t.Context())
+				quotes := 0
+				report, err := parking.Probe(ctx, hours(0, lastHour), func(entry, exit time.Time) (parking.Cents, error) {
+					if quotes++; quotes == last {
+						cancel()
+					}
+					return fee(entry, exit)
+				})
+				cancel()
+				wantCanceled(t, report, err)
+				if quotes != last {
+					t.Errorf("there were %d quotes, with a cancel in number %d", quotes, last)
+				}
+			}
+		}
+	}
+}
+
+var searchSize = flag.Int("stays", 30_000, "the size of the grids whose search is canceled")
+
+// scatteredFee makes nearly every stay an oddity, and gives those a great many groups.
+func scatteredFee(entry, exit time.Time) (parking.Cents, error) {
+	return parking.Cents(rand.NewPCG(uint64(entry.Unix()), uint64(exit.Unix())).Uint64() >> 24), nil
+}
+
+// Each shape of grid spends its time in different stages. slow/cancels.sh runs this on the largest.
+func TestACancelAtAnyMomentOfTheSearchIsPrompt(t *testing.T) {
+	for _, longest := range []int{1, 10, 100} {
+		t.Run(fmt.Sprint("stays of up to ", longest, " steps"), func(t *testing.T) {
+			steps := *searchSize / longest
+			stays := steps*longest - longest*(longest-1)/2
+			grid := fromMonday(time.Duration(steps)*time.Minute, time.Minute)
+			grid.LongestStay = time.Duration(longest) * time.Minute
+			report, whole, err := cancelLater(t, grid, stays, scatteredFee, time.Hour)
+			if err != nil {
+				t.Fatal(err)
+			}
+			report.Close()
+
+			for tenths := range time.Duration(10) {
+				report, took, err := cancelLater(t, grid, stays, scatteredFee, whole*tenths/10)
+				t.Logf("canceled at %v, and over at %v: %v", whole*tenths/10, took, err)
+				if err == nil { // It beat the cancel.
+					report.Close()
+				} else {
+					wantCanceled(t, report, err)
+				}
+			}
+		})
+	}
+}
+
+// An ownContext hides its parent, so that whatever waits for it needs a goroutine.
+type ownContext struct{ context.Context }
+
+func (ownContext) Value(any) any { return nil }
+
+func TestProbesThatShareAContextStopTogetherAndLeaveNothingRunning(t *testing.T) {
+	before := runtime.NumGoroutine()
+	ctx, cancel := context.WithCancel(t.Context())
+	defer cancel()
+	other, err := parking.Probe(ownContext{t.Context()}, hours(0, 3), hourly)
+	if err != nil {
+		t.Fatal(err)
+	}
+	defer other.Close()
+
+	// Each probe waits in its only quote until all of them are there.
+	const probes = 8
+	inBilling, finished := make(chan bool), make(chan bool)
+	for range probes {
+		go func() {
+			report, err := parking.Probe(ownContext{ctx}, hours(0, 1), func(entry, exit time.Time) (parking.Cents, error) {
+				inBilling <- true
+				<-ctx.Done()
+				return hourly(entry, exit)
+			})
+			wantCanceled(t, report, err)
+			finished <- true
+		}()
+	}
+	for range probes {
+		<-inBilling
+	}
+	cancel()
+	for range probes {
+		<-finished
+	}
+
+	wantSplit(t, other, stay(0, 3, 900))
+	for began := time.Now(); runtime.NumGoroutine() > before; time.Sleep(time.Millisecond) {
+		if time.Since(began) > 5*time.Second {
+			t.Fatal("goroutines are left:", runtime.NumGoroutine()-before)
+		}
 	}
 }
