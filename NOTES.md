@@ -1,8 +1,7 @@
 # Notes
 
 ## Open questions
-- **Should a cancel stop the search too?** It only stops the quotes. A week every 5 minutes, with a
-  deadline of 3 s, returned its report after 15 s. The search could look at the context as it goes.
+None.
 
 ## Rules that must always hold
 1. The table shows what billing quoted for every stay on the grid, to the cent.
@@ -16,6 +15,8 @@
    error is safe to print.
 8. Billing is never asked for more quotes than the limit, and for none if the grid is refused.
 9. A grid is refused for its size only if it really has more stays than the limit.
+10. A probe gives either the whole report, or an error and no report. A search that was stopped
+    never passes for a finished one.
 
 ## Other rules
 - A stay lasts at least one step. The grid ends at its last whole step, `LongestStay` is rounded
@@ -44,7 +45,8 @@
 - A band's price and a group's list of oddities aren't kept by JSON or gob. Asking a decoded band or
   group for them gives `ErrNoReport`.
 - Each stay is quoted once, with no retry, so the fee function should give the same answer each time.
-- Cancellation is noticed while quotes are being collected, and not in the search that follows.
+- A context that's done before the probe has finished gives the context's error, even in place of
+  `ErrOverflow`. But a bad grid is `ErrBadGrid` whatever the context says, since no probe begins.
 - A grid is refused if it has no stay on it, or is wider than a `time.Duration` can hold (292
   years). Its stays aren't counted then, so that message doesn't give the limit.
 - The limit counts just the stays that would be quoted, and a grid with exactly that many is accepted.

@@ -101,8 +101,13 @@ Memory grows with the number of stays, and time with that times the steps in the
 A grid with more than 10,000,000 stays is refused with `ErrBadGrid`, before any quote, and the message
 says how many it has. `Grid.MostStays`, or garage's `-most-stays`, sets a lower or a higher limit.
 
-The context is only looked at between quotes, so it doesn't stop the search that follows them, which
-is most of those times.
+If the context is done at any stage, `Probe` frees its memory and gives the context's error and no
+report. That takes under a second, once any quote that's under way has returned. Most of it goes on
+freeing memory, so it can take longer on a grid far above the usual limit. A later cancel doesn't
+affect a report that you already have.
+
+Whatever the fee function panics with, that stay is a gap, and its error is safe to print. But no Go
+library can survive a fatal error, such as the stack overflow from printing a map that holds itself.
 
 ## What's proved
 These hold of the Stet library, for any grid and any answers from billing. Its claims are in
@@ -117,8 +122,9 @@ parking.stet.
   that. Only such a grid is refused for its size, and the refusal has its true count if that fits in
   64 bits.
 - Each price is what billing answered for that stay. A failed quote is a gap, and never a fee.
-- Bad settings are refused, and a stopped probe gives no report. Any other probe gives one, unless
-  a negative fee was quoted, which can make it fail with an overflow.
+- Bad settings are refused. A probe that's told to stop, in its quotes or in its search, says that it
+  was stopped and gives no report. Any other probe gives one, unless a negative fee was quoted, which
+  can make it fail with an overflow.
 
 **The table**
 - Each probed stay is in exactly one band, which has its fee or its gap.
@@ -149,7 +155,8 @@ No call panics, unless it asks for an oddity that isn't in the report, which giv
 - They're about calls that finish. That a call ends, or has enough memory, isn't proved.
 - "Billing is asked" means a call of `call_billing` in quotes.stet, whose one line calls the fee
   function. That it passes the times and the answer on, and that nothing goes round it, is only tested.
-  So is a fee function that calls this library itself.
+  So is a fee function that calls this library itself. In the same way, a search is "told to stop"
+  by the one line of `check_for_stop` in stops.stet.
 - A band's ranges also span the times between grid points, where it says nothing about the price.
   `report.Fee` refuses those times.
 - Stet's standard library is taken to work as it says.
@@ -159,11 +166,13 @@ No call panics, unless it asks for an oddity that isn't in the report, which giv
   would cost the same.
 - That no two bands could be merged into one, and the order of the bands. Merging is greedy, so the
   table needn't be the smallest possible.
-- All of the Go code, including time zones and clock changes, the error that a gap shows,
-  cancellation and use from several goroutines.
+- That each stage of the search looks for a cancel often enough, and how soon a probe ends after one.
+- All of the Go code, including time zones and clock changes, the error that a gap shows, the words
+  of a refusal, cancellation and use from several goroutines.
 
 Whole reports are also compared with a slow, plain model (model.tests), on drawn garages of up to 30
 steps with various starts, steps, longest stays and shortest legs. To run every check:
 
     stet prove --thorough
     stet test --thorough --scripts
+    sh slow/cancels.sh

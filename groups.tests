@@ -2,7 +2,7 @@ import ./garages { Garage, LegLength, quotes_until }
 import ./quotes { Answer }
 
 fn summaries(last_point: Int, quote: fn(Int, Int) -> Answer) -> List<(Kind, Int, Int, Int)> {
-  worst_first(Splits(quotes_until(last_point, quote), 1)).map(group => {
+  worst_first(Splits(quotes_until(last_point, quote), 1, () => false), () => false).map(group => {
     (group[0].cause.kind, group[0].cause.bargain, group[0].saving, group.size)
   })
 }
@@ -21,7 +21,8 @@ test "legs that outlast the grace period show the rate behind it" {
   fees = [0, 0, 100, 500, 600]
   quotes = quotes_until(4, (entry, exit) => :fee(fees[exit - entry]))
   (shortest, bargain, saving) = each((1, 0, 600), (2, 100, 400))
-  [group] = worst_first(Splits(quotes, shortest)) else panic("there's one group")
+  [group] =
+    worst_first(Splits(quotes, shortest, () => false), () => false) else panic("there's one group")
   expect group[0] == Finding {
     cause: Cause { kind: :reenter, bargain },
     stay: Stay { entry: 0, exit: 4 },
@@ -56,8 +57,8 @@ test "a saving that's too large to report is refused" {
 }
 
 test "each oddity is in one group, and the worst come first" (garage: Garage, shortest: LegLength) {
-  splits = Splits(garage.quotes(), shortest)
-  groups = worst_first(splits)
+  splits = Splits(garage.quotes(), shortest, () => false)
+  groups = worst_first(splits, () => false)
   expect groups.map(group => -group[0].saving).is_sorted()
   expect Set.of(groups.map(group => group[0].cause)).size == groups.size
   for group in groups {
@@ -75,4 +76,35 @@ test "each oddity is in one group, and the worst come first" (garage: Garage, sh
       expect savings.first() == find_oddity(splits, kind, stay).map(oddity => oddity.saving)
     }
   }
+}
+
+test "sorting in runs of any size gives the order of one stable sort" (garage: Garage) {
+  findings = all_findings(Splits(garage.quotes(), 1, () => false), () => false)
+  expect sort_by_rank(findings, each(1, 2, 3, 7, 100), () => false)
+    == findings.sorted_by(found => (-found.saving, found.stay.exit - found.stay.entry))
+}
+
+// Counts down a test's checks, and says to stop at the last.
+fn is_last(edit checks_left: Int) -> Bool {
+  checks_left -= 1
+  checks_left == 0
+}
+
+test "each stage of the search checks at least once in 32 items, and stops at once" {
+  quotes = quotes_until(70, (entry, exit) => :fee((exit - entry).pow(2)))
+  splits = Splits(quotes, 1, () => false)
+  findings = all_findings(splits, () => false).sorted_by(found => found.rank())
+  expect findings.size == 2415  // That's each stay of two steps or more.
+
+  (stage, last) = (each(0..5), each(1, 2, 2415 / 32))
+  var left = last
+  match stage {
+    0 => expect Splits(quotes, 1, () => is_last(edit left)) fails :stopped
+    1 => expect all_findings(splits, () => is_last(edit left)) fails :stopped
+    2 => expect sorted_runs(findings, 32, () => is_last(edit left)) fails :stopped
+    3 => expect merge_all([findings[..9], findings[9..]], () => is_last(edit left)) fails :stopped
+    else => expect gather(findings, () => is_last(edit left)) fails :stopped
+  }
+
+  expect left == 0
 }

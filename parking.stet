@@ -13,6 +13,7 @@ import ./oddities { Kind, find_oddity, is_alternative, is_odd }
 import ./problems { Problem }
 import ./quotes { Answer, Price, Quotes, Ticket, total_fee }
 import ./splits { Splits }
+import ./stops
 
 export const default_most_stays = 10_000_000
 
@@ -53,6 +54,10 @@ spec fn Settings.is_valid(self) -> Bool {
     and @stay_count() <= @most_stays
 }
 
+spec fn was_stopped() -> Bool {
+  quotes.call_billing returned :stop or stops.check_for_stop failed _
+}
+
 // A stay on the grid, with the fee that was quoted for it.
 pub data QuotedStay { entry: Int, exit: Int, fee: Int }
 
@@ -73,8 +78,13 @@ pub type Report { splits: Splits, findings: List<List<Finding>> }
     every found in group { is_found(@splits, found) }
   }
 
-// Calls `quote` once with the entry and exit time of each stay on the grid.
-export fn probe(settings: Settings, quote: fn(Int, Int) -> Answer) -> Report fails Problem {
+// Calls `quote` once with the entry and exit time of each stay on the grid. The search that follows
+// calls `should_stop` very often, so that has to be quick.
+export fn probe(
+  settings: Settings,
+  quote: fn(Int, Int) -> Answer,
+  should_stop: fn() -> Bool,
+) -> Report fails Problem {
   claim never panics
 
   // The report is about the stays that the caller chose, and has the caller's shortest leg.
@@ -126,11 +136,12 @@ export fn probe(settings: Settings, quote: fn(Int, Int) -> Answer) -> Report fai
   }
 
   // It takes bad settings, a stop or a negative fee to make a probe fail.
-  claim if succeeds {
-    settings.is_valid() and quotes.call_billing never returned :stop
-  }
+  claim if succeeds { settings.is_valid() and not was_stopped() }
 
-  claim if settings.is_valid() and quotes.call_billing never returned :stop {
+  // The harm would be a search that was stopped and passes for a finished one.
+  claim if was_stopped() { fails :stopped }
+
+  claim if settings.is_valid() and not was_stopped() {
     succeeds
       or fails :saving_too_large and any quotes.call_billing returned :fee(cents) { cents < 0 }
   }
@@ -149,8 +160,8 @@ export fn probe(settings: Settings, quote: fn(Int, Int) -> Answer) -> Report fai
   if stays > settings.most_stays { fail :too_many_stays(Int.of(stays)) }
 
   shortest_leg = max(1, settings.shortest_leg.ceil_div(probed.step))
-  splits = Splits(Quotes.collect(probed, quote), shortest_leg)
-  findings = worst_first(splits)
+  splits = Splits(Quotes.collect(probed, quote), shortest_leg, should_stop)
+  findings = worst_first(splits, should_stop)
   Report { splits, findings }
 }
 

@@ -3,9 +3,13 @@ import ./model { Model }
 const ten_minutes = Settings { start: 6000, end: 6600, step: 60, longest_stay: 300 }
 
 test "a report has a price for probed stays alone" {
-  report = probe(ten_minutes, (entry, exit) => {
-    if entry == 6060 { :failed } else { :fee(exit - entry + 1) }
-  })
+  report = probe(
+    ten_minutes,
+    (entry, exit) => {
+      if entry == 6060 { :failed } else { :fee(exit - entry + 1) }
+    },
+    () => false,
+  )
 
   expect report.price(6000, 6120) == :fee(121)
   expect report.price(6060, 6120) == :gap
@@ -14,7 +18,11 @@ test "a report has a price for probed stays alone" {
 }
 
 test "the table is in seconds" {
-  report = probe(ten_minutes, (entry, exit) => :fee(if exit - entry <= 120 { 0 } else { 250 }))
+  report = probe(
+    ten_minutes,
+    (entry, exit) => :fee(if exit - entry <= 120 { 0 } else { 250 }),
+    () => false,
+  )
   ranges = report.bands().map(band => {
     [band.entries, band.exits, band.lengths].map(range => (range.first, range.last))
   })
@@ -27,7 +35,7 @@ test "the shortest leg is rounded up to whole steps" {
   (shortest_leg, leg_count) =
     each((0, 4), (60, 4), (61, 2), (120, 2), (121, 1), (Int.max_value(), 1))
   settings = Settings { ..ten_minutes, shortest_leg }
-  report = probe(settings, (entry, exit) => :fee((exit - entry).pow(2)))
+  report = probe(settings, (entry, exit) => :fee((exit - entry).pow(2)), () => false)
   expect report.cheapest_split(6000, 6240) is some(:legs(legs)) and legs.size == leg_count
 }
 
@@ -35,6 +43,7 @@ test "a group comes with its worst oddity, and has the others in order" {
   report = probe(
     ten_minutes,
     (entry, exit) => :fee(if entry == 6000 and exit == 6300 { 1 } else { exit - entry }),
+    () => false,
   )
   [group] = report.groups() else panic("there's one group")
   worst = Oddity {
@@ -70,7 +79,7 @@ test "settings that can't be probed are refused before anything is asked" {
 
   var refusal: Problem? = none
   {
-    _ = probe(settings, (_, _) => panic("nothing should be asked"))
+    _ = probe(settings, (_, _) => panic("nothing should be asked"), () => false)
   } catch e {
     refusal = e
   }
@@ -78,15 +87,21 @@ test "settings that can't be probed are refused before anything is asked" {
   expect refusal == problem
 }
 
-fn Model.report(self) -> Report { probe(@settings, (entry, exit) => @quote(entry, exit)) }
+fn Model.report(self) -> Report {
+  probe(@settings, (entry, exit) => @quote(entry, exit), () => false)
+}
 
 test "billing is asked about the model's stays, once each" (seed: u64) {
   model = Model.draw(seed)
   var asked = List<(Int, Int)>()
-  _ = probe(model.settings, (entry, exit) => {
-    asked.push((entry, exit))
-    :failed
-  })
+  _ = probe(
+    model.settings,
+    (entry, exit) => {
+      asked.push((entry, exit))
+      :failed
+    },
+    () => false,
+  )
 
   expect asked == model.fees.keys()
 }
@@ -94,10 +109,11 @@ test "billing is asked about the model's stays, once each" (seed: u64) {
 test "the limit has to allow the model's stays, and no more" (seed: u64) {
   model = Model.draw(seed)
   stays = model.fees.size
-  _ = probe(Settings { ..model.settings, most_stays: stays }, (_, _) => :failed)
+  _ = probe(Settings { ..model.settings, most_stays: stays }, (_, _) => :failed, () => false)
   expect probe(
     Settings { ..model.settings, most_stays: stays - 1 },
     (_, _) => panic("nothing should be asked"),
+    () => false,
   ) fails :too_many_stays(count) and count == stays
 }
 

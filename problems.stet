@@ -7,4 +7,4 @@ pub type Problem =
   | negative_limit        // The limit on the number of stays is less than zero.
   | too_many_stays(Int?)  // It holds their number, if that fits in 64 bits.
   | saving_too_large      // An oddity's saving doesn't fit in 64 bits, which takes negative fees.
-  | stopped               // The fee function answered `stop`.
+  | stopped               // The fee function answered `stop`, or the search was stopped.

@@ -1,7 +1,9 @@
 // Finds the cheapest way to split each stay into legs, by leaving and reentering between them.
 
 import ./grid { Stay }
+import ./problems { Problem }
 import ./quotes { Quotes, Ticket, total_fee }
+import ./stops { check_for_stop, check_now_and_then }
 
 // The cheapest way to cover some stay. It begins with a leg of `first_leg` steps, and goes on by
 // the cheapest way to cover the rest. The total is wide enough for any sum of fees.
@@ -17,19 +19,27 @@ pub type Splits {
   claim @shortest_leg >= 1 and @by_exit.size == @quotes.grid.last_point + 1
   claim every exit, ways in @by_exit { is_solved(@quotes, @shortest_leg, exit, ways) }
 
-pub fn Splits.new(take quotes: Quotes, shortest_leg: Int) -> Splits {
+pub fn Splits.new(take quotes: Quotes, shortest_leg: Int, should_stop: fn() -> Bool) -> Splits
+    fails Problem {
   require shortest_leg >= 1
-  claim result.quotes == quotes and result.shortest_leg == shortest_leg
+  claim fails == (check_for_stop failed _) and if fails { fails :stopped }
+  claim if succeeds {
+    result.quotes == quotes and result.shortest_leg == shortest_leg
+  }
 
   var by_exit = List<List<Way?>>()
-  for exit in 0..=quotes.grid.last_point { by_exit.push(ways_to(quotes, shortest_leg, exit)) }
+  for exit in 0..=quotes.grid.last_point {
+    by_exit.push(ways_to(quotes, shortest_leg, exit, should_stop))
+  }
 
   Splits { quotes, shortest_leg, by_exit }
 }
 
-fn ways_to(quotes: Quotes, shortest_leg: Int, exit: Int) -> List<Way?> {
+fn ways_to(quotes: Quotes, shortest_leg: Int, exit: Int, should_stop: fn() -> Bool) -> List<Way?>
+    fails Problem {
   require shortest_leg >= 1 and 0 <= exit <= quotes.grid.last_point
-  claim is_solved(quotes, shortest_leg, exit, result)
+  claim fails == (check_for_stop failed _) and if fails { fails :stopped }
+  claim if succeeds { is_solved(quotes, shortest_leg, exit, result) }
 
   var ways: List<Way?> = [Way { total: 0, leg_count: 0, first_leg: 0 }]
   for done in 0..min(exit, quotes.grid.longest_stay) {
@@ -37,6 +47,7 @@ fn ways_to(quotes: Quotes, shortest_leg: Int, exit: Int) -> List<Way?> {
       is_best(quotes, shortest_leg, Stay { entry: exit - length, exit }, ways, ways[length])
     }
 
+    check_now_and_then(done, should_stop)
     ways.push(best_way(quotes, shortest_leg, Stay { entry: exit - done - 1, exit }, ways))
   }
 

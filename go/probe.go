@@ -4,14 +4,17 @@ package parking
 
 // #include "lib/parking.h"
 // extern parking_Answer parkingQuote(void *, int64_t, int64_t);
+// extern bool parking_go_is_set(void *);
 import "C"
 
 import (
+	"cmp"
 	"context"
 	"errors"
 	"fmt"
 	"runtime"
 	"runtime/cgo"
+	"sync/atomic"
 	"time"
 	"unsafe"
 )
@@ -85,7 +88,8 @@ func (g Grid) settings() (C.parking_Settings, error) {
 }
 
 // Probe calls fee once for each stay on the grid, one call at a time, and works out a report from
-// the answers. It looks at ctx before each quote, and gives up if that's done.
+// the answers. If ctx is done before the report is, Probe returns ctx's error and no report. That
+// takes at most about a second, once any call of fee that's under way has returned.
 func Probe(ctx context.Context, grid Grid, fee FeeFunc) (*Report, error) {
 	if ctx == nil {
 		return nil, errors.New("parking: there's no context")
@@ -108,16 +112,28 @@ func Probe(ctx context.Context, grid Grid, fee FeeFunc) (*Report, error) {
 		}
 	}()
 
+	// A call into Go for each step would slow the search down, so that reads a flag instead.
+	var isDone int32
+	stopWatching := context.AfterFunc(ctx, func() { atomic.StoreInt32(&isDone, 1) })
+	defer stopWatching()
+
 	var result C.parking_ReportOrProblem
 	err = attempt(func() C.parking_TryStatus {
 		quote := C.parking_probe_quote(C.parkingQuote)
-		return C.parking_try_probe(heap, &settings, quote, unsafe.Pointer(&handle), &result)
+		isSet := C.parking_probe_should_stop(C.parking_go_is_set)
+		return C.parking_try_probe(
+			heap, &settings, quote, unsafe.Pointer(&handle), isSet, unsafe.Pointer(&isDone), &result)
 	})
 	if err != nil {
 		return nil, err
 	}
 	if result.kind != C.parking_ReportOrProblem_ok {
 		return nil, problemError(ctx, settings, payload[C.parking_Problem](&result.anon0))
+	}
+
+	// The flag is set by another goroutine, so a short search can finish without seeing it.
+	if err := ctx.Err(); err != nil {
+		return nil, err
 	}
 
 	handed := *payload[C.parking_Report](&result.anon0)
@@ -147,7 +163,7 @@ func problemError(ctx context.Context, settings C.parking_Settings, problem *C.p
 			"it has %s, and the limit (MostStays) is %d; a longer Step or a shorter LongestStay makes fewer",
 			stays, settings.most_stays))
 	case C.parking_Problem_saving_too_large:
-		return ErrOverflow
+		return cmp.Or(ctx.Err(), ErrOverflow)
 	case C.parking_Problem_stopped:
 		return ctx.Err()
 	}
