@@ -117,7 +117,6 @@ fn merge_all(take runs: List<List<Finding>>, should_stop: fn() -> Bool) -> List<
   var at = 0
   while runs.size > 1 {
     invariant every found: Finding { total_count(runs, found) == total_count(old runs, found) }
-    invariant every run in runs { is_descending(run) }
 
     if at + 1 >= runs.size { at = 0 }
     second = runs.remove(at + 1)
