@@ -1,7 +1,9 @@
 # Notes
 
 ## Open questions
-None.
+- **Should a grid that's wider than 292 years be accepted if it has few stays?** It's refused as a
+  bad grid, because its lengths don't fit in a `time.Duration`. Rule 9 is taken to be about the
+  number of stays, and not about that.
 
 ## Rules that must always hold
 1. The table shows what billing quoted for every stay on the grid, to the cent.
@@ -12,7 +14,7 @@ None.
 5. No oddity of either kind on the grid is missed, and no split is cheaper than the one that's shown.
 6. The worst comes first.
 7. Whatever the fee function panics with or returns as an error, that stay is a gap, and the gap's
-   error is safe to print.
+   error is safe to print. README.md names the one exception, which is a stack overflow.
 8. Billing is never asked for more quotes than the limit, and for none if the grid is refused.
 9. A grid is refused for its size only if it really has more stays than the limit.
 10. A probe gives either the whole report, or an error and no report. A search that was stopped

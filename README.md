@@ -102,12 +102,13 @@ A grid with more than 10,000,000 stays is refused with `ErrBadGrid`, before any 
 says how many it has. `Grid.MostStays`, or garage's `-most-stays`, sets a lower or a higher limit.
 
 If the context is done at any stage, `Probe` frees its memory and gives the context's error and no
-report. That takes under a second, once any quote that's under way has returned. Most of it goes on
-freeing memory, so it can take longer on a grid far above the usual limit. A later cancel doesn't
-affect a report that you already have.
+report. Once any quote that's under way has returned, that usually takes milliseconds, and up to
+about a second near the usual limit. Most of that is freeing memory, so a grid far above the limit
+can take longer. A later cancel doesn't affect a report that you already have.
 
-Whatever the fee function panics with, that stay is a gap, and its error is safe to print. But no Go
-library can survive a fatal error, such as the stack overflow from printing a map that holds itself.
+Whatever the fee function panics with, that stay is a gap, and its error is safe to print. The
+exception is a value that overflows the stack when it's printed, such as a map that holds itself,
+since Go treats that as fatal.
 
 ## What's proved
 These hold of the Stet library, for any grid and any answers from billing. Its claims are in
@@ -119,8 +120,8 @@ parking.stet.
 - Billing is asked about each of those stays once, and about no other. Nothing is asked once Go
   has answered "stop", as it does when it notices a cancel.
 - Billing is never asked for more quotes than the limit, and for none if the grid has more stays than
-  that. Only such a grid is refused for its size, and the refusal has its true count if that fits in
-  64 bits.
+  that. Only such a grid is refused for having too many, and the refusal has its true count if that
+  fits in 64 bits.
 - Each price is what billing answered for that stay. A failed quote is a gap, and never a fee.
 - Bad settings are refused. A probe that's told to stop, in its quotes or in its search, says that it
   was stopped and gives no report. Any other probe gives one, unless a negative fee was quoted, which
