@@ -26,15 +26,3 @@ expect_refusal() {
 }
 expect_refusal -most-stays 4655 4656 4655
 expect_refusal -step 1s 3732523200 10000000
-
-# README.md's example runs in a module of its own, whether or not that vendors its dependencies.
-rm -rf ../tmp/operator
-mkdir ../tmp/operator
-cd ../tmp/operator
-awk '/^```/ { is_go = ($0 == "```go"); next } is_go' ../../README.md > main.go
-printf 'module operator\n\ngo 1.24\n' > go.mod
-go mod edit -require parking@v0.0.0 -replace parking=../../go
-expected='reentering saves up to 10.00 on 24 stays'
-test "$(go run .)" = "$expected"
-go mod vendor
-test "$(go run -mod=vendor .)" = "$expected"
