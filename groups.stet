@@ -51,7 +51,8 @@ fn sort_by_rank(
   should_stop: fn() -> Bool,
 ) -> List<Finding> fails Problem {
   require run_size >= 1
-  claim fails == (check_for_stop failed _) and if fails { fails :stopped }
+  claim fails == (check_for_stop failed _)
+  claim if fails { fails :stopped }
   claim if succeeds {
     is_descending(result) and is_permutation(result, old findings)
   }
@@ -66,7 +67,8 @@ fn sorted_runs(
   should_stop: fn() -> Bool,
 ) -> List<List<Finding>> fails Problem {
   require size >= 1
-  claim fails == (check_for_stop failed _) and if fails { fails :stopped }
+  claim fails == (check_for_stop failed _)
+  claim if fails { fails :stopped }
   claim if succeeds {
     every run in result { is_descending(run) }
   }
@@ -89,7 +91,8 @@ fn sorted_runs(
 }
 
 fn sort_run(take run: List<Finding>, should_stop: fn() -> Bool) -> List<Finding> fails Problem {
-  claim fails == (check_for_stop failed _) and if fails { fails :stopped }
+  claim fails == (check_for_stop failed _)
+  claim if fails { fails :stopped }
   claim if succeeds { is_descending(result) }
   claim every found: Finding {
     if succeeds { result.count_of(found) == (old run).count_of(found) }
@@ -108,7 +111,8 @@ spec fn total_count(runs: [List<Finding>], found: Finding) -> Int {
 fn merge_all(take runs: List<List<Finding>>, should_stop: fn() -> Bool) -> List<Finding>
     fails Problem {
   proved require every run in runs { is_descending(run) }
-  claim fails == (check_for_stop failed _) and if fails { fails :stopped }
+  claim fails == (check_for_stop failed _)
+  claim if fails { fails :stopped }
   claim if succeeds { is_descending(result) }
   claim every found: Finding {
     if succeeds { result.count_of(found) == total_count(old runs, found) }
@@ -130,7 +134,8 @@ fn merge_all(take runs: List<List<Finding>>, should_stop: fn() -> Bool) -> List<
 fn merge(first: [Finding], second: [Finding], should_stop: fn() -> Bool) -> List<Finding>
     fails Problem {
   proved require is_descending(first) and is_descending(second)
-  claim fails == (check_for_stop failed _) and if fails { fails :stopped }
+  claim fails == (check_for_stop failed _)
+  claim if fails { fails :stopped }
   claim if succeeds { is_descending(result) }
   claim every found: Finding {
     if succeeds {
@@ -167,7 +172,8 @@ fn merge(first: [Finding], second: [Finding], should_stop: fn() -> Bool) -> List
 // Keeps the order of the findings, both within each group and among the groups' first ones.
 fn gather(findings: [Finding], should_stop: fn() -> Bool) -> List<List<Finding>> fails Problem {
   proved require is_descending(findings)
-  claim fails == (check_for_stop failed _) and if fails { fails :stopped }
+  claim fails == (check_for_stop failed _)
+  claim if fails { fails :stopped }
   claim if succeeds { is_worst_first(result) and is_by_cause(result) }
   claim every stay: Stay, kind: Kind {
     if succeeds {

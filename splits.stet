@@ -22,7 +22,8 @@ pub type Splits {
 pub fn Splits.new(take quotes: Quotes, shortest_leg: Int, should_stop: fn() -> Bool) -> Splits
     fails Problem {
   require shortest_leg >= 1
-  claim fails == (check_for_stop failed _) and if fails { fails :stopped }
+  claim fails == (check_for_stop failed _)
+  claim if fails { fails :stopped }
   claim if succeeds {
     result.quotes == quotes and result.shortest_leg == shortest_leg
   }
@@ -38,7 +39,8 @@ pub fn Splits.new(take quotes: Quotes, shortest_leg: Int, should_stop: fn() -> B
 fn ways_to(quotes: Quotes, shortest_leg: Int, exit: Int, should_stop: fn() -> Bool) -> List<Way?>
     fails Problem {
   require shortest_leg >= 1 and 0 <= exit <= quotes.grid.last_point
-  claim fails == (check_for_stop failed _) and if fails { fails :stopped }
+  claim fails == (check_for_stop failed _)
+  claim if fails { fails :stopped }
   claim if succeeds { is_solved(quotes, shortest_leg, exit, result) }
 
   var ways: List<Way?> = [Way { total: 0, leg_count: 0, first_leg: 0 }]

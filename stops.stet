@@ -1,5 +1,8 @@
 // Lets the caller stop a search. Each loop over the stays or the findings has to check, so that the
 // work between two checks stays small however large the grid is.
+//
+// A function that checks should say what it fails with in a claim of its own. If that's joined to a
+// claim about the calls of `check_for_stop`, a release can't use it to prove `probe`.
 
 import ./problems { Problem }
 
