@@ -11,7 +11,8 @@ You need Stet, Go 1.24 or later, and a C compiler for cgo.
     cd go
     go run ./cmd/garage -shortest-leg 1h
 
-That probes a day at a made-up garage, every 15 minutes. Here's some of what it prints:
+The release proves and tests the library, so the first one takes about a minute on 4 cores. The last
+command probes a day at a made-up garage, every 15 minutes. Here's some of what it prints:
 
     entry                      exit                       length         fee
     Jan 6 00:00 - Jan 6 03:30  Jan 6 03:00 - Jan 6 03:45  0h15 - 3h45    GAP (parking: the quote failed: the rate table is locked)
@@ -170,6 +171,8 @@ No call panics, unless it asks for an oddity that isn't in the report, which giv
 - That each stage of the search looks for a cancel often enough, and how soon a probe ends after one.
 - All of the Go code, including time zones and clock changes, the error that a gap shows, the words
   of a refusal, cancellation and use from several goroutines.
+- That the steps under "Try it" and "Use it" work in a clean copy. test/readme.sh reads them from
+  this page.
 
 Whole reports are also compared with a slow, plain model (model.tests), on drawn garages of up to 30
 steps with various starts, steps, longest stays and shortest legs. To run every check:
@@ -177,3 +180,4 @@ steps with various starts, steps, longest stays and shortest legs. To run every 
     stet prove --thorough
     stet test --thorough --scripts
     sh slow/cancels.sh
+    sh slow/first_build.sh

@@ -24,6 +24,7 @@ pub fn Grid.new(start: Int, end: Int, step: Int, longest_stay: Int) -> Grid fail
   claim if succeeds { result.start == start and result.step == step }
   claim if succeeds { result.last_point == (end - start) / step }
   claim if succeeds { result.longest_stay == min(longest_stay, end - start) / step }
+  claim never fails :too_many_stays(_)
 
   if step < 1 { fail :step_not_positive }
   if end <= start { fail :no_stays }

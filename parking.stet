@@ -38,6 +38,8 @@ spec fn Settings.includes(self, entry: Int, exit: Int) -> Bool {
 
 // Counts the stays that are included, by trying each pair of the grid's times.
 spec fn Settings.stay_count(self) -> Int {
+  opaque  // Looking inside makes the proof of `probe` slow, and `totals_agree` has what it needs.
+
   if @step < 1 { return 0 }
   points = (@end - @start) / @step + 1
   range_list(0, points).sum(entry => @exit_count(entry, points))
@@ -156,7 +158,7 @@ export fn probe(
   if settings.shortest_leg < 0 { fail :negative_leg }
   if settings.most_stays < 0 { fail :negative_limit }
   stays = probed.stay_count()
-  proof counts_agree(probed, settings, probed.last_point + 1)
+  proof totals_agree(probed, settings)
   if stays > settings.most_stays { fail :too_many_stays(Int.of(stays)) }
 
   shortest_leg = max(1, settings.shortest_leg.ceil_div(probed.step))

@@ -29,6 +29,11 @@ pub fn Quotes.collect(grid: Grid, quote: fn(Int, Int) -> Answer) -> Quotes fails
     }
   }
 
+  // This follows from those, but `probe` would take a long search to see it.
+  claim if succeeds and result.has_negative_fee() {
+    any call_billing returned :fee(cents) { cents < 0 }
+  }
+
   // Nothing is asked off the grid, or twice, or after a stop.
   claim before call_billing(entry, exit) { grid.stay_at(entry, exit) is not none }
   claim before call_billing(entry, exit) { call_billing(entry, exit) never called }

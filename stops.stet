@@ -15,5 +15,7 @@ pub fn check_for_stop(should_stop: fn() -> Bool) fails Problem {
 
 // Checks at a loop's first item, and regularly after that.
 pub fn check_now_and_then(items_done: Int, should_stop: fn() -> Bool) fails Problem {
+  claim if fails { fails :stopped }
+
   if items_done % items_per_check == 0 { check_for_stop(should_stop) }
 }

@@ -59,6 +59,13 @@ proof fn split_in_points(report: Report, stay: Stay, entry: Int, exit: Int, legs
   legs_in_points(report, legs)
 }
 
+proof fn totals_agree(probed: Grid, settings: Settings) {
+  require is_grid_of(probed, settings)
+  claim settings.stay_count() == probed.stays_before(probed.last_point)
+
+  counts_agree(probed, settings, probed.last_point + 1)
+}
+
 // Says that the settings and the grid have the same count of stays, for the first few entries.
 proof fn counts_agree(probed: Grid, settings: Settings, entries: Int) {
   require is_grid_of(probed, settings) and 0 <= entries <= probed.last_point + 1
