@@ -1,9 +1,7 @@
 # Notes
 
 ## Open questions
-- **Should a grid that's wider than 292 years be accepted if it has few stays?** It's refused as a
-  bad grid, because its lengths don't fit in a `time.Duration`. Rule 9 is taken to be about the
-  number of stays, and not about that.
+None.
 
 ## Rules that must always hold
 1. The table shows what billing quoted for every stay on the grid, to the cent.
@@ -14,9 +12,11 @@
 5. No oddity of either kind on the grid is missed, and no split is cheaper than the one that's shown.
 6. The worst comes first.
 7. Whatever the fee function panics with or returns as an error, that stay is a gap, and the gap's
-   error is safe to print. README.md names the one exception, which is a stack overflow.
+   error is safe to print. The one exception, which README.md gives, is a value that overflows the
+   stack when it's printed.
 8. Billing is never asked for more quotes than the limit, and for none if the grid is refused.
-9. A grid is refused for its size only if it really has more stays than the limit.
+9. A grid is refused for its size only if it really has more stays than the limit, or is wider than
+   a `time.Duration` can hold (292 years). One that wide is refused however few stays it has.
 10. A probe gives either the whole report, or an error and no report. A search that was stopped
     never passes for a finished one.
 
@@ -49,8 +49,9 @@
 - Each stay is quoted once, with no retry, so the fee function should give the same answer each time.
 - A context that's done before the probe has finished gives the context's error, even in place of
   `ErrOverflow`. But a bad grid is `ErrBadGrid` whatever the context says, since no probe begins.
-- A grid is refused if it has no stay on it, or is wider than a `time.Duration` can hold (292
-  years). Its stays aren't counted then, so that message doesn't give the limit.
+- A grid is refused if it has no stay on it.
+- The refusal of a grid that's too wide says "Start and End are too far apart for a time.Duration".
+  Its stays aren't counted, so that message doesn't give the limit.
 - The limit counts just the stays that would be quoted, and a grid with exactly that many is accepted.
   A negative limit is a bad grid.
 - If negative fees make a saving too large for 64 bits, the probe fails with `ErrOverflow`.

@@ -104,3 +104,14 @@ func TestTheWidestGridsAreRefusedAtOnce(t *testing.T) {
 		t.Error("the refusals took", took)
 	}
 }
+
+func TestAGridOver292YearsIsRefusedHoweverFewStaysItHas(t *testing.T) {
+	grid := parking.Grid{Start: monday, End: monday.AddDate(290, 0, 0), Step: 876_000 * time.Hour}
+	wantExactLimit(t, grid, 3)
+
+	grid.End = monday.AddDate(300, 0, 0)
+	want := "parking: bad grid: Start and End are too far apart for a time.Duration"
+	if text := wantRefusal(t, grid); text != want {
+		t.Errorf("got %q, want %q", text, want)
+	}
+}
