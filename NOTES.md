@@ -18,7 +18,12 @@ None.
 9. A grid is refused for its size only if it really has more stays than the limit, or is wider than
    a `time.Duration` can hold (292 years). One that wide is refused however few stays it has.
 10. A probe gives either the whole report, or an error and no report. A search that was stopped
-    never passes for a finished one.
+    never passes for a finished one. The same goes for a comparison.
+11. A comparison asks billing nothing, and changes neither report.
+12. A quote that failed in just one report never passes for a price cut, or makes an oddity look
+    mended, new, larger or smaller.
+13. The old table, with the changes put in, is the new table to the cent.
+14. Each oddity of either report has exactly one verdict.
 
 ## Other rules
 - A stay lasts at least one step. The grid ends at its last whole step, `LongestStay` is rounded
@@ -55,3 +60,25 @@ None.
 - The limit counts just the stays that would be quoted, and a grid with exactly that many is accepted.
   A negative limit is a bad grid.
 - If negative fees make a saving too large for 64 bits, the probe fails with `ErrOverflow`.
+
+### Comparing
+- If two reports differ in several ways, the refusal names the first of: start, step, end, longest
+  stay, shortest leg. The later ones often just follow from it.
+- Shortest legs have to match even where both are too long for any stay to be split.
+- Two gaps are no change, whatever their errors. A band of changes shows the error of its first stay.
+- Of two equal rises or cuts, the largest is the one on the shorter stay, and then the earlier one.
+- A rise or a cut of more than 9,223,372,036,854,775,807 cents fails the comparison with `ErrOverflow`.
+- Oddities are matched by kind and stay. A report that lacks one counts as saving nothing, and equal
+  savings are unchanged even if the fees, the legs or the gaps differ.
+- An oddity whose savings differ is unsure if a stay that bears on it is a gap in the report with the
+  lower saving, and was quoted in the other. Its own stay bears on it. For leaving later, so does each
+  later exit from the same entry. For reentering, so does each stay within it that's no shorter than
+  the shortest leg.
+- A verdict's entries are in order of the difference in saving, largest first. Then comes the shorter
+  stay, then the earlier, then leaving later. Asking for the unchanged ones is an error.
+- A closed report is refused first, and then reports that don't match, whatever the context says.
+  A context that's done gives its error in place of `ErrOverflow`.
+- Once a comparison or either of its reports is closed, its table and its entries give `ErrClosed`.
+  Its counts, and its largest rise and cut, stay readable. Those are also all that JSON or gob keeps.
+- Closing a report waits for a comparison of it that's under way.
+- With `-compare`, garage prints just the comparison.
