@@ -1,14 +1,22 @@
 // Merges neighboring stays that have the same price into bands.
 
 import ./grid { Grid, Stay }
-import ./quotes { Price, Quotes }
+
+// What a table is made from. For a report, a stay's price is a fee or a gap. For a comparison, it's
+// how that changed.
+pub trait Priced {
+  type Price: Plain + Equal
+  stays(self) -> Grid
+  price_of(self, stay: Stay) -> Self.Price
+    require @stays().has(stay)
+}
 
 // Both ends are included.
 pub data Range { first: Int, last: Int }
 
 // The price of each stay whose entry, exit and length are all in these ranges. An hourly rate is
 // bounded by lengths and an evening rate by times, so either can be one band for many entries.
-pub data Band { entries: Range, exits: Range, lengths: Range, price: Price }
+pub data Band<P: Plain + Equal> { entries: Range, exits: Range, lengths: Range, price: P }
 
 pub spec fn Band.covers(self, stay: Stay) -> Bool {
   @entries.first <= stay.entry <= @entries.last
@@ -25,45 +33,50 @@ pub spec fn Band.is_within(self, grid: Grid) -> Bool {
 }
 
 // Some stays in a row, which have the same entry and the same price.
-data Run { entry: Int, exits: Range, price: Price } where 0 <= entry < exits.first <= exits.last
+data Run<P: Plain + Equal> { entry: Int, exits: Range, price: P }
+  where 0 <= entry < exits.first <= exits.last
 
 spec fn Run.covers(self, stay: Stay) -> Bool {
   stay.entry == @entry and @exits.first <= stay.exit <= @exits.last
 }
 
 // Says that each probed stay is in exactly one band, which has its price, and no other is in any.
-pub spec fn is_table_of(bands: [Band], quotes: Quotes) -> Bool {
-  is_accurate(bands, quotes) and every stay: Stay {
-    band_count(bands, stay) == if quotes.grid.has(stay) { 1 } else { 0 }
+pub spec fn is_table_of<T: Priced>(bands: [Band<T.Price>], priced: T) -> Bool {
+  is_accurate(bands, priced) and every stay: Stay {
+    band_count(bands, stay) == if priced.stays().has(stay) { 1 } else { 0 }
   }
 }
 
 // Says that each band lies on the grid, covers its first stay, and only covers probed stays that
 // have its price.
-spec fn is_accurate(bands: [Band], quotes: Quotes) -> Bool {
+spec fn is_accurate<T: Priced>(bands: [Band<T.Price>], priced: T) -> Bool {
   every band in bands {
-    band.is_within(quotes.grid) and band.covers(band.first_stay()) and every stay: Stay {
-      if band.covers(stay) { quotes.grid.has(stay) and quotes.price(stay) == band.price }
+    band.is_within(priced.stays()) and band.covers(band.first_stay()) and every stay: Stay {
+      if band.covers(stay) {
+        priced.stays().has(stay) and priced.price_of(stay) == band.price
+      }
     }
   }
 }
 
-spec fn band_count(bands: [Band], stay: Stay) -> Int { bands.count(band => band.covers(stay)) }
+spec fn band_count<P: Plain + Equal>(bands: [Band<P>], stay: Stay) -> Int {
+  bands.count(band => band.covers(stay))
+}
 
 // Returns the bands in order of their first entry, and then of their first exit.
-pub fn price_table(quotes: Quotes) -> List<Band> {
-  claim is_table_of(result, quotes)
+pub fn price_table<T: Priced>(priced: T) -> List<Band<T.Price>> {
+  claim is_table_of(result, priced)
   claim never panics
 
   // These have the band of each run in the previous row and in this one, by the run's first exit.
   var above = Map<Int, Size>(), here = Map<Int, Size>()
-  var bands = List<Band>()
-  for entry in 0..quotes.grid.last_point {
+  var bands = List<Band<T.Price>>()
+  for entry in 0..priced.stays().last_point {
     var done = entry
-    while done < quotes.grid.last_exit(entry) {
+    while done < priced.stays().last_exit(entry) {
       invariant every stay: Stay {
         band_count(bands, stay)
-          == if quotes.grid.has(stay)
+          == if priced.stays().has(stay)
               and (stay.entry < entry or stay.entry == entry and stay.exit <= done) {
                 1
               } else {
@@ -71,8 +84,8 @@ pub fn price_table(quotes: Quotes) -> List<Band> {
               }
       }
 
-      run = longest_run(quotes, Stay { entry, exit: done + 1 })
-      here[run.exits.first] = place(edit bands, quotes, run, above)
+      run = longest_run(priced, Stay { entry, exit: done + 1 })
+      here[run.exits.first] = place(edit bands, priced, run, above)
       done = run.exits.last
     }
 
@@ -82,35 +95,42 @@ pub fn price_table(quotes: Quotes) -> List<Band> {
   bands
 }
 
-fn longest_run(quotes: Quotes, first: Stay) -> Run {
-  require quotes.grid.has(first)
+fn longest_run<T: Priced>(priced: T, first: Stay) -> Run<T.Price> {
+  require priced.stays().has(first)
   claim result.entry == first.entry and result.exits.first == first.exit
-  claim result.exits.last <= quotes.grid.last_exit(first.entry)
-  claim is_accurate_run(result, quotes)
+  claim result.exits.last <= priced.stays().last_exit(first.entry)
+  claim is_accurate_run(result, priced)
 
-  price = quotes.price(first)
+  price = priced.price_of(first)
   var last = first.exit
-  while last < quotes.grid.last_exit(first.entry)
-      and quotes.price(Stay { entry: first.entry, exit: last + 1 }) == price {
+  while last < priced.stays().last_exit(first.entry)
+      and priced.price_of(Stay { entry: first.entry, exit: last + 1 }) == price {
     last += 1
   }
 
   Run { entry: first.entry, exits: Range { first: first.exit, last }, price }
 }
 
-spec fn is_accurate_run(run: Run, quotes: Quotes) -> Bool {
+spec fn is_accurate_run<T: Priced>(run: Run<T.Price>, priced: T) -> Bool {
   every stay: Stay {
-    if run.covers(stay) { quotes.grid.has(stay) and quotes.price(stay) == run.price }
+    if run.covers(stay) {
+      priced.stays().has(stay) and priced.price_of(stay) == run.price
+    }
   }
 }
 
 // Adds the run to a band of the previous row if it can, or else as a new band, and returns that
 // band's index.
-fn place(edit bands: List<Band>, quotes: Quotes, run: Run, above: Map<Int, Size>) -> Size {
-  proved require is_accurate(bands, quotes) and is_accurate_run(run, quotes)
-  proved require run.exits.last <= quotes.grid.last_point
+fn place<T: Priced>(
+  edit bands: List<Band<T.Price>>,
+  priced: T,
+  run: Run<T.Price>,
+  above: Map<Int, Size>,
+) -> Size {
+  proved require is_accurate(bands, priced) and is_accurate_run(run, priced)
+  proved require run.exits.last <= priced.stays().last_point
   proved require every _, index in above { index < bands.size }
-  claim is_accurate(bands, quotes)
+  claim is_accurate(bands, priced)
   claim result < bands.size and bands.size >= (old bands).size
   claim never panics
   claim every stay: Stay {
@@ -130,7 +150,7 @@ fn place(edit bands: List<Band>, quotes: Quotes, run: Run, above: Map<Int, Size>
   bands.size - 1
 }
 
-fn Run.band(self) -> Band {
+fn Run.band(self) -> Band<P> {
   claim result.price == @price and every stay: Stay { result.covers(stay) == @covers(stay) }
   claim result.covers(result.first_stay())
 
@@ -143,7 +163,7 @@ fn Run.band(self) -> Band {
 }
 
 // Returns the band that has this one's stays and the run's, if it would have no others.
-fn Band.extended_by(self, run: Run) -> Band? {
+fn Band.extended_by(self, run: Run<P>) -> Band<P>? {
   claim if result is some(band) { band.price == @price == run.price }
   claim if @covers(@first_stay()) and result is some(band) { band.covers(band.first_stay()) }
   claim every stay: Stay {

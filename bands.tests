@@ -1,4 +1,5 @@
 import ./garages { Garage, quotes_until }
+import ./quotes { Price }
 
 fn range(first: Int, last: Int) -> Range { Range { first, last } }
 
@@ -49,7 +50,7 @@ test "each stay is in one band, which has its price and is no wider than its sta
   expect covered.sorted_by(stay => (stay.entry, stay.exit)) == garage.stays()
 }
 
-fn Garage.stays_in(self, band: Band) -> List<Stay> {
+fn Garage.stays_in(self, band: Band<Price>) -> List<Stay> {
   @stays().filter(stay => {
     band.entries.has(stay.entry)
       and band.exits.has(stay.exit)

@@ -182,7 +182,7 @@ export fn Report.price(self, entry: Int, exit: Int) -> Price? {
 }
 
 // Returns the price table. Its ranges are in seconds, and hold only for times on the grid.
-export fn Report.bands(self) -> List<Band> {
+export fn Report.bands(self) -> List<Band<Price>> {
   claim never panics
   claim every stay: Stay {
     if @splits.quotes.grid.has(stay) {
@@ -402,7 +402,7 @@ fn Report.with_times(self, ticket: Ticket) -> QuotedStay {
 }
 
 // Says whether a band that's in seconds covers a stay that's in points.
-spec fn holds(band: Band, probed: Grid, stay: Stay) -> Bool {
+spec fn holds<P: Plain + Equal>(band: Band<P>, probed: Grid, stay: Stay) -> Bool {
   entry = probed.start + stay.entry * probed.step
   exit = probed.start + stay.exit * probed.step
   band.entries.first <= entry <= band.entries.last
@@ -411,7 +411,7 @@ spec fn holds(band: Band, probed: Grid, stay: Stay) -> Bool {
 }
 
 // Says that a band that's in seconds begins and ends on the grid's points, and on whole steps.
-spec fn is_on_points(band: Band, probed: Grid) -> Bool {
+spec fn is_on_points<P: Plain + Equal>(band: Band<P>, probed: Grid) -> Bool {
   is_in_steps(band.entries, probed.start, probed)
     and is_in_steps(band.exits, probed.start, probed)
     and is_in_steps(band.lengths, 0, probed)
@@ -423,7 +423,7 @@ spec fn is_in_steps(range: Range, origin: Int, probed: Grid) -> Bool {
     and (range.last - origin) % probed.step == 0
 }
 
-fn in_seconds(band: Band, probed: Grid) -> Band {
+fn in_seconds<P: Plain + Equal>(band: Band<P>, probed: Grid) -> Band<P> {
   claim result.price == band.price
   claim if band.is_within(probed) { is_on_points(result, probed) }
   claim result.entries.first == probed.start + band.entries.first * probed.step

@@ -1,5 +1,6 @@
 // Asks billing about each stay on the grid, and keeps the answers.
 
+import ./bands { Priced }
 import ./grid { Grid, Stay }
 import ./problems { Problem }
 
@@ -127,6 +128,11 @@ pub fn Quotes.price(self, stay: Stay) -> Price {
   require @grid.has(stay)
 
   @rows[stay.entry][stay.exit - stay.entry - 1]
+}
+
+pub Quotes is Priced {
+  fn stays(self) -> Grid { @grid }
+  fn price_of(self, stay: Stay) -> Price { @price(stay) }
 }
 
 // A stay, with the fee that was quoted for it.

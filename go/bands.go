@@ -31,14 +31,14 @@ func (b Band) Fee() (Cents, error) {
 // Table returns the price table, in order of FirstEntry and then of FirstExit. Each stay that was
 // probed is in exactly one band.
 func (r *Report) Table() ([]Band, error) {
-	return query(r, func(heap *C.parking_Heap, bands *C.parking_BandList) C.parking_TryStatus {
+	return query(r, func(heap *C.parking_Heap, bands *C.parking_BandPriceList) C.parking_TryStatus {
 		return C.parking_try_Report_bands(heap, r.handle, bands)
-	}, func(bands *C.parking_BandList) ([]Band, error) {
+	}, func(bands *C.parking_BandPriceList) ([]Band, error) {
 		return convertList(&bands.data, bands.size, r.band), nil
 	})
 }
 
-func (r *Report) band(raw *C.parking_Band) Band {
+func (r *Report) band(raw *C.parking_BandPrice) Band {
 	band := Band{
 		FirstEntry: r.time(raw.entries.first),
 		LastEntry:  r.time(raw.entries.last),
