@@ -3,7 +3,7 @@
 
 import random
 
-import ./parking { QuotedStay, Settings }
+import ./parking { QuotedStay, Report, Settings, probe }
 import ./quotes { Answer }
 
 // `fees` has each stay that should be probed, by its entry and exit, with none if its quote fails.
@@ -25,15 +25,7 @@ pub fn Model.draw(seed: u64) -> Model {
   var times = [start] + List<Int>()
   while times[times.size - 1] <= settings.end - step { times.push(times[times.size - 1] + step) }
 
-  tariff = Tariff {
-    grace: rng.below(3),
-    rate: rng.between(1, 4),
-    cap: rng.between(5, 60),
-    evening: rng.below(40),
-    noise: [0.0, 0.05, 0.5][rng.below(3)],
-    failures: [0.0, 0.1, 0.6][rng.below(3)],
-  }
-
+  tariff = Tariff.draw(edit rng)
   var fees = Map<(Int, Int), Int?>()
   for i, entry in times {
     for j, exit in times {
@@ -46,8 +38,36 @@ pub fn Model.draw(seed: u64) -> Model {
   Model { settings, times, fees }
 }
 
+// Returns the same grid, with another tariff's prices for a few of its stays, many or all.
+pub fn Model.changed(self, seed: u64) -> Model {
+  var rng = random.new(~seed)
+  tariff = Tariff.draw(edit rng)
+  share = [0.02, 0.3, 1.0][rng.below(3)]
+  var fees = copy @fees
+  for i, entry in @times {
+    for j, exit in @times {
+      if fees.has((entry, exit)) and rng.chance(share) {
+        fees[(entry, exit)] = tariff.fee(i, j, edit rng)
+      }
+    }
+  }
+
+  Model { ..self, fees }
+}
+
 // The usual rules of a garage, in steps, with the chance of a stray fee and of a failed quote.
 data Tariff { grace: Int, rate: Int, cap: Int, evening: Int, noise: F64, failures: F64 }
+
+fn Tariff.draw(edit rng: random.Rng) -> Tariff {
+  Tariff {
+    grace: rng.below(3),
+    rate: rng.between(1, 4),
+    cap: rng.between(5, 60),
+    evening: rng.below(40),
+    noise: [0.0, 0.05, 0.5][rng.below(3)],
+    failures: [0.0, 0.1, 0.6][rng.below(3)],
+  }
+}
 
 fn Tariff.fee(self, entry: Int, exit: Int, edit rng: random.Rng) -> Int? {
   if rng.chance(@failures) { return none }
@@ -60,6 +80,10 @@ fn Tariff.fee(self, entry: Int, exit: Int, edit rng: random.Rng) -> Int? {
 pub fn Model.quote(self, entry: Int, exit: Int) -> Answer {
   fee = @fees.get((entry, exit)) else panic("{entry} to {exit} isn't on the grid")
   if fee is some(cents) { :fee(cents) } else { :failed }
+}
+
+pub fn Model.report(self) -> Report {
+  probe(@settings, (entry, exit) => @quote(entry, exit), () => false)
 }
 
 pub fn Model.quoted(self, entry: Int, exit: Int) -> QuotedStay? {

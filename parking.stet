@@ -1,16 +1,17 @@
 // Questions a garage's fee function, to rebuild its price table and find its oddities.
 // Here times are Unix seconds, lengths are seconds and money is cents.
 
-part proofs/parking
+part comparison, proofs/parking
 
 import ./bands { Band, Range, price_table }
+import ./changes { Move, PriceSummary, StayCounts, Tariffs }
 import ./grid { Grid, Stay }
 import ./groups {
   Finding, has_bargain, is_by_cause, is_found, is_worst_first, misses_none, repeats_none,
   worst_first,
 }
 import ./oddities { Kind, find_oddity, is_alternative, is_odd }
-import ./problems { Problem }
+import ./problems { Mismatch, Problem }
 import ./quotes { Answer, Price, Quotes, Ticket, total_fee }
 import ./splits { Splits }
 import ./stops

@@ -87,10 +87,6 @@ test "settings that can't be probed are refused before anything is asked" {
   expect refusal == problem
 }
 
-fn Model.report(self) -> Report {
-  probe(@settings, (entry, exit) => @quote(entry, exit), () => false)
-}
-
 test "billing is asked about the model's stays, once each" (seed: u64) {
   model = Model.draw(seed)
   var asked = List<(Int, Int)>()

@@ -1,0 +1,77 @@
+import ./model { Model }
+
+const three_steps = Settings { start: 600, end: 780, step: 60, longest_stay: 180 }
+
+fn flat_report(settings: Settings, fee: Int) -> Report {
+  probe(settings, (_, _) => :fee(fee), () => false)
+}
+
+test "reports that differ are refused, by the first thing that differs" {
+  (settings, expected) = each(
+    (Settings { ..three_steps, start: 660 }, Mismatch.start),
+    (Settings { ..three_steps, start: 601, end: 781 }, Mismatch.start),
+    (Settings { ..three_steps, step: 30 }, Mismatch.step),
+    (Settings { ..three_steps, end: 779 }, Mismatch.end),
+    (Settings { ..three_steps, end: 840 }, Mismatch.end),
+    (Settings { ..three_steps, longest_stay: 179 }, Mismatch.longest_stay),
+    (Settings { ..three_steps, shortest_leg: 61 }, Mismatch.shortest_leg),
+  )
+
+  (usual, other) = (flat_report(three_steps, 1), flat_report(settings, 1))
+  expect compare(usual, other, () => false) fails :mismatch(found) and found == expected
+  expect compare(other, usual, () => false) fails :mismatch(found) and found == expected
+}
+
+test "settings that round to the same stays and shortest leg match" {
+  settings = Settings {
+    ..three_steps,
+    end: 839,
+    longest_stay: 999,
+    shortest_leg: 60,
+    most_stays: 6,
+  }
+
+  comparison = compare(flat_report(three_steps, 1), flat_report(settings, 1), () => false)
+  expect comparison.summary().stays == StayCounts { same: 6 }
+}
+
+test "a rise or a cut has to fit in 64 bits" {
+  one_stay = Settings { ..three_steps, end: 660 }
+  (low, high) = each((0, Int.max_value()), (Int.min_value(), -1))
+  (cheap, dear) = (flat_report(one_stay, low), flat_report(one_stay, high))
+  expect compare(cheap, dear, () => false).summary().largest_rise?.size == Int.max_value()
+  expect compare(dear, cheap, () => false).summary().largest_cut?.size == Int.max_value()
+
+  (cheaper, dearer) = (flat_report(one_stay, min(low, -1)), flat_report(one_stay, max(high, 0)))
+  expect compare(cheaper, dearer, () => false) fails :change_too_large
+  expect compare(dearer, cheaper, () => false) fails :change_too_large
+}
+
+test "the counts, and the largest rise and cut, are the model's" (seed: u64) {
+  older = Model.draw(seed)
+  newer = older.changed(seed)
+  var quoted = List<FeeChange>(), gaps = List<(Bool, Bool)>()
+  for (entry, exit), was in older.fees {
+    now = newer.quoted(entry, exit)?.fee
+    gaps.push((was is none, now is none))
+    if was is some(from) and now is some(to) {
+      quoted.push(FeeChange { entry, exit, older: from, newer: to, size: (to - from).abs() })
+    }
+  }
+
+  quoted.sort_by(change => (-change.size, change.exit - change.entry, change.entry))
+  rises = quoted.filter(change => change.newer > change.older)
+  cuts = quoted.filter(change => change.newer < change.older)
+  expect compare(older.report(), newer.report(), () => false).summary() == Summary {
+    stays: StayCounts {
+      dearer: rises.size,
+      cheaper: cuts.size,
+      same: quoted.count(change => change.size == 0),
+      newly_failed: gaps.count(gap => gap == (false, true)),
+      newly_quoted: gaps.count(gap => gap == (true, false)),
+      failed_in_both: gaps.count(gap => gap == (true, true)),
+    },
+    largest_rise: rises.first(),
+    largest_cut: cuts.first(),
+  }
+}
