@@ -12,7 +12,6 @@ import (
 	"context"
 	"errors"
 	"fmt"
-	"runtime"
 	"runtime/cgo"
 	"sync/atomic"
 	"time"
@@ -107,7 +106,7 @@ func Probe(ctx context.Context, grid Grid, fee FeeFunc) (*Report, error) {
 	defer handle.Delete()
 	heap := newHeap()
 	defer func() {
-		if report.heap == nil {
+		if report.memory.heap == nil {
 			freeHeap(heap)
 		}
 	}()
@@ -137,8 +136,8 @@ func Probe(ctx context.Context, grid Grid, fee FeeFunc) (*Report, error) {
 	}
 
 	handed := *payload[C.parking_Report](&result.anon0)
-	report.handle, report.heap = &handed, heap
-	report.cleanup = runtime.AddCleanup(report, freeHeap, heap)
+	report.handle = &handed
+	report.memory.keep(heap)
 	return report, nil
 }
 

@@ -1,15 +1,11 @@
 package parking
 
-// #include <stdlib.h>
 // #include "lib/parking.h"
 import "C"
 
 import (
 	"errors"
-	"runtime"
-	"sync"
 	"time"
-	"unsafe"
 )
 
 var (
@@ -35,48 +31,15 @@ type Report struct {
 	location *time.Location
 	failures map[[2]C.int64_t]error // by entry and exit
 
-	lock    sync.RWMutex
-	handle  *C.parking_Report
-	heap    *C.parking_Heap // nil once the report is closed
-	cleanup runtime.Cleanup
+	handle *C.parking_Report
+	memory memory
 }
 
 // Close frees the report's memory. The garbage collector would in the end, but it can't see how
 // much there is.
-func (r *Report) Close() {
-	r.lock.Lock()
-	defer r.lock.Unlock()
-	if r.heap != nil {
-		r.cleanup.Stop()
-		freeHeap(r.heap)
-		r.heap = nil
-	}
-}
+func (r *Report) Close() { r.memory.free() }
 
-// query makes a call that reads the report, and has convert copy its result into Go's memory.
-// Each call has its own heap, so calls don't wait for each other.
-func query[Raw, T any](
-	r *Report,
-	call func(*C.parking_Heap, *Raw) C.parking_TryStatus,
-	convert func(*Raw) (T, error),
-) (T, error) {
-	r.lock.RLock()
-	defer r.lock.RUnlock()
-	var nothing T
-	if r.heap == nil {
-		return nothing, ErrClosed
-	}
-	heap := newHeap()
-	defer freeHeap(heap)
-	// The result stays in C's memory, since its unused pointers could mislead Go's collector.
-	var raw *Raw
-	raw = (*Raw)(C.malloc(C.size_t(unsafe.Sizeof(*raw))))
-	defer C.free(unsafe.Pointer(raw))
-	if err := attempt(func() C.parking_TryStatus { return call(heap, raw) }); err != nil {
-		return nothing, err
-	}
-	return convert(raw)
-}
+func (r *Report) needs() []*memory { return []*memory{&r.memory} }
 
 // Fee returns what was quoted for a stay. If there's no fee, the error is ErrGap or ErrNotProbed.
 func (r *Report) Fee(entry, exit time.Time) (Cents, error) {

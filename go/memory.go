@@ -1,0 +1,71 @@
+package parking
+
+// #include <stdlib.h>
+// #include "lib/parking.h"
+import "C"
+
+import (
+	"runtime"
+	"sync"
+	"unsafe"
+)
+
+// A memory holds a value of the library's until that's closed or collected.
+type memory struct {
+	lock    sync.RWMutex
+	heap    *C.parking_Heap // nil once it's freed
+	cleanup runtime.Cleanup
+}
+
+func (m *memory) keep(heap *C.parking_Heap) {
+	m.heap = heap
+	m.cleanup = runtime.AddCleanup(m, freeHeap, heap)
+}
+
+func (m *memory) free() {
+	m.lock.Lock()
+	defer m.lock.Unlock()
+	if m.heap != nil {
+		m.cleanup.Stop()
+		freeHeap(m.heap)
+		m.heap = nil
+	}
+}
+
+// whileOpen calls read, and keeps all of these from being freed until that returns.
+func whileOpen[T any](all []*memory, read func() (T, error)) (nothing T, _ error) {
+	if len(all) == 0 {
+		return read()
+	}
+	// Only free takes the whole lock, so there's nothing to wait for but ErrClosed. To wait while
+	// holding another lock, or this one again, could deadlock, and no cancel could end it.
+	if !all[0].lock.TryRLock() {
+		return nothing, ErrClosed
+	}
+	defer all[0].lock.RUnlock()
+	if all[0].heap == nil {
+		return nothing, ErrClosed
+	}
+	return whileOpen(all[1:], read)
+}
+
+// query makes a call that reads the source, and has convert copy its result into Go's memory.
+// Each call has its own heap, so calls don't wait for each other.
+func query[Raw, T any](
+	source interface{ needs() []*memory },
+	call func(*C.parking_Heap, *Raw) C.parking_TryStatus,
+	convert func(*Raw) (T, error),
+) (T, error) {
+	return whileOpen(source.needs(), func() (nothing T, _ error) {
+		heap := newHeap()
+		defer freeHeap(heap)
+		// The result stays in C's memory, since its unused pointers could mislead Go's collector.
+		var raw *Raw
+		raw = (*Raw)(C.malloc(C.size_t(unsafe.Sizeof(*raw))))
+		defer C.free(unsafe.Pointer(raw))
+		if err := attempt(func() C.parking_TryStatus { return call(heap, raw) }); err != nil {
+			return nothing, err
+		}
+		return convert(raw)
+	})
+}
