@@ -1,5 +1,6 @@
 // Package parking questions a garage's fee function, to rebuild its price table and to find stays
-// where leaving later, or leaving and reentering, costs less.
+// where leaving later, or leaving and reentering, costs less. It also compares a changed tariff with
+// the old one.
 package parking
 
 // #include "lib/parking.h"
@@ -54,7 +55,8 @@ type Grid struct {
 // ErrBadGrid is wrapped in the error for a Grid that can't be probed.
 var ErrBadGrid = errors.New("parking: bad grid")
 
-// ErrOverflow means that an oddity's saving doesn't fit in Cents. Only negative fees can cause it.
+// ErrOverflow means that an oddity's saving doesn't fit in Cents. Compare wraps it for a rise or a
+// cut that doesn't. Only negative fees can cause it.
 var ErrOverflow = errors.New("parking: a saving doesn't fit in 64 bits")
 
 func badGrid(why string) error { return fmt.Errorf("%w: %s", ErrBadGrid, why) }
@@ -111,9 +113,7 @@ func Probe(ctx context.Context, grid Grid, fee FeeFunc) (*Report, error) {
 		}
 	}()
 
-	// A call into Go for each step would slow the search down, so that reads a flag instead.
-	var isDone int32
-	stopWatching := context.AfterFunc(ctx, func() { atomic.StoreInt32(&isDone, 1) })
+	isDone, stopWatching := watch(ctx)
 	defer stopWatching()
 
 	var result C.parking_ReportOrProblem
@@ -121,7 +121,7 @@ func Probe(ctx context.Context, grid Grid, fee FeeFunc) (*Report, error) {
 		quote := C.parking_probe_quote(C.parkingQuote)
 		isSet := C.parking_probe_should_stop(C.parking_go_is_set)
 		return C.parking_try_probe(
-			heap, &settings, quote, unsafe.Pointer(&handle), isSet, unsafe.Pointer(&isDone), &result)
+			heap, &settings, quote, unsafe.Pointer(&handle), isSet, isDone, &result)
 	})
 	if err != nil {
 		return nil, err
@@ -139,6 +139,13 @@ func Probe(ctx context.Context, grid Grid, fee FeeFunc) (*Report, error) {
 	report.handle = &handed
 	report.memory.keep(heap)
 	return report, nil
+}
+
+// watch returns a flag that's set once ctx is done, for parking_go_is_set to read. A call into Go
+// for each step would slow a search down.
+func watch(ctx context.Context) (isDone unsafe.Pointer, stop func() bool) {
+	var flag int32
+	return unsafe.Pointer(&flag), context.AfterFunc(ctx, func() { atomic.StoreInt32(&flag, 1) })
 }
 
 func problemError(ctx context.Context, settings C.parking_Settings, problem *C.parking_Problem) error {

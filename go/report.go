@@ -17,7 +17,8 @@ var (
 	// function's own error.
 	ErrGap = errors.New("parking: the quote failed")
 
-	// ErrClosed is the answer of a report that has been closed.
+	// ErrClosed is the answer of a report or a comparison that has been closed, and of a comparison
+	// of such a report.
 	ErrClosed = errors.New("parking: the report is closed")
 
 	// ErrNoReport is the answer of a Band or a Group that a report didn't make, such as one that

@@ -1,0 +1,151 @@
+package parking
+
+// #include "lib/parking.h"
+// extern bool parking_go_is_set(void *);
+import "C"
+
+import (
+	"cmp"
+	"context"
+	"errors"
+	"fmt"
+	"time"
+)
+
+// ErrMismatch is wrapped in the error for two reports that can't be compared.
+var ErrMismatch = errors.New("parking: the reports don't match")
+
+// A changeOverflow is an ErrOverflow that isn't about a saving.
+type changeOverflow struct{}
+
+func (changeOverflow) Error() string { return "parking: a rise or a cut doesn't fit in 64 bits" }
+func (changeOverflow) Unwrap() error { return ErrOverflow }
+
+// A Comparison says what changed from an old report to a new one. Its times are all in the new
+// report's location. Its methods need both reports to be open, and its fields don't. Any number of
+// goroutines may use it at once.
+type Comparison struct {
+	Stays StayCounts
+
+	// These are nil if there's none. Ties go to the shorter stay, and then to the earlier one.
+	LargestRise, LargestCut *FeeChange
+
+	older, newer *Report
+	handle       *C.parking_Comparison
+	memory       memory
+}
+
+// StayCounts counts each probed stay once. The first three were quoted in both reports.
+type StayCounts struct {
+	Dearer, Cheaper, Same                  int
+	NewlyFailed, NewlyQuoted, FailedInBoth int
+}
+
+// A FeeChange is a rise or a cut on a stay that was quoted in both reports. Size is positive either
+// way.
+type FeeChange struct {
+	Entry, Exit    time.Time
+	Old, New, Size Cents
+}
+
+// Compare compares an old report with a new one, without calling a fee function or changing either.
+// They have to be open, and to have the same stays and the same shortest leg in whole steps, or the
+// error is ErrClosed or ErrMismatch. If ctx is done before the comparison is, Compare returns ctx's
+// error and no result, within about a second.
+func Compare(ctx context.Context, older, newer *Report) (*Comparison, error) {
+	if ctx == nil {
+		return nil, errors.New("parking: there's no context")
+	}
+	if older == nil || newer == nil {
+		return nil, errors.New("parking: there's no report to compare")
+	}
+	return whileOpen([]*memory{&older.memory, &newer.memory}, func() (*Comparison, error) {
+		return compare(ctx, older, newer)
+	})
+}
+
+func compare(ctx context.Context, older, newer *Report) (*Comparison, error) {
+	c := &Comparison{older: older, newer: newer}
+	heap := newHeap()
+	defer func() {
+		if c.memory.heap == nil {
+			freeHeap(heap)
+		}
+	}()
+	isDone, stopWatching := watch(ctx)
+	defer stopWatching()
+
+	var result C.parking_ComparisonOrProblem
+	err := attempt(func() C.parking_TryStatus {
+		isSet := C.parking_compare_should_stop(C.parking_go_is_set)
+		return C.parking_try_compare(heap, older.handle, newer.handle, isSet, isDone, &result)
+	})
+	if err != nil {
+		return nil, err
+	}
+	if result.kind != C.parking_ComparisonOrProblem_ok {
+		return nil, comparisonError(ctx, payload[C.parking_Problem](&result.anon0))
+	}
+	c.handle = payload[C.parking_Comparison](&result.anon0)
+
+	var summary C.parking_Summary
+	err = attempt(func() C.parking_TryStatus {
+		return C.parking_try_Comparison_summary(heap, c.handle, &summary)
+	})
+
+	// The flag is set by another goroutine, so a short comparison can finish without seeing it.
+	if err := cmp.Or(err, ctx.Err()); err != nil {
+		return nil, err
+	}
+	c.setSummary(&summary)
+	c.memory.keep(heap)
+	return c, nil
+}
+
+var mismatches = map[C.parking_Mismatch]string{
+	C.parking_Mismatch_start:        "they have different starts (Start)",
+	C.parking_Mismatch_step:         "they have different steps (Step)",
+	C.parking_Mismatch_end:          "they have different ends (End)",
+	C.parking_Mismatch_longest_stay: "they have different longest stays (LongestStay)",
+	C.parking_Mismatch_shortest_leg: "they have different shortest legs (ShortestLeg)",
+}
+
+func comparisonError(ctx context.Context, problem *C.parking_Problem) error {
+	switch problem.kind {
+	case C.parking_Problem_mismatch:
+		return fmt.Errorf("%w: %s", ErrMismatch, mismatches[*payload[C.parking_Mismatch](&problem.anon0)])
+	case C.parking_Problem_change_too_large:
+		return cmp.Or[error](ctx.Err(), changeOverflow{})
+	case C.parking_Problem_stopped:
+		return ctx.Err()
+	}
+	panic(fmt.Sprint("parking: unknown problem ", problem.kind))
+}
+
+func (c *Comparison) setSummary(raw *C.parking_Summary) {
+	c.Stays = StayCounts{
+		Dearer:       int(raw.stays.dearer),
+		Cheaper:      int(raw.stays.cheaper),
+		Same:         int(raw.stays.same),
+		NewlyFailed:  int(raw.stays.newly_failed),
+		NewlyQuoted:  int(raw.stays.newly_quoted),
+		FailedInBoth: int(raw.stays.failed_in_both),
+	}
+	c.LargestRise, c.LargestCut = c.feeChange(raw.largest_rise), c.feeChange(raw.largest_cut)
+}
+
+func (c *Comparison) feeChange(raw C.parking_FeeChangeOrNone) *FeeChange {
+	if !raw.is_some {
+		return nil
+	}
+	return &FeeChange{
+		Entry: c.newer.time(raw.value.entry),
+		Exit:  c.newer.time(raw.value.exit),
+		Old:   Cents(raw.value.older),
+		New:   Cents(raw.value.newer),
+		Size:  Cents(raw.value.size),
+	}
+}
+
+// Close frees the comparison's memory, and leaves its reports open.
+func (c *Comparison) Close() { c.memory.free() }
