@@ -1,12 +1,35 @@
 // Compares the prices of two probes, stay by stay.
 
-import ./grid { Stay }
+import ./bands { Band, Priced, price_table }
+import ./grid { Grid, Stay }
 import ./problems { Problem }
 import ./quotes { Price, Quotes }
-import ./stops { check_for_stop, check_now_and_then }
+import ./stops { check_now_and_then }
 
 // The old and the new quotes for the same stays.
 pub data Tariffs { older: read Quotes, newer: read Quotes } where older.grid == newer.grid
+
+pub data Change { older: Price, newer: Price }
+
+// The stays that didn't change all have one price here, which is none.
+pub Tariffs is Priced {
+  fn stays(self) -> Grid { @newer.grid }
+
+  fn price_of(self, stay: Stay) -> Change? {
+    change = Change { older: @older.price(stay), newer: @newer.price(stay) }
+    if change.older != change.newer { change } else { none }
+  }
+}
+
+// Returns the bands of the stays whose price changed, merged and ordered as a price table's are.
+pub fn Tariffs.change_table(self) -> List<Band<Change>> {
+  price_table(self).filter_map(band => Band {
+    entries: band.entries,
+    exits: band.exits,
+    lengths: band.lengths,
+    price: try band.price,
+  })
+}
 
 pub data StayCounts {
   dearer: Int = 0,

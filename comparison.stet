@@ -47,3 +47,11 @@ fn fee_change(move: Move, probed: Grid) -> FeeChange {
     size: move.size,
   }
 }
+
+// Returns the table of changes. Its ranges are in seconds, and hold only for times on the grid.
+export fn changed_bands(older: Report, newer: Report) -> List<Band<Change>> {
+  require older.splits.quotes.grid == newer.splits.quotes.grid
+
+  in_points = Tariffs { older: older.splits.quotes, newer: newer.splits.quotes }.change_table()
+  in_points.map(band => in_seconds(band, newer.splits.quotes.grid))
+}

@@ -1,4 +1,4 @@
-import ./model { Model }
+import ./model { Model, band_has }
 
 const three_steps = Settings { start: 600, end: 780, step: 60, longest_stay: 180 }
 
@@ -74,4 +74,44 @@ test "the counts, and the largest rise and cut, are the model's" (seed: u64) {
     largest_rise: rises.first(),
     largest_cut: cuts.first(),
   }
+}
+
+test "each stay that changed is in one band, which has both of its prices" (seed: u64) {
+  older = Model.draw(seed)
+  newer = older.changed(seed)
+  bands = changed_bands(older.report(), newer.report())
+  for entry in older.times {
+    for exit in older.times {
+      found = bands.filter(band => band_has(band, entry, exit)).map(band => band.price)
+      if older.price(entry, exit) is some(was)
+          and newer.price(entry, exit) is some(now)
+          and was != now {
+        expect found == [Change { older: was, newer: now }]
+      } else {
+        expect found.is_empty()
+      }
+    }
+  }
+}
+
+test "changes are merged and ordered as prices are" (seed: u64) {
+  older = Model.draw(seed)
+  newer = older.changed(seed)
+
+  // This garage has a fee of its own for each pair of prices, and a gap where nothing changed.
+  var fees = Map<(Int?, Int?), Int>()
+  stand_in = probe(
+    older.settings,
+    (entry, exit) => {
+      pair = (older.quoted(entry, exit)?.fee, newer.quoted(entry, exit)?.fee)
+      unused = fees.size
+      if pair.0 == pair.1 { :failed } else { :fee(fees.get_or_insert(pair, unused)) }
+    },
+    () => false,
+  )
+
+  expected = stand_in.bands().filter(band => band.price is not :gap)
+  expect changed_bands(older.report(), newer.report())
+      .map(band => (band.entries, band.exits, band.lengths))
+    == expected.map(band => (band.entries, band.exits, band.lengths))
 }

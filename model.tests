@@ -3,8 +3,9 @@
 
 import random
 
+import ./bands { Band }
 import ./parking { QuotedStay, Report, Settings, probe }
-import ./quotes { Answer }
+import ./quotes { Answer, Price }
 
 // `fees` has each stay that should be probed, by its entry and exit, with none if its quote fails.
 pub data Model { settings: Settings, times: List<Int>, fees: Map<(Int, Int), Int?> }
@@ -90,6 +91,10 @@ pub fn Model.quoted(self, entry: Int, exit: Int) -> QuotedStay? {
   QuotedStay { entry, exit, fee: try (try @fees.get((entry, exit))) }
 }
 
+pub fn Model.price(self, entry: Int, exit: Int) -> Price? {
+  if (try @fees.get((entry, exit))) is some(cents) { :fee(cents) } else { :gap }
+}
+
 // Returns the soonest of the cheapest later exits.
 pub fn Model.cheapest_later(self, entry: Int, exit: Int) -> QuotedStay? {
   later = @times.filter(time => time > exit).filter_map(time => @quoted(entry, time))
@@ -114,4 +119,10 @@ pub fn Model.cheapest_splits(self) -> Map<(Int, Int), (Int, Int)> {
   }
 
   best
+}
+
+pub fn band_has<P: Plain + Equal>(band: Band<P>, entry: Int, exit: Int) -> Bool {
+  band.entries.first <= entry <= band.entries.last
+    and band.exits.first <= exit <= band.exits.last
+    and band.lengths.first <= exit - entry <= band.lengths.last
 }

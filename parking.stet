@@ -4,7 +4,7 @@
 part comparison, proofs/parking
 
 import ./bands { Band, Range, price_table }
-import ./changes { Move, PriceSummary, StayCounts, Tariffs }
+import ./changes { Change, Move, PriceSummary, StayCounts, Tariffs }
 import ./grid { Grid, Stay }
 import ./groups {
   Finding, has_bargain, is_by_cause, is_found, is_worst_first, misses_none, repeats_none,

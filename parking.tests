@@ -1,4 +1,4 @@
-import ./model { Model }
+import ./model { Model, band_has }
 
 const ten_minutes = Settings { start: 6000, end: 6600, step: 60, longest_stay: 300 }
 
@@ -113,12 +113,6 @@ test "the limit has to allow the model's stays, and no more" (seed: u64) {
   ) fails :too_many_stays(count) and count == stays
 }
 
-fn Band.has(self, entry: Int, exit: Int) -> Bool {
-  @entries.first <= entry <= @entries.last
-    and @exits.first <= exit <= @exits.last
-    and @lengths.first <= exit - entry <= @lengths.last
-}
-
 test "the table and the lookups have the model's prices, and no others" (seed: u64) {
   model = Model.draw(seed)
   report = model.report()
@@ -131,7 +125,7 @@ test "the table and the lookups have the model's prices, and no others" (seed: u
         expected = if model.quoted(entry, exit) is some(stay) { :fee(stay.fee) } else { :gap }
       }
 
-      covering = bands.filter(band => band.has(entry, exit))
+      covering = bands.filter(band => band_has(band, entry, exit))
       expect covering.size <= 1
       expect covering.first().map(band => band.price) == expected
       expect report.price(entry, exit) == expected

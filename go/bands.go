@@ -51,3 +51,29 @@ func (r *Report) band(raw *C.parking_BandPrice) Band {
 	band.fee, band.gap = r.fee(raw.price, raw.entries.first, raw.exits.first)
 	return band
 }
+
+// A Change is a line of the table of changes. Its two bands have the same limits, and give the
+// price of those stays in each report. Either may be a gap, but not both.
+type Change struct{ Old, New Band }
+
+// Table returns the table of changes, in order of FirstEntry and then of FirstExit. Each stay whose
+// price changed is in exactly one line, and no other stay is in any.
+func (c *Comparison) Table() ([]Change, error) {
+	if c.handle == nil {
+		return nil, ErrNoReport
+	}
+	return query(c, func(heap *C.parking_Heap, bands *C.parking_BandChangeList) C.parking_TryStatus {
+		return C.parking_try_changed_bands(heap, c.older.handle, c.newer.handle, bands)
+	}, func(bands *C.parking_BandChangeList) ([]Change, error) {
+		return convertList(&bands.data, bands.size, c.change), nil
+	})
+}
+
+func (c *Comparison) change(raw *C.parking_BandChange) Change {
+	newer := c.newer.band(&C.parking_BandPrice{
+		entries: raw.entries, exits: raw.exits, lengths: raw.lengths, price: raw.price.newer,
+	})
+	older := newer
+	older.fee, older.gap = c.older.fee(raw.price.older, raw.entries.first, raw.exits.first)
+	return Change{Old: older, New: newer}
+}

@@ -149,3 +149,7 @@ func (c *Comparison) feeChange(raw C.parking_FeeChangeOrNone) *FeeChange {
 
 // Close frees the comparison's memory, and leaves its reports open.
 func (c *Comparison) Close() { c.memory.free() }
+
+func (c *Comparison) needs() []*memory {
+	return []*memory{&c.memory, &c.older.memory, &c.newer.memory}
+}

@@ -21,8 +21,8 @@ var (
 	// of such a report.
 	ErrClosed = errors.New("parking: the report is closed")
 
-	// ErrNoReport is the answer of a Band or a Group that a report didn't make, such as one that
-	// was decoded from JSON.
+	// ErrNoReport is the answer of a Band, a Group or a Comparison that didn't come from a report,
+	// such as one that was decoded from JSON.
 	ErrNoReport = errors.New("parking: that value didn't come from a report")
 )
 
