@@ -4,11 +4,9 @@ import ./grid { Stay }
 import ./oddities { Kind, find_oddity, is_odd }
 import ./problems { Problem }
 import ./quotes { Ticket }
+import ./sorting { Ranked, items_per_sort, sort_by_rank }
 import ./splits { Splits }
 import ./stops { check_for_stop, check_now_and_then }
-
-// A sort can't be stopped, so only this many findings are sorted at once. It takes about 0.25 s.
-const findings_per_sort = 2_000_000
 
 // What a group's oddities have in common. The bargain is the fee of the leg that costs least for
 // its length. That's usually the rate that makes the saving, but it can be an ordinary leg.
@@ -20,7 +18,9 @@ pub data Finding { cause: Cause, stay: Stay, saving: Int }
   where saving > 0 and 0 <= stay.entry < stay.exit
 
 // Ties go to the shorter stay, which is easier to check by hand.
-fn Finding.rank(self) -> (Int, Int) { (-@saving, @stay.length()) }
+pub Finding is Ranked {
+  fn rank(self) -> (Int, Int) { (-@saving, @stay.length()) }
+}
 
 // Returns the groups in order of their worst findings' ranks. Ties go to the earlier stay.
 pub fn worst_first(splits: Splits, should_stop: fn() -> Bool) -> List<List<Finding>> fails Problem {
@@ -41,132 +41,7 @@ pub fn worst_first(splits: Splits, should_stop: fn() -> Bool) -> List<List<Findi
   }
 
   findings = all_findings(splits, should_stop)
-  gather(sort_by_rank(findings, findings_per_sort, should_stop), should_stop)
-}
-
-// This is a stable sort that can be stopped.
-fn sort_by_rank(
-  take findings: List<Finding>,
-  run_size: Size,
-  should_stop: fn() -> Bool,
-) -> List<Finding> fails Problem {
-  require run_size >= 1
-  claim fails == (check_for_stop failed _)
-  claim if fails { fails :stopped }
-  claim if succeeds {
-    is_descending(result) and is_permutation(result, old findings)
-  }
-
-  merge_all(sorted_runs(findings, run_size, should_stop), should_stop)
-}
-
-// Cuts the findings into runs of at most this size, and sorts each by rank.
-fn sorted_runs(
-  take findings: List<Finding>,
-  size: Size,
-  should_stop: fn() -> Bool,
-) -> List<List<Finding>> fails Problem {
-  require size >= 1
-  claim fails == (check_for_stop failed _)
-  claim if fails { fails :stopped }
-  claim if succeeds {
-    every run in result { is_descending(run) }
-  }
-
-  claim every found: Finding {
-    if succeeds { total_count(result, found) == (old findings).count_of(found) }
-  }
-
-  var runs = List<List<Finding>>()
-  while findings.size > size {
-    invariant every found: Finding {
-      findings.count_of(found) + total_count(runs, found) == (old findings).count_of(found)
-    }
-
-    runs.insert(0, sort_run(findings.split_off(findings.size - size), should_stop))
-  }
-
-  runs.insert(0, sort_run(findings, should_stop))
-  runs
-}
-
-fn sort_run(take run: List<Finding>, should_stop: fn() -> Bool) -> List<Finding> fails Problem {
-  claim fails == (check_for_stop failed _)
-  claim if fails { fails :stopped }
-  claim if succeeds { is_descending(result) }
-  claim every found: Finding {
-    if succeeds { result.count_of(found) == (old run).count_of(found) }
-  }
-
-  check_for_stop(should_stop)
-  run.sort_by(found => found.rank())
-  run
-}
-
-spec fn total_count(runs: [List<Finding>], found: Finding) -> Int {
-  runs.sum(run => run.count_of(found))
-}
-
-// Merges neighbors, in passes, until one run is left. Findings of equal rank keep their order.
-fn merge_all(take runs: List<List<Finding>>, should_stop: fn() -> Bool) -> List<Finding>
-    fails Problem {
-  proved require every run in runs { is_descending(run) }
-  claim fails == (check_for_stop failed _)
-  claim if fails { fails :stopped }
-  claim if succeeds { is_descending(result) }
-  claim every found: Finding {
-    if succeeds { result.count_of(found) == total_count(old runs, found) }
-  }
-
-  var at = 0
-  while runs.size > 1 {
-    invariant every found: Finding { total_count(runs, found) == total_count(old runs, found) }
-
-    if at + 1 >= runs.size { at = 0 }
-    second = runs.remove(at + 1)
-    runs[at] = merge(runs[at], second, should_stop)
-    at += 1
-  }
-
-  runs.pop() else []
-}
-
-fn merge(first: [Finding], second: [Finding], should_stop: fn() -> Bool) -> List<Finding>
-    fails Problem {
-  proved require is_descending(first) and is_descending(second)
-  claim fails == (check_for_stop failed _)
-  claim if fails { fails :stopped }
-  claim if succeeds { is_descending(result) }
-  claim every found: Finding {
-    if succeeds {
-      result.count_of(found) == first.count_of(found) + second.count_of(found)
-    }
-  }
-
-  var merged = List<Finding>(), i = 0, j = 0
-  merged.reserve(first.size + second.size)
-  while i < first.size or j < second.size {
-    invariant 0 <= i <= first.size and 0 <= j <= second.size and is_descending(merged)
-    invariant every earlier in merged {
-      (i == first.size or earlier.saving >= first[i].saving)
-        and (j == second.size or earlier.saving >= second[j].saving)
-    }
-
-    invariant every found: Finding {
-      merged.count_of(found) == first[..i].count_of(found) + second[..j].count_of(found)
-    }
-
-    check_now_and_then(merged.size, should_stop)
-    if j == second.size or i < first.size and first[i].rank() <= second[j].rank() {
-      merged.push(first[i])
-      i += 1
-    } else {
-      merged.push(second[j])
-      j += 1
-    }
-  }
-
-  merged
+  gather(sort_by_rank(findings, items_per_sort, should_stop), should_stop)
 }
 
 // Keeps the order of the findings, both within each group and among the groups' first ones.

@@ -1,5 +1,6 @@
 import ./garages { Garage, LegLength, quotes_until }
 import ./quotes { Answer }
+import ./sorting { merge_all, sorted_runs }
 
 fn summaries(last_point: Int, quote: fn(Int, Int) -> Answer) -> List<(Kind, Int, Int, Int)> {
   worst_first(Splits(quotes_until(last_point, quote), 1, () => false), () => false).map(group => {
@@ -102,7 +103,10 @@ test "each stage of the search checks at least once in 32 items, and stops at on
     0 => expect Splits(quotes, 1, () => is_last(edit left)) fails :stopped
     1 => expect all_findings(splits, () => is_last(edit left)) fails :stopped
     2 => expect sorted_runs(findings, 32, () => is_last(edit left)) fails :stopped
-    3 => expect merge_all([findings[..9], findings[9..]], () => is_last(edit left)) fails :stopped
+    3 => expect merge_all<Finding>(
+      [findings[..9], findings[9..]],
+      () => is_last(edit left),
+    ) fails :stopped
     else => expect gather(findings, () => is_last(edit left)) fails :stopped
   }
 
