@@ -62,17 +62,15 @@ test "the counts, and the largest rise and cut, are the model's" (seed: u64) {
   quoted.sort_by(change => (-change.size, change.exit - change.entry, change.entry))
   rises = quoted.filter(change => change.newer > change.older)
   cuts = quoted.filter(change => change.newer < change.older)
-  expect compare(older.report(), newer.report(), () => false).summary() == Summary {
-    stays: StayCounts {
-      dearer: rises.size,
-      cheaper: cuts.size,
-      same: quoted.count(change => change.size == 0),
-      newly_failed: gaps.count(gap => gap == (false, true)),
-      newly_quoted: gaps.count(gap => gap == (true, false)),
-      failed_in_both: gaps.count(gap => gap == (true, true)),
-    },
-    largest_rise: rises.first(),
-    largest_cut: cuts.first(),
+  summary = compare(older.report(), newer.report(), () => false).summary()
+  expect summary.largest_rise == rises.first() and summary.largest_cut == cuts.first()
+  expect summary.stays == StayCounts {
+    dearer: rises.size,
+    cheaper: cuts.size,
+    same: quoted.count(change => change.size == 0),
+    newly_failed: gaps.count(gap => gap == (false, true)),
+    newly_quoted: gaps.count(gap => gap == (true, false)),
+    failed_in_both: gaps.count(gap => gap == (true, true)),
   }
 }
 
@@ -114,4 +112,72 @@ test "changes are merged and ordered as prices are" (seed: u64) {
   expect changed_bands(older.report(), newer.report())
       .map(band => (band.entries, band.exits, band.lengths))
     == expected.map(band => (band.entries, band.exits, band.lengths))
+}
+
+// Returns all that a report's groups list, by kind, entry and exit.
+fn Report.listed(self) -> Map<(Kind, Int, Int), Oddity> {
+  var listed = Map<(Kind, Int, Int), Oddity>()
+  for index, group in @groups() {
+    for rank in 0..group.count {
+      oddity = @oddity(index, rank)
+      listed[(group.kind, oddity.stay.entry, oddity.stay.exit)] = oddity
+    }
+  }
+
+  listed
+}
+
+fn Entry.savings(self) -> (Int, Int) { (@older?.saving else 0, @newer?.saving else 0) }
+
+// Says whether a stay that bears on the entry is a gap in this model, but was quoted in the other.
+fn Model.lacks_a_quote(self, other: Model, odd: Entry) -> Bool {
+  @fees.any(((entry, exit), fee) => {
+    bears = (entry, exit) == (odd.entry, odd.exit) or match odd.kind {
+      :leave_later => entry == odd.entry and exit > odd.exit
+      :reenter => entry >= odd.entry and exit <= odd.exit and exit - entry >= @settings.shortest_leg
+    }
+
+    bears and fee is none and other.quoted(entry, exit) is not none
+  })
+}
+
+fn model_verdict(older: Model, newer: Model, odd: Entry) -> Verdict {
+  (was, now) = odd.savings()
+  if was == now { return :unchanged }
+  if was < now and older.lacks_a_quote(newer, odd) { return :unsure }
+  if now < was and newer.lacks_a_quote(older, odd) { return :unsure }
+  if odd.older is none { return :new }
+  if odd.newer is none { return :mended }
+  if now > was { :larger } else { :smaller }
+}
+
+test "the verdicts and their entries are the model's, in its order" (seed: u64) {
+  first = Model.draw(seed)
+  (older, newer) = if seed % 2 == 0 {
+    (first, first.changed(seed))
+  } else {
+    (first.changed(seed), first)
+  }
+
+  (old_report, new_report) = (older.report(), newer.report())
+  (was, now) = (old_report.listed(), new_report.listed())
+  var entries = Set.of(was.keys() + now.keys()).keys().map(key => {
+    Entry { kind: key.0, entry: key.1, exit: key.2, older: was.get(key), newer: now.get(key) }
+  })
+
+  entries.sort_by(odd => {
+    (from, to) = odd.savings()
+    (-(to - from).abs(), odd.exit - odd.entry, odd.entry, odd.kind is :reenter)
+  })
+
+  by_verdict = entries.group_by(odd => model_verdict(older, newer, odd))
+  comparison = compare(old_report, new_report, () => false)
+  for verdict in Verdict.all {
+    expected = by_verdict.get(verdict) else []
+    expect comparison.summary().verdicts[Int(verdict)] == expected.size
+    if verdict is :unchanged { continue }
+    for rank, odd in expected {
+      expect comparison.entry(old_report, new_report, verdict, rank) == odd
+    }
+  }
 }

@@ -139,7 +139,7 @@ fn all_findings(splits: Splits, should_stop: fn() -> Bool) -> List<Finding> fail
   findings
 }
 
-fn finding(splits: Splits, kind: Kind, stay: Stay) -> Finding? fails Problem {
+pub fn finding(splits: Splits, kind: Kind, stay: Stay) -> Finding? fails Problem {
   require splits.quotes.grid.has(stay)
   claim if succeeds { (result is not none) == is_odd(splits, kind, stay) }
   claim if succeeds and result is some(found) {

@@ -7,14 +7,17 @@ import ./bands { Band, Range, price_table }
 import ./changes { Change, Move, PriceSummary, StayCounts, Tariffs }
 import ./grid { Grid, Stay }
 import ./groups {
-  Finding, has_bargain, is_by_cause, is_found, is_worst_first, misses_none, repeats_none,
+  Finding, finding, has_bargain, is_by_cause, is_found, is_worst_first, misses_none, repeats_none,
   worst_first,
 }
+import ./losses { Losses }
 import ./oddities { Kind, find_oddity, is_alternative, is_odd }
 import ./problems { Mismatch, Problem }
 import ./quotes { Answer, Price, Quotes, Ticket, total_fee }
+import ./savings { Savings }
 import ./splits { Splits }
 import ./stops
+import ./verdicts { Side, Verdict, Verdicts, judge_all }
 
 export const default_most_stays = 10_000_000
 
