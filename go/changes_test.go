@@ -81,12 +81,15 @@ func TestTheOldTableWithTheChangesIsTheNewTable(t *testing.T) {
 	}
 }
 
-func TestAReloadedComparisonKeepsItsCountsAndHasNoTable(t *testing.T) {
+func TestAReloadedComparisonKeepsItsCountsAndHasNoTableOrLists(t *testing.T) {
 	c := compare(t, fromNoon(15), tariffA, byHours(400, 800, 1300))
 	for _, loaded := range reloaded(t, c) {
 		wantEqual(t, loaded.Stays, c.Stays)
 		wantEqual(t, loaded.LargestRise.Size, 600)
+		wantEqual(t, loaded.Verdicts, c.Verdicts)
 		_, err := loaded.Table()
+		wantError(t, err, parking.ErrNoReport)
+		_, err = readOddities(loaded, parking.New)
 		wantError(t, err, parking.ErrNoReport)
 		loaded.Close()
 	}

@@ -30,6 +30,9 @@ type Comparison struct {
 	// These are nil if there's none. Ties go to the shorter stay, and then to the earlier one.
 	LargestRise, LargestCut *FeeChange
 
+	// Verdicts counts the oddities that have each Verdict, as in Verdicts[Mended].
+	Verdicts [Unchanged + 1]int
+
 	older, newer *Report
 	handle       *C.parking_Comparison
 	memory       memory
@@ -132,6 +135,9 @@ func (c *Comparison) setSummary(raw *C.parking_Summary) {
 		FailedInBoth: int(raw.stays.failed_in_both),
 	}
 	c.LargestRise, c.LargestCut = c.feeChange(raw.largest_rise), c.feeChange(raw.largest_cut)
+	for verdict, count := range raw.verdicts.data {
+		c.Verdicts[verdict] = int(count)
+	}
 }
 
 func (c *Comparison) feeChange(raw C.parking_FeeChangeOrNone) *FeeChange {
