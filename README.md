@@ -2,7 +2,8 @@
 
 A library for Go programs. Give it a garage's fee function and a time grid. It asks for the fee of
 each stay on the grid, and returns a compact price table and groups of oddities, worst first. An
-oddity is a stay where leaving later, or leaving and reentering, costs less.
+oddity is a stay where leaving later, or leaving and reentering, costs less. After a change of tariff,
+it compares the new report with the old one.
 
 ## Try it
 You need Stet, Go 1.24 or later, and a C compiler for cgo.
@@ -110,6 +111,71 @@ can take longer. A later cancel doesn't affect a report that you already have.
 Whatever the fee function panics with, that stay is a gap, and its error is safe to print. The
 exception is a value that overflows the stack when it's printed, such as a map that holds itself,
 since Go treats that as fatal.
+
+## Check a change of tariff
+Probe the old tariff and the new one on the same grid, and compare the two reports. In go/, this does
+that for the made-up garage, whose evening and commuter rates now begin earlier:
+
+    go run ./cmd/garage -compare -shortest-leg 1h
+
+Here's some of what it prints:
+
+    Stays: 12 dearer, 330 cheaper, 4260 the same, 0 newly failed, 0 newly quoted, 54 failed in both
+    Largest rise: 2.00 on Jan 6 17:00 - Jan 6 17:30, from 4.00 to 6.00
+    Largest cut: 18.00 on Jan 6 17:00 - Jan 6 22:15, from 24.00 to 6.00
+    entry                      exit                       length       old fee  new fee
+    Jan 6 17:00 - Jan 6 17:45  Jan 6 17:30 - Jan 6 18:45  0h30 - 1h00  4.00     6.00
+    Oddities that are new: 378
+    The first is reentering on Jan 6 05:45 - Jan 6 11:00
+    Old saving: none
+    New saving: 9.00
+    Oddities that are larger: 222
+    Oddities that are mended: 314
+
+To try a new rate in the example above, add this to the end of its `main`:
+
+```go
+	changed, err := parking.Probe(context.Background(), grid, func(entry, exit time.Time) (parking.Cents, error) {
+		if entry.Hour() == 17 {
+			return 500, nil
+		}
+		return fee(entry, exit)
+	})
+	if err != nil {
+		log.Fatal(err)
+	}
+	defer changed.Close()
+
+	comparison, err := parking.Compare(context.Background(), report, changed)
+	if err != nil {
+		log.Fatal(err)
+	}
+	defer comparison.Close()
+
+	fmt.Println(comparison.Verdicts[parking.Mended], "mended and", comparison.Verdicts[parking.Unsure], "unsure")
+	for oddity, err := range comparison.Oddities(parking.New) {
+		if err != nil {
+			log.Fatal(err)
+		}
+		fmt.Println("new:", oddity.Kind, "saves", oddity.New.Saving, "from", oddity.Entry.Hour(), "to", oddity.Exit.Hour())
+	}
+```
+
+| Field or call | What it gives |
+|-|-|
+| `comparison.Stays` | How many stays are dearer, cheaper, the same, newly failed, newly quoted, and failed in both |
+| `comparison.LargestRise`, `LargestCut` | The stay and both fees, or nil. Only a stay that was quoted in both can be either |
+| `comparison.Table()` | The bands whose price changed, each with its old and its new fee or gap |
+| `comparison.Verdicts[verdict]` | How many oddities are `New`, `Larger`, `Unsure`, `Smaller`, `Mended` or `Unchanged` |
+| `comparison.Oddities(verdict)` | Each of those as both reports show it, largest difference first. `Unchanged` has no list |
+
+- Oddities are matched by kind and stay, whatever their groups, and judged by their savings.
+- `Unsure` means that a failed quote may be why the savings differ: the report with the lower saving
+  has a gap that bears on the oddity, where the other has a fee. Mend billing and probe again.
+- The reports need the same stays, and the same shortest leg in whole steps, or the error is
+  `ErrMismatch` and says what differs. Their time zones and `MostStays` may differ, and a comparison's
+  times are in the new report's zone.
+- Keep both reports open while you read a comparison, or its calls give `ErrClosed`.
 
 ## What's proved
 These hold of the Stet library, for any grid and any answers from billing. Its claims are in

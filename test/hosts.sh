@@ -13,6 +13,10 @@ go build -o ../tmp/garage ./cmd/garage
 test "$(grep -c '^Jan' ../tmp/minutes.txt)" = 17
 grep -q '^Groups of oddities, worst first: 2$' ../tmp/minutes.txt
 
+# Its comparison counts each of those stays once.
+../tmp/garage -step 1m -compare > ../tmp/compared.txt
+test "$(awk '/^Stays: / { for (i = 2; i <= NF; i++) total += $i; print total }' ../tmp/compared.txt)" = 1037520
+
 # The usual grid has 4,656 stays. One that's over its limit prints only the refusal.
 ../tmp/garage > ../tmp/usual.txt
 ../tmp/garage -most-stays 4656 > ../tmp/limited.txt

@@ -25,27 +25,57 @@ readme_block() {
   ' "$work/parking/README.md"
 }
 
-# The steps release the library, and garage prints each line that's shown, in that order.
+# Prints the Go code under this heading.
+readme_go() {
+  awk -v heading="## $1" '
+    /^## / { is_under = ($0 == heading) }
+    /^```/ { is_go = ($0 == "```go"); next }
+    is_under && is_go
+  ' "$work/parking/README.md"
+}
+
+# Checks that printed.txt has each line of shown.txt, in that order.
+expect_shown() {
+  awk 'NR == FNR { shown[++count] = $0; next } met < count && $0 == shown[met + 1] { met++; print }' \
+    ../shown.txt ../printed.txt | diff ../shown.txt -
+}
+
+# The steps release the library, and garage prints what's shown.
 readme_block 'Try it' 1 > ../try.sh
 sh -e ../try.sh > ../printed.txt 2> ../log.txt || { cat ../log.txt; exit 1; }
 test "$(tail -n 1 ../log.txt)" = 'release: passed.'
 { readme_block 'Try it' 2; readme_block 'Try it' 3; } > ../shown.txt
-awk 'NR == FNR { shown[++count] = $0; next } met < count && $0 == shown[met + 1] { met++; print }' \
-  ../shown.txt ../printed.txt | diff ../shown.txt -
+expect_shown
 test "$(grep -c '^Jan' ../printed.txt)" = 17
 grep -qx 'Groups of oddities, worst first: 7' ../printed.txt
 grep -m 1 '^Up to' ../printed.txt | grep -q '^Up to 14.00 saved by reentering, .* 289)$'
 
+readme_block 'Check a change of tariff' 1 > ../compare.sh
+(cd go && sh -e ../../compare.sh) > ../printed.txt
+readme_block 'Check a change of tariff' 2 > ../shown.txt
+expect_shown
+
 # The example runs in a module of its own, whether or not that vendors its dependencies.
 mkdir ../operator
 cd ../operator
-awk '/^```/ { is_go = ($0 == "```go"); next } is_go' ../parking/README.md > main.go
+readme_go 'Use it' > main.go
 printf 'module operator\n\ngo 1.24\n' > go.mod
 readme_block 'Use it' 1 | sed 's|DIR|../parking|' | sh -e
 expected='reentering saves up to 10.00 on 24 stays'
 test "$(go run .)" = "$expected"
 go mod vendor
 test "$(go run -mod=vendor .)" = "$expected"
+
+# The comparison goes before the brace that ends the example's main. Entering at 17:00 now costs 5.00,
+# which mends the four such stays that end from 20:00 to 23:00. The five earlier stays that end at
+# 19:00 can now be split at 17:00.
+{ readme_go 'Use it' | sed '$d'; readme_go 'Check a change of tariff'; echo '}'; } > main.go
+go run . > ../printed.txt
+{
+  echo "$expected"
+  echo '4 mended and 0 unsure'
+  for entry in 16 15 14 13 12; do echo "new: reentering saves 1.00 from $entry to 19"; done
+} | diff - ../printed.txt
 
 # hosts.sh tests a quick build, but the released library has to refuse, report and cancel alike.
 cd ../parking/go

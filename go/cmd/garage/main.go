@@ -1,4 +1,5 @@
-// Garage probes a made-up garage, and prints its price table and its oddities.
+// Garage probes a made-up garage, and prints its price table and its oddities. With -compare, it
+// prints what a change of tariff does to those.
 package main
 
 import (
@@ -22,10 +23,15 @@ func main() {
 	flag.DurationVar(&grid.LongestStay, "longest-stay", 0, "probe no longer stay (0 for no limit)")
 	flag.DurationVar(&grid.ShortestLeg, "shortest-leg", 0, "split stays into no shorter legs")
 	flag.IntVar(&grid.MostStays, "most-stays", 0, "refuse a grid with more stays (0 for 10000000)")
+	compare := flag.Bool("compare", false, "compare the garage with one whose special rates begin earlier")
 	flag.Parse()
 	grid.End = start.Add(*span)
 
-	if err := run(os.Stdout, grid); err != nil {
+	command := run
+	if *compare {
+		command = runComparison
+	}
+	if err := command(os.Stdout, grid); err != nil {
 		fmt.Fprintln(os.Stderr, err)
 		os.Exit(1)
 	}
@@ -64,24 +70,35 @@ func printTable(out io.Writer, layout timeLayout, table []parking.Band) error {
 	columns := tabwriter.NewWriter(out, 0, 0, 2, ' ', 0)
 	fmt.Fprintln(columns, "entry\texit\tlength\tfee")
 	for _, band := range table {
-		fee, err := band.Fee()
-		price := fee.String()
-		if err != nil {
-			price = fmt.Sprintf("GAP (%v)", err)
-		}
-		fmt.Fprintf(columns, "%s\t%s\t%s - %s\t%s\n",
-			layout.times(band.FirstEntry, band.LastEntry), layout.times(band.FirstExit, band.LastExit),
-			length(band.Shortest), length(band.Longest), price)
+		fmt.Fprintf(columns, "%s\t%s\n", limits(layout, band), price(band))
 	}
 	return columns.Flush()
 }
 
+// limits returns a table's first three columns.
+func limits(layout timeLayout, band parking.Band) string {
+	return fmt.Sprintf("%s\t%s\t%s - %s",
+		layout.times(band.FirstEntry, band.LastEntry), layout.times(band.FirstExit, band.LastExit),
+		length(band.Shortest), length(band.Longest))
+}
+
+func price(band parking.Band) string {
+	fee, err := band.Fee()
+	if err != nil {
+		return fmt.Sprintf("GAP (%v)", err)
+	}
+	return fee.String()
+}
+
 func printGroup(out io.Writer, layout timeLayout, group parking.Group) {
-	worst := group.Worst
 	fmt.Fprintf(out, "\nUp to %v saved by %v, where the best value is a fee of %v (stays affected: %d)\n",
-		worst.Saving, group.Kind, group.Bargain, group.Count)
-	fmt.Fprintf(out, "  %s costs %v, but\n", layout.times(worst.Stay.Entry, worst.Stay.Exit), worst.Stay.Fee)
-	for _, stay := range worst.Instead {
+		group.Worst.Saving, group.Kind, group.Bargain, group.Count)
+	printOddity(out, layout, group.Worst)
+}
+
+func printOddity(out io.Writer, layout timeLayout, oddity parking.Oddity) {
+	fmt.Fprintf(out, "  %s costs %v, but\n", layout.times(oddity.Stay.Entry, oddity.Stay.Exit), oddity.Stay.Fee)
+	for _, stay := range oddity.Instead {
 		fmt.Fprintf(out, "    %s costs %v\n", layout.times(stay.Entry, stay.Exit), stay.Fee)
 	}
 }
