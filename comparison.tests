@@ -181,3 +181,26 @@ test "the verdicts and their entries are the model's, in its order" (seed: u64) 
     }
   }
 }
+
+test "a comparison checks often, and stops at whichever check says to" {
+  settings = Settings { start: 0, end: 70, step: 1, longest_stay: 70 }
+  older = probe(settings, (entry, exit) => :fee((exit - entry).pow(2)), () => false)
+  newer = probe(settings, (entry, exit) => :fee((exit - entry).pow(3)), () => false)
+  var checks = 0
+  _ = compare(older, newer, () => {
+    checks += 1
+    false
+  })
+
+  // There are four passes over the 2,485 stays, and one over each report's 2,415 oddities.
+  expect checks >= (4 * 2485 + 2 * 2415) / 32
+  for last in 1..=checks {
+    var left = last
+    expect compare(older, newer, () => {
+      left -= 1
+      left == 0
+    }) fails :stopped
+
+    expect left == 0
+  }
+}
