@@ -24,7 +24,7 @@ pub spec fn Band.covers(self, stay: Stay) -> Bool {
     and @lengths.first <= stay.exit - stay.entry <= @lengths.last
 }
 
-spec fn Band.first_stay(self) -> Stay { Stay { entry: @entries.first, exit: @exits.first } }
+pub spec fn Band.first_stay(self) -> Stay { Stay { entry: @entries.first, exit: @exits.first } }
 
 pub spec fn Band.is_within(self, grid: Grid) -> Bool {
   0 <= @entries.first <= @entries.last <= grid.last_point

@@ -18,21 +18,49 @@ pub data Summary {
 pub data Entry { kind: Kind, entry: Int, exit: Int, older: Oddity?, newer: Oddity? }
 
 pub type Comparison { probed: Grid, prices: PriceSummary, verdicts: Verdicts }
+  claim if @prices.largest_rise is some(move) { @probed.has(move.stay) }
+  claim if @prices.largest_cut is some(move) { @probed.has(move.stay) }
+  claim every list in @verdicts.lists {
+    is_ranked(list) and every listed in list { @probed.has(listed.stay) }
+  }
 
 // It calls `should_stop` very often, so that has to be quick.
 export fn compare(older: Report, newer: Report, should_stop: fn() -> Bool) -> Comparison
     fails Problem {
+  claim if succeeds { result.probed == newer.splits.quotes.grid }
+  claim if succeeds {
+    can_compare(older, newer) and tariffs_of(older, newer).is_summarized_by(result.prices)
+  }
+
+  claim if succeeds { result.verdicts.are_those_of(older.splits, newer.splits) }
+
+  // It takes a mismatch, a stop or a change that's too large to make a comparison fail.
+  claim (fails :mismatch(_)) == not can_compare(older, newer)
+  claim if fails :mismatch(setting) { differs(setting, older.splits, newer.splits) }
+  claim if fails :change_too_large {
+    can_compare(older, newer) and tariffs_of(older, newer).has_too_large_a_move()
+  }
+
+  claim if fails {
+    fails :mismatch(_) or fails :stopped or fails :change_too_large
+  }
+
+  // The harm would be a comparison that was stopped and passes for a finished one.
+  claim (fails :stopped) == (stops.check_for_stop failed _)
+
   if mismatch(older.splits, newer.splits) is some(setting) { fail :mismatch(setting) }
 
-  tariffs = Tariffs { older: older.splits.quotes, newer: newer.splits.quotes }
+  tariffs = tariffs_of(older, newer)
   prices = tariffs.summarize(should_stop)
   old_side = Side {
-    savings: Savings(tariffs.older.grid, older.findings, should_stop),
+    splits: older.splits,
+    savings: Savings(older.splits, older.findings, should_stop),
     losses: Losses(tariffs.older, tariffs.newer, older.splits.shortest_leg, should_stop),
   }
 
   new_side = Side {
-    savings: Savings(tariffs.newer.grid, newer.findings, should_stop),
+    splits: newer.splits,
+    savings: Savings(newer.splits, newer.findings, should_stop),
     losses: Losses(tariffs.newer, tariffs.older, newer.splits.shortest_leg, should_stop),
   }
 
@@ -40,6 +68,30 @@ export fn compare(older: Report, newer: Report, should_stop: fn() -> Bool) -> Co
     probed: tariffs.newer.grid,
     prices,
     verdicts: judge_all(old_side, new_side, should_stop),
+  }
+}
+
+fn tariffs_of(older: Report, newer: Report) -> Tariffs {
+  proved require older.splits.quotes.grid == newer.splits.quotes.grid
+
+  Tariffs { older: older.splits.quotes, newer: newer.splits.quotes }
+}
+
+spec fn can_compare(older: Report, newer: Report) -> Bool {
+  older.splits.quotes.grid == newer.splits.quotes.grid
+    and older.splits.shortest_leg == newer.splits.shortest_leg
+}
+
+// Says that the setting differs, in seconds.
+spec fn differs(setting: Mismatch, older: Splits, newer: Splits) -> Bool {
+  was = older.quotes.grid
+  now = newer.quotes.grid
+  match setting {
+    :start => was.start != now.start
+    :step => was.step != now.step
+    :end => was.time_of(was.last_point) != now.time_of(now.last_point)
+    :longest_stay => was.longest_stay * was.step != now.longest_stay * now.step
+    :shortest_leg => older.shortest_leg * was.step != newer.shortest_leg * now.step
   }
 }
 
@@ -56,12 +108,25 @@ fn mismatch(older: Splits, newer: Splits) -> Mismatch? {
 }
 
 export fn Comparison.summary(self) -> Summary {
+  claim never panics
+  claim result.stays == @prices.stays
+  claim is_in_seconds(result.largest_rise, @prices.largest_rise, @probed)
+  claim is_in_seconds(result.largest_cut, @prices.largest_cut, @probed)
+  claim every verdict: Verdict { result.verdicts[Int(verdict)] == @verdicts.count(verdict) }
+
   Summary {
     stays: @prices.stays,
     largest_rise: @prices.largest_rise.map(move => fee_change(move, @probed)),
     largest_cut: @prices.largest_cut.map(move => fee_change(move, @probed)),
     verdicts: arrays.map(Verdict.all, verdict => @verdicts.count(verdict)),
   }
+}
+
+spec fn is_in_seconds(shown: FeeChange?, found: Move?, probed: Grid) -> Bool {
+  move = found else return shown is none
+  shown is some(change)
+    and probed.is_at(move.stay, change.entry, change.exit)
+    and (change.older, change.newer, change.size) == (move.older, move.newer, move.size)
 }
 
 fn fee_change(move: Move, probed: Grid) -> FeeChange {
@@ -77,9 +142,39 @@ fn fee_change(move: Move, probed: Grid) -> FeeChange {
 // Returns the table of changes. Its ranges are in seconds, and hold only for times on the grid.
 export fn changed_bands(older: Report, newer: Report) -> List<Band<Change>> {
   require older.splits.quotes.grid == newer.splits.quotes.grid
+  claim never panics
 
-  in_points = Tariffs { older: older.splits.quotes, newer: newer.splits.quotes }.change_table()
-  in_points.map(band => in_seconds(band, newer.splits.quotes.grid))
+  // A stay is in one band if its price changed, and in none if it didn't or wasn't probed.
+  spec probed = newer.splits.quotes.grid
+  claim every stay: Stay {
+    result.count(band => holds(band, probed, stay))
+      == if tariffs_of(older, newer).has_changed(stay) { 1 } else { 0 }
+  }
+
+  claim every stay: Stay {
+    every band in result {
+      if holds(band, probed, stay) {
+        probed.has(stay)
+          and band.price.older == older.splits.quotes.price(stay)
+          and band.price.newer == newer.splits.quotes.price(stay)
+      }
+    }
+  }
+
+  // A band's first entry and first exit make a stay that's in it. Go shows that one's errors.
+  claim every band in result {
+    is_on_points(band, probed) and any stay: Stay {
+      probed.is_at(stay, band.entries.first, band.exits.first) and holds(band, probed, stay)
+    }
+  }
+
+  in_points = tariffs_of(older, newer).change_table()
+  converted = in_points.map(band => in_seconds(band, newer.splits.quotes.grid))
+  prove every stay: Stay {
+    converted.count(band => holds(band, probed, stay)) == in_points.count(band => band.covers(stay))
+  }
+
+  converted
 }
 
 // Returns one of a verdict's entries, given the reports that were compared. The rank counts from 0,
@@ -93,6 +188,12 @@ export fn Comparison.entry(
 ) -> Entry {
   require older.splits.quotes.grid == @probed and newer.splits.quotes.grid == @probed
   require verdict is not :unchanged and 0 <= rank < @verdicts.count(verdict)
+  claim never panics
+
+  spec due = @verdicts.lists[Int(verdict)][rank]
+  claim result.kind == due.kind and @probed.is_at(due.stay, result.entry, result.exit)
+  claim older.shows_any(result.older, due.kind, due.stay)
+  claim newer.shows_any(result.newer, due.kind, due.stay)
 
   listed = @verdicts.lists[Int(verdict)][rank]
   Entry {
@@ -106,7 +207,19 @@ export fn Comparison.entry(
 
 fn Report.oddity_on(self, kind: Kind, stay: Stay) -> Oddity? {
   require @splits.quotes.grid.has(stay)
+  claim @shows_any(result, kind, stay)
+  claim never panics
 
   found = finding(@splits, kind, stay) catch _ { panic("a report's savings all fit") }
   @demonstrate(try found)
+}
+
+// Says that this is the report's oddity of that kind on that stay, or none if it has none.
+spec fn Report.shows_any(self, shown: Oddity?, kind: Kind, stay: Stay) -> Bool {
+  oddity = shown else return saving_on(@splits, kind, stay) == 0
+  @splits.quotes.grid.is_at(stay, oddity.stay.entry, oddity.stay.exit)
+    and @is_quoted(oddity.stay)
+    and @is_way_to(kind, oddity.stay, oddity.instead)
+    and 0 < oddity.saving == saving_on(@splits, kind, stay)
+    and oddity.saving == oddity.stay.fee - oddity.instead.sum(leg => leg.fee)
 }

@@ -147,6 +147,7 @@ pub fn finding(splits: Splits, kind: Kind, stay: Stay) -> Finding? fails Problem
   }
 
   claim if fails { fails :saving_too_large and splits.quotes.has_negative_fee() }
+  claim fails == (find_oddity(splits, kind, stay) is some(odd) and odd.saving > Int.max_value())
 
   oddity = try find_oddity(splits, kind, stay)
   saving = Int.of(oddity.saving) else fail :saving_too_large

@@ -14,7 +14,8 @@ import ./losses { Losses }
 import ./oddities { Kind, find_oddity, is_alternative, is_odd }
 import ./problems { Mismatch, Problem }
 import ./quotes { Answer, Price, Quotes, Ticket, total_fee }
-import ./savings { Savings }
+import ./savings { Savings, saving_on }
+import ./sorting { is_ranked }
 import ./splits { Splits }
 import ./stops
 import ./verdicts { Side, Verdict, Verdicts, judge_all }

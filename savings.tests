@@ -5,7 +5,7 @@ import ./splits { Splits }
 
 test "each stay has its oddities' savings, or else nothing" (garage: Garage, shortest: LegLength) {
   splits = Splits(garage.quotes(), shortest, () => false)
-  savings = Savings(splits.quotes.grid, worst_first(splits, () => false), () => false)
+  savings = Savings(splits, worst_first(splits, () => false), () => false)
   for stay in garage.stays() {
     for kind in Kind.all {
       expect savings.of(kind, stay) == (find_oddity(splits, kind, stay)?.saving else 0)
