@@ -21,7 +21,8 @@ pub type Comparison { probed: Grid, prices: PriceSummary, verdicts: Verdicts }
   claim if @prices.largest_rise is some(move) { @probed.has(move.stay) }
   claim if @prices.largest_cut is some(move) { @probed.has(move.stay) }
   claim every list in @verdicts.lists {
-    is_ranked(list) and every listed in list { @probed.has(listed.stay) }
+    (every listed in list { @probed.has(listed.stay) })
+      and every i in 1..list.size { list[i - 1].size >= list[i].size }
   }
 
 // It calls `should_stop` very often, so that has to be quick.
@@ -34,9 +35,17 @@ export fn compare(older: Report, newer: Report, should_stop: fn() -> Bool) -> Co
 
   claim if succeeds { result.verdicts.are_those_of(older.splits, newer.splits) }
 
+  // The harm would be a failed quote that passes for a price cut.
+  claim if succeeds and result.summary().largest_cut is some(cut) {
+    older.price(cut.entry, cut.exit) == :fee(cut.older)
+      and newer.price(cut.entry, cut.exit) == :fee(cut.newer)
+      and cut.newer < cut.older
+  }
+
   // It takes a mismatch, a stop or a change that's too large to make a comparison fail.
   claim (fails :mismatch(_)) == not can_compare(older, newer)
   claim if fails :mismatch(setting) { differs(setting, older.splits, newer.splits) }
+  claim if succeeds { not tariffs_of(older, newer).has_too_large_a_move() }
   claim if fails :change_too_large {
     can_compare(older, newer) and tariffs_of(older, newer).has_too_large_a_move()
   }
@@ -222,4 +231,85 @@ spec fn Report.shows_any(self, shown: Oddity?, kind: Kind, stay: Stay) -> Bool {
     and @is_way_to(kind, oddity.stay, oddity.instead)
     and 0 < oddity.saving == saving_on(@splits, kind, stay)
     and oddity.saving == oddity.stay.fee - oddity.instead.sum(leg => leg.fee)
+}
+
+// The harm would be two reports that are refused though they have the same stays, or compared
+// though they don't.
+pub proof fn just_the_same_stays_match(older: Report, newer: Report) {
+  claim (older.splits.quotes.grid == newer.splits.quotes.grid) == every entry: Int, exit: Int {
+    (older.price(entry, exit) is none) == (newer.price(entry, exit) is none)
+  }
+
+  if every entry: Int, exit: Int {
+    (older.price(entry, exit) is none) == (newer.price(entry, exit) is none)
+  } {
+    has_the_corners_of(older, newer)
+    has_the_corners_of(newer, older)
+  }
+}
+
+// The harm would be an operator who puts the changes into the old table, and doesn't get the new
+// one.
+pub proof fn the_changes_make_the_new_table(older: Report, newer: Report, stay: Stay) {
+  require can_compare(older, newer)
+
+  spec probed = newer.splits.quotes.grid
+  claim every was in older.bands(), now in newer.bands() {
+    if holds(was, probed, stay) and holds(now, probed, stay) {
+      if changed_bands(older, newer).first_where(band => holds(band, probed, stay))
+          is some(change) {
+        change.price.older == was.price and change.price.newer == now.price
+      } else {
+        was.price == now.price
+      }
+    }
+  }
+}
+
+// The harm would be an oddity that's left out of the verdicts, or is in two of them.
+pub proof fn each_oddity_has_one_verdict(older: Report, newer: Report, kind: Kind, stay: Stay) {
+  claim Verdict.all.count(verdict => is_verdict(verdict, older.splits, newer.splits, kind, stay))
+    == if older.has_oddity(kind, stay) or newer.has_oddity(kind, stay) { 1 } else { 0 }
+}
+
+spec fn Report.has_oddity(self, kind: Kind, stay: Stay) -> Bool {
+  any group in @findings {
+    any found in group { found.cause.kind == kind and found.stay == stay }
+  }
+}
+
+// The harm would be an oddity that looks new, larger, smaller or mended because a quote failed.
+pub proof fn no_gap_decides_a_verdict(
+  older: Report,
+  newer: Report,
+  verdict: Verdict,
+  kind: Kind,
+  stay: Stay,
+) {
+  require can_compare(older, newer) and is_verdict(verdict, older.splits, newer.splits, kind, stay)
+  require older.splits.quotes.grid.has(stay)
+  require find_oddity(older.splits, kind, stay) returns _
+    and find_oddity(newer.splits, kind, stay) returns _
+  claim if verdict is :new | :larger { is_undone_by_fees(newer.splits, older.splits, kind, stay) }
+  claim if verdict is :mended | :smaller {
+    is_undone_by_fees(older.splits, newer.splits, kind, stay)
+  }
+
+  if verdict is :new | :larger { only_fees_undo(newer.splits, older.splits, kind, stay) }
+  if verdict is :mended | :smaller { only_fees_undo(older.splits, newer.splits, kind, stay) }
+}
+
+// Says that the stays that show `higher`'s oddity were all quoted in `lower` too, and that one of
+// them has another fee there.
+spec fn is_undone_by_fees(higher: Splits, lower: Splits, kind: Kind, stay: Stay) -> Bool {
+  higher.quotes.grid.has(stay)
+    and find_oddity(higher, kind, stay) is some(oddity)
+    and is_priced(lower.quotes, stay)
+    and (every leg in oddity.instead { is_priced(lower.quotes, leg.stay) })
+    and (not lower.quotes.issued(oddity.ticket)
+      or any leg in oddity.instead { not lower.quotes.issued(leg) })
+}
+
+spec fn is_priced(probed: Quotes, stay: Stay) -> Bool {
+  probed.grid.has(stay) and probed.price(stay) is :fee(_)
 }

@@ -1,7 +1,7 @@
 // Questions a garage's fee function, to rebuild its price table and find its oddities.
 // Here times are Unix seconds, lengths are seconds and money is cents.
 
-part comparison, proofs/parking
+part comparison, proofs/comparison, proofs/parking
 
 import ./bands { Band, Range, price_table }
 import ./changes { Change, Move, PriceSummary, StayCounts, Tariffs }
@@ -10,15 +10,14 @@ import ./groups {
   Finding, finding, has_bargain, is_by_cause, is_found, is_worst_first, misses_none, repeats_none,
   worst_first,
 }
-import ./losses { Losses }
+import ./losses { Losses, bears_on, lacks_a_quote, was_lost }
 import ./oddities { Kind, find_oddity, is_alternative, is_odd }
 import ./problems { Mismatch, Problem }
 import ./quotes { Answer, Price, Quotes, Ticket, total_fee }
 import ./savings { Savings, saving_on }
-import ./sorting { is_ranked }
 import ./splits { Splits }
 import ./stops
-import ./verdicts { Side, Verdict, Verdicts, judge_all }
+import ./verdicts { Side, Verdict, Verdicts, is_verdict, judge_all }
 
 export const default_most_stays = 10_000_000
 

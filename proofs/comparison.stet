@@ -1,0 +1,83 @@
+// Lemmas about two reports.
+
+part of parking
+
+// A grid is known by its first stay, its last one and its longest one.
+proof fn has_the_corners_of(report: Report, other: Report) {
+  require every entry: Int, exit: Int {
+    (report.price(entry, exit) is none) == (other.price(entry, exit) is none)
+  }
+
+  spec mine = report.splits.quotes.grid
+  spec theirs = other.splits.quotes.grid
+  claim mine.start <= theirs.start and mine.step <= theirs.step
+  claim mine.start + mine.last_point * mine.step >= theirs.start + theirs.last_point * theirs.step
+  claim mine.longest_stay * mine.step >= theirs.longest_stay * theirs.step
+
+  has_stay_of(report, other, Stay { entry: 0, exit: 1 })
+  has_stay_of(report, other, Stay { entry: theirs.last_point - 1, exit: theirs.last_point })
+  has_stay_of(report, other, Stay { entry: 0, exit: theirs.longest_stay })
+}
+
+proof fn has_stay_of(report: Report, other: Report, stay: Stay) {
+  require every entry: Int, exit: Int {
+    (report.price(entry, exit) is none) == (other.price(entry, exit) is none)
+  }
+
+  require other.splits.quotes.grid.has(stay)
+
+  spec mine = report.splits.quotes.grid
+  spec from = other.splits.quotes.grid.time_of(stay.entry)
+  spec to = other.splits.quotes.grid.time_of(stay.exit)
+  claim mine.start <= from and to <= mine.start + mine.last_point * mine.step
+  claim mine.step <= to - from <= mine.longest_stay * mine.step
+
+  prove other.splits.quotes.grid.is_at(stay, from, to)
+  prove report.price(from, to) is not none
+}
+
+proof fn only_fees_undo(higher: Splits, lower: Splits, kind: Kind, stay: Stay) {
+  require higher.quotes.grid == lower.quotes.grid and higher.shortest_leg == lower.shortest_leg
+  require saving_on(lower, kind, stay) < saving_on(higher, kind, stay)
+  require not lacks_a_quote(lower.quotes, higher.quotes, lower.shortest_leg, kind, stay)
+  require lower.quotes.grid.has(stay) and find_oddity(lower, kind, stay) returns _
+  claim is_undone_by_fees(higher, lower, kind, stay)
+
+  if find_oddity(higher, kind, stay) is some(oddity) {
+    legs = oddity.instead
+    prove every i in 0..legs.size { bears_on(legs[i].stay, kind, stay, lower.shortest_leg) } by {
+      legs_are_in_order(legs, 0, i)
+      legs_are_in_order(legs, i, legs.size - 1)
+    }
+
+    prove not was_lost(lower.quotes, higher.quotes, stay)
+    prove every leg in legs { not was_lost(lower.quotes, higher.quotes, leg.stay) }
+    prove if every leg in legs { lower.quotes.issued(leg) } {
+      is_alternative(lower, kind, stay, legs)
+    }
+
+    no_saving_is_larger(lower, kind, stay, legs)
+    prove saving_on(higher, kind, stay) == oddity.ticket.fee - total_fee(legs)
+    prove oddity.ticket.stay == stay
+    prove not (lower.quotes.issued(oddity.ticket) and is_alternative(lower, kind, stay, legs))
+  }
+}
+
+proof fn no_saving_is_larger(splits: Splits, kind: Kind, stay: Stay, legs: [Ticket]) {
+  require splits.quotes.grid.has(stay) and find_oddity(splits, kind, stay) returns _
+  claim if is_alternative(splits, kind, stay, legs) and splits.quotes.price(stay) is :fee(fee) {
+    saving_on(splits, kind, stay) >= fee - total_fee(legs)
+  }
+
+  prove saving_on(splits, kind, stay) == (find_oddity(splits, kind, stay)?.saving else 0)
+}
+
+proof fn legs_are_in_order(legs: [Ticket], first: Int, last: Int) {
+  require 0 <= first <= last < legs.size
+  require every leg in legs { leg.stay.entry < leg.stay.exit }
+  require every i in 1..legs.size { legs[i].stay.entry == legs[i - 1].stay.exit }
+  claim legs[first].stay.entry <= legs[last].stay.entry
+    and legs[first].stay.exit <= legs[last].stay.exit
+
+  if first < last { legs_are_in_order(legs, first, last - 1) }
+}
