@@ -141,6 +141,7 @@ pub fn Tariffs.summarize(self, should_stop: fn() -> Bool) -> PriceSummary fails 
 
   var summary = PriceSummary {}
   for entry in 0..@newer.grid.last_point {
+    // The summary is right for the stays with earlier entries.
     invariant every outcome: Outcome { summary.stays.of(outcome) == @count(outcome, entry) }
     invariant @is_largest(summary.largest_rise, true, entry, 0)
     invariant @is_largest(summary.largest_cut, false, entry, 0)

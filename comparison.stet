@@ -295,6 +295,7 @@ pub proof fn no_gap_decides_a_verdict(
     is_undone_by_fees(older.splits, newer.splits, kind, stay)
   }
 
+  // The reason is the same either way, with the reports swapped.
   if verdict is :new | :larger { only_fees_undo(newer.splits, older.splits, kind, stay) }
   if verdict is :mended | :smaller { only_fees_undo(older.splits, newer.splits, kind, stay) }
 }

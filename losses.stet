@@ -45,6 +45,7 @@ pub fn Losses.new(
   var first_leg_exits = List<Int?>.filled(quotes.grid.last_point, none)
   var first_leg_exit: Int? = none
   for entry in reverse 0..quotes.grid.last_point {
+    // A leg that begins later counts for this entry too, which is why the loop runs backward.
     invariant is_first_leg_exit(quotes, other, shortest_leg, entry, first_leg_exit)
     invariant every done in entry..quotes.grid.last_point {
       is_last_exit(quotes, other, done, last_exits[done])

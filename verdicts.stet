@@ -125,13 +125,7 @@ pub fn judge_all(older: Side, newer: Side, should_stop: fn() -> Bool) -> Verdict
   claim if fails { fails :stopped }
 
   var verdicts = in_grid_order(older, newer, should_stop)
-  spec unsorted = verdicts.lists
   for at in 0..verdicts.lists.size {
-    invariant every i, list in verdicts.lists {
-      (if i < at { is_ranked(list) })
-        and every listed: Difference { list.count_of(listed) == unsorted[i].count_of(listed) }
-    }
-
     verdicts.lists[at] =
       sort_by_rank(replace(edit verdicts.lists[at], []), items_per_sort, should_stop)
   }

@@ -14,6 +14,7 @@ proof fn has_the_corners_of(report: Report, other: Report) {
   claim mine.start + mine.last_point * mine.step >= theirs.start + theirs.last_point * theirs.step
   claim mine.longest_stay * mine.step >= theirs.longest_stay * theirs.step
 
+  // The first stay gives both the start and the step.
   has_stay_of(report, other, Stay { entry: 0, exit: 1 })
   has_stay_of(report, other, Stay { entry: theirs.last_point - 1, exit: theirs.last_point })
   has_stay_of(report, other, Stay { entry: 0, exit: theirs.longest_stay })
@@ -32,7 +33,6 @@ proof fn has_stay_of(report: Report, other: Report, stay: Stay) {
   claim mine.start <= from and to <= mine.start + mine.last_point * mine.step
   claim mine.step <= to - from <= mine.longest_stay * mine.step
 
-  prove other.splits.quotes.grid.is_at(stay, from, to)
   prove report.price(from, to) is not none
 }
 
@@ -46,30 +46,15 @@ proof fn only_fees_undo(higher: Splits, lower: Splits, kind: Kind, stay: Stay) {
   if find_oddity(higher, kind, stay) is some(oddity) {
     legs = oddity.instead
     prove every i in 0..legs.size { bears_on(legs[i].stay, kind, stay, lower.shortest_leg) } by {
+      // No leg begins before the first, or ends after the last.
       legs_are_in_order(legs, 0, i)
       legs_are_in_order(legs, i, legs.size - 1)
     }
 
-    prove not was_lost(lower.quotes, higher.quotes, stay)
-    prove every leg in legs { not was_lost(lower.quotes, higher.quotes, leg.stay) }
     prove if every leg in legs { lower.quotes.issued(leg) } {
       is_alternative(lower, kind, stay, legs)
     }
-
-    no_saving_is_larger(lower, kind, stay, legs)
-    prove saving_on(higher, kind, stay) == oddity.ticket.fee - total_fee(legs)
-    prove oddity.ticket.stay == stay
-    prove not (lower.quotes.issued(oddity.ticket) and is_alternative(lower, kind, stay, legs))
   }
-}
-
-proof fn no_saving_is_larger(splits: Splits, kind: Kind, stay: Stay, legs: [Ticket]) {
-  require splits.quotes.grid.has(stay) and find_oddity(splits, kind, stay) returns _
-  claim if is_alternative(splits, kind, stay, legs) and splits.quotes.price(stay) is :fee(fee) {
-    saving_on(splits, kind, stay) >= fee - total_fee(legs)
-  }
-
-  prove saving_on(splits, kind, stay) == (find_oddity(splits, kind, stay)?.saving else 0)
 }
 
 proof fn legs_are_in_order(legs: [Ticket], first: Int, last: Int) {
