@@ -68,7 +68,7 @@ pub data StayCounts {
   failed_in_both: Int = 0,
 }
 
-fn StayCounts.add(edit self, older: Price, newer: Price) {
+pub fn StayCounts.add(edit self, older: Price, newer: Price) {
   claim every outcome: Outcome {
     @of(outcome) == (old self).of(outcome) + if is_outcome(outcome, older, newer) { 1 } else { 0 }
   }

@@ -28,6 +28,8 @@ pub type Comparison { probed: Grid, prices: PriceSummary, verdicts: Verdicts }
 // It calls `should_stop` very often, so that has to be quick.
 export fn compare(older: Report, newer: Report, should_stop: fn() -> Bool) -> Comparison
     fails Problem {
+  // Only a count could overflow, and that would take 2^62 stays.
+  claim never panics except [StayCounts.add, Verdicts.count_unchanged]
   claim if succeeds { result.probed == newer.splits.quotes.grid }
   claim if succeeds {
     can_compare(older, newer) and tariffs_of(older, newer).is_summarized_by(result.prices)

@@ -192,12 +192,14 @@ fn Verdicts.add(edit self, older: Side, newer: Side, kind: Kind, stay: Stay) {
 
   found = judge(older, newer, kind, stay) else return
   if found is :unchanged {
-    @unchanged += 1
+    @count_unchanged()
   } else {
     size = (newer.savings.of(kind, stay) - older.savings.of(kind, stay)).abs()
     @lists[Int(found)].push(Difference { kind, stay, size })
   }
 }
+
+pub fn Verdicts.count_unchanged(edit self) { @unchanged += 1 }
 
 pub fn Verdicts.count(self, verdict: Verdict) -> Int {
   if verdict is :unchanged { @unchanged } else { @lists[Int(verdict)].size }
