@@ -31,7 +31,7 @@ func (b Band) Fee() (Cents, error) {
 // Table returns the price table, in order of FirstEntry and then of FirstExit. Each stay that was
 // probed is in exactly one band.
 func (r *Report) Table() ([]Band, error) {
-	return query(r, func(heap *C.parking_Heap, bands *C.parking_BandPriceList) C.parking_TryStatus {
+	return query(r.needs(), func(heap *C.parking_Heap, bands *C.parking_BandPriceList) C.parking_TryStatus {
 		return C.parking_try_Report_bands(heap, r.handle, bands)
 	}, func(bands *C.parking_BandPriceList) ([]Band, error) {
 		return convertList(&bands.data, bands.size, r.band), nil
@@ -62,7 +62,7 @@ func (c *Comparison) Table() ([]Change, error) {
 	if c.handle == nil {
 		return nil, ErrNoReport
 	}
-	return query(c, func(heap *C.parking_Heap, bands *C.parking_BandChangeList) C.parking_TryStatus {
+	return query(c.needs(), func(heap *C.parking_Heap, bands *C.parking_BandChangeList) C.parking_TryStatus {
 		return C.parking_try_changed_bands(heap, c.older.handle, c.newer.handle, bands)
 	}, func(bands *C.parking_BandChangeList) ([]Change, error) {
 		return convertList(&bands.data, bands.size, c.change), nil

@@ -49,14 +49,14 @@ func whileOpen[T any](all []*memory, read func() (T, error)) (nothing T, _ error
 	return whileOpen(all[1:], read)
 }
 
-// query makes a call that reads the source, and has convert copy its result into Go's memory.
+// query makes a call that reads these memories, and has convert copy its result into Go's memory.
 // Each call has its own heap, so calls don't wait for each other.
 func query[Raw, T any](
-	source interface{ needs() []*memory },
+	needs []*memory,
 	call func(*C.parking_Heap, *Raw) C.parking_TryStatus,
 	convert func(*Raw) (T, error),
 ) (T, error) {
-	return whileOpen(source.needs(), func() (nothing T, _ error) {
+	return whileOpen(needs, func() (nothing T, _ error) {
 		heap := newHeap()
 		defer freeHeap(heap)
 		// The result stays in C's memory, since its unused pointers could mislead Go's collector.

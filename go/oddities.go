@@ -46,7 +46,7 @@ type Group struct {
 // Groups returns the groups of oddities, in order of their worst savings, largest first. Of two
 // equal savings, the one on the shorter stay comes first, and then the earlier one.
 func (r *Report) Groups() ([]Group, error) {
-	return query(r, func(heap *C.parking_Heap, raw *C.parking_GroupList) C.parking_TryStatus {
+	return query(r.needs(), func(heap *C.parking_Heap, raw *C.parking_GroupList) C.parking_TryStatus {
 		return C.parking_try_Report_groups(heap, r.handle, raw)
 	}, func(raw *C.parking_GroupList) ([]Group, error) {
 		groups := convertList(&raw.data, raw.size, r.group)
@@ -75,7 +75,7 @@ func (g Group) Oddities() iter.Seq2[Oddity, error] {
 }
 
 func (r *Report) oddityAt(group, rank int) (Oddity, error) {
-	return query(r, func(heap *C.parking_Heap, raw *C.parking_Oddity) C.parking_TryStatus {
+	return query(r.needs(), func(heap *C.parking_Heap, raw *C.parking_Oddity) C.parking_TryStatus {
 		return C.parking_try_Report_oddity(heap, r.handle, C.int64_t(group), C.int64_t(rank), raw)
 	}, func(raw *C.parking_Oddity) (Oddity, error) {
 		return r.oddity(raw), nil

@@ -48,7 +48,7 @@ func (r *Report) Fee(entry, exit time.Time) (Cents, error) {
 	if err != nil {
 		return 0, err
 	}
-	return query(r, func(heap *C.parking_Heap, price *C.parking_PriceOrNone) C.parking_TryStatus {
+	return query(r.needs(), func(heap *C.parking_Heap, price *C.parking_PriceOrNone) C.parking_TryStatus {
 		return C.parking_try_Report_price(heap, r.handle, from, to, price)
 	}, func(price *C.parking_PriceOrNone) (Cents, error) {
 		if !price.is_some {

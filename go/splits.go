@@ -23,7 +23,7 @@ func (r *Report) CheapestSplit(entry, exit time.Time) ([]Stay, error) {
 	if err != nil {
 		return nil, err
 	}
-	return query(r, func(heap *C.parking_Heap, split *C.parking_SplitOrNone) C.parking_TryStatus {
+	return query(r.needs(), func(heap *C.parking_Heap, split *C.parking_SplitOrNone) C.parking_TryStatus {
 		return C.parking_try_Report_cheapest_split(heap, r.handle, from, to, split)
 	}, func(split *C.parking_SplitOrNone) ([]Stay, error) {
 		if !split.is_some {

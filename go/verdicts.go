@@ -73,7 +73,7 @@ func (c *Comparison) listed(verdict Verdict) (int, error) {
 	if verdict < New || verdict >= Unchanged {
 		return 0, errors.New("parking: there's no list of oddities that are " + verdict.String())
 	}
-	return query(c, func(heap *C.parking_Heap, raw *C.parking_Summary) C.parking_TryStatus {
+	return query(c.needs(), func(heap *C.parking_Heap, raw *C.parking_Summary) C.parking_TryStatus {
 		return C.parking_try_Comparison_summary(heap, c.handle, raw)
 	}, func(raw *C.parking_Summary) (int, error) {
 		return int(raw.verdicts.data[verdict]), nil
@@ -81,7 +81,7 @@ func (c *Comparison) listed(verdict Verdict) (int, error) {
 }
 
 func (c *Comparison) oddityAt(verdict Verdict, rank int) (OddityChange, error) {
-	return query(c, func(heap *C.parking_Heap, raw *C.parking_Entry) C.parking_TryStatus {
+	return query(c.needs(), func(heap *C.parking_Heap, raw *C.parking_Entry) C.parking_TryStatus {
 		return C.parking_try_Comparison_entry(
 			heap, c.handle, c.older.handle, c.newer.handle, C.parking_Verdict(verdict), C.int64_t(rank), raw)
 	}, func(raw *C.parking_Entry) (OddityChange, error) {
