@@ -12,8 +12,8 @@ You need Stet, Go 1.24 or later, and a C compiler for cgo.
     cd go
     go run ./cmd/garage -shortest-leg 1h
 
-The release proves and tests the library, so the first one takes about a minute on 4 cores. The last
-command probes a day at a made-up garage, every 15 minutes. Here's some of what it prints:
+The release proves and tests the library, so the first one takes about a minute and a half on 4 cores.
+The last command probes a day at a made-up garage, every 15 minutes. Here's some of what it prints:
 
     entry                      exit                       length         fee
     Jan 6 00:00 - Jan 6 03:30  Jan 6 03:00 - Jan 6 03:45  0h15 - 3h45    GAP (parking: the quote failed: the rate table is locked)
@@ -177,9 +177,13 @@ To try a new rate in the example above, add this to the end of its `main`:
   times are in the new report's zone.
 - Keep both reports open while you read a comparison, or its calls give `ErrClosed`.
 
+`Compare` has taken under a third of the two probes' time, on grids of up to 10,000,000 stays, with
+or without gaps. It can be cancelled as a probe can. As with a report, `Table` merges its bands when
+you call it, and can't be cancelled. That takes up to a second for each million bands.
+
 ## What's proved
 These hold of the Stet library, for any grid and any answers from billing. Its claims are in
-parking.stet.
+parking.stet and comparison.stet.
 
 **Probing**
 - The report has a price for just the stays that the chosen grid has, by their exact times. It has
@@ -215,7 +219,25 @@ parking.stet.
   costs least for its length. No two groups have the same kind and bargain.
 - Groups, and the oddities in each, are in order of saving.
 
-No call panics, unless it asks for an oddity that isn't in the report, which gives Go an error.
+**Comparing**
+- Two reports are refused as a mismatch just when their stays or their shortest legs differ, and what
+  the refusal names does differ.
+- A comparison that's told to stop says so, and gives no result. Any other of matching reports gives
+  one, unless a rise or a cut doesn't fit in 64 bits, and then it always fails with an overflow.
+- Each of the six counts of stays is right. The largest rise and cut were quoted in both reports at
+  the fees shown, so neither is a gap. No other is larger, and one is left out only if there's none.
+- Each stay whose price differs is in exactly one band of changes, which has both of its prices, and
+  no other stay on the grid's points is in any. So the old table, with those put in, is the new one.
+- Each oddity of either report has exactly one verdict, by the rules in NOTES.md. It's listed once
+  under that verdict, or counted if it's unchanged, and nothing else is.
+- A failed quote can't be why an oddity is new, larger, smaller or mended. The stays that show the
+  higher saving were all quoted in the other report too, and at least one at a different fee.
+- An entry has each report's oddity of that kind on that stay, with its true saving and stays that
+  show it, or none if the report has none. Entries are in order of the difference in saving.
+
+No call panics, unless it asks for an oddity that isn't in the report, which gives Go an error. The
+same goes for a comparison that's read with the reports it came from, except that its counts aren't
+proved to fit in 64 bits. They're checked as they grow, and it would take 2^62 stays to overflow one.
 
 ## Where the proofs stop
 - They end at the library's exports. None of the Go code is proved, and it's Go that converts times
@@ -234,16 +256,21 @@ No call panics, unless it asks for an oddity that isn't in the report, which giv
   would cost the same.
 - That no two bands could be merged into one, and the order of the bands. Merging is greedy, so the
   table needn't be the smallest possible.
-- That each stage of the search looks for a cancel often enough, and how soon a probe ends after one.
+- That the table of changes is merged and ordered as a price table is, and that an entry's oddities
+  have the very legs that their groups show.
+- That each stage of a search or a comparison looks for a cancel often enough, and how soon it ends
+  after one. That comparing takes no longer than the two probes did.
 - All of the Go code, including time zones and clock changes, the error that a gap shows, the words
-  of a refusal, cancellation and use from several goroutines.
-- That the steps under "Try it" and "Use it" work in a clean copy. test/readme.sh reads them from
-  this page.
+  of a refusal, cancellation, closing and use from several goroutines.
+- That the steps under "Try it", "Use it" and "Check a change of tariff" work in a clean copy.
+  test/readme.sh reads them from this page.
 
-Whole reports are also compared with a slow, plain model (model.tests), on drawn garages of up to 30
-steps with various starts, steps, longest stays and shortest legs. To run every check:
+Whole reports and comparisons are also checked against slow, plain models (model.tests and
+comparison.tests), on drawn garages of up to 30 steps with various starts, steps, longest stays and
+shortest legs. To run every check:
 
     stet prove --thorough
     stet test --thorough --scripts
     sh slow/cancels.sh
+    sh slow/compares.sh
     sh slow/first_build.sh

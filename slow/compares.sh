@@ -1,6 +1,6 @@
 #!/bin/sh
 # Times comparisons of nearly 10,000,000 stays against their probes, and cancels one at each tenth.
-# It runs in the project's folder, and takes about ten minutes and 10 GB.
+# It runs in the project's folder, and takes about ten minutes and 8 GB.
 set -e
 
 stet build --lib c parking.stet -o go/lib
