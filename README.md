@@ -222,8 +222,8 @@ parking.stet and comparison.stet.
 **Comparing**
 - Two reports are refused as a mismatch just when their stays or their shortest legs differ, and what
   the refusal names does differ.
-- A comparison that's told to stop says so, and gives no result. Any other of matching reports gives
-  one, unless a rise or a cut doesn't fit in 64 bits, and then it always fails with an overflow.
+- A comparison that's told to stop says so, and gives no result. Otherwise matching reports give a
+  result, or an overflow just when a rise or a cut doesn't fit in 64 bits.
 - Each of the six counts of stays is right. The largest rise and cut were quoted in both reports at
   the fees shown, so neither is a gap. No other is larger, and one is left out only if there's none.
 - Each stay whose price differs is in exactly one band of changes, which has both of its prices, and

@@ -2,8 +2,6 @@
 
 part of parking
 
-import arrays
-
 // A rise or a cut on a stay that was quoted in both reports. Its size is positive either way.
 pub data FeeChange { entry: Int, exit: Int, older: Int, newer: Int, size: Int }
 
@@ -125,11 +123,13 @@ export fn Comparison.summary(self) -> Summary {
   claim is_in_seconds(result.largest_cut, @prices.largest_cut, @probed)
   claim every verdict: Verdict { result.verdicts[Int(verdict)] == @verdicts.count(verdict) }
 
+  var verdicts = [0; 6]
+  for verdict in Verdict.all { verdicts[Int(verdict)] = @verdicts.count(verdict) }
   Summary {
     stays: @prices.stays,
     largest_rise: @prices.largest_rise.map(move => fee_change(move, @probed)),
     largest_cut: @prices.largest_cut.map(move => fee_change(move, @probed)),
-    verdicts: arrays.map(Verdict.all, verdict => @verdicts.count(verdict)),
+    verdicts,
   }
 }
 
