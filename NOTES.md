@@ -1,20 +1,25 @@
 # Notes
 
 ## Open questions
-None.
+- Should retries count against `MostStays`? For now they do, since rule 8 says that billing is never
+  asked for more quotes than the limit, and the ticket for retries doesn't lift it. So a stay can get
+  fewer retries than the caller chose, and a grid with exactly as many stays as the limit gets none.
+  If the limit should count just stays, rule 8 has to change.
 
 ## Rules that must always hold
 1. The table shows what billing quoted for every stay on the grid, to the cent.
 2. Nothing is said about a stay that wasn't probed, such as one between grid points.
-3. A failed quote is a gap. It's never shown as a fee, and never helps to make anything look cheap.
+3. A stay whose tries all failed is a gap. A failed quote is never shown as a fee, and never helps to
+   make anything look cheap.
 4. Every oddity is real: its stays were quoted at those fees, keep the car parked for the whole
    time, and cost less by just the saving that's shown.
 5. No oddity of either kind on the grid is missed, and no split is cheaper than the one that's shown.
 6. The worst comes first.
-7. Whatever the fee function panics with or returns as an error, that stay is a gap, and the gap's
+7. Whatever the fee function panics with or returns as an error, that try has failed, and a gap's
    error is safe to print. The one exception, which README.md gives, is a value that overflows the
    stack when it's printed.
-8. Billing is never asked for more quotes than the limit, and for none if the grid is refused.
+8. Billing is never asked for more quotes than the limit, and for none if the grid is refused. Each
+   try is a quote.
 9. A grid is refused for its size only if it really has more stays than the limit, or is wider than
    a `time.Duration` can hold (292 years). One that wide is refused however few stays it has.
 10. A probe gives either the whole report, or an error and no report. A search that was stopped
@@ -24,6 +29,11 @@ None.
     mended, new, larger or smaller.
 13. The old table, with the changes put in, is the new table to the cent.
 14. Each oddity of either report has exactly one verdict.
+15. A stay's fee is one that billing quoted for that stay, and it's a gap only if none of its tries
+    gave a fee.
+16. Once a stay has a fee, billing isn't asked about it again.
+17. With no retries, billing is asked about each stay just once.
+18. No try begins once the probe is cancelled.
 
 ## Other rules
 - A stay lasts at least one step. The grid ends at its last whole step, `LongestStay` is rounded
@@ -51,19 +61,24 @@ None.
 - If printing the fee function's error or panic would itself panic, a gap's error gives its type.
 - A band's price and a group's list of oddities aren't kept by JSON or gob. Asking a decoded band or
   group for them gives `ErrNoReport`.
-- Each stay is quoted once, with no retry, so the fee function should give the same answer each time.
+- A failed quote is tried again at once, before the next stay, up to `Retries` more times. The first
+  fee is the price, even a negative one, and earlier failures leave no trace. A gap has the error of
+  its last try. A negative number of retries is a bad grid.
+- One quote of the limit is kept for each stay, and retries use what's left, in the order that they
+  come. Once that's gone, each later stay gets one try, and the probe still gives a report.
 - A context that's done before the probe has finished gives the context's error, even in place of
   `ErrOverflow`. But a bad grid is `ErrBadGrid` whatever the context says, since no probe begins.
 - A grid is refused if it has no stay on it.
 - The refusal of a grid that's too wide says "Start and End are too far apart for a time.Duration".
   Its stays aren't counted, so that message doesn't give the limit.
-- The limit counts just the stays that would be quoted, and a grid with exactly that many is accepted.
-  A negative limit is a bad grid.
+- Only the stays that would be quoted count toward a refusal, whatever the retries, and a grid with
+  exactly as many as the limit is accepted. A negative limit is a bad grid.
 - If negative fees make a saving too large for 64 bits, the probe fails with `ErrOverflow`.
 
 ### Comparing
 - If two reports differ in several ways, the refusal names the first of: start, step, end, longest
   stay, shortest leg. The later ones often just follow from it.
+- Two reports can be compared whatever their numbers of retries.
 - Shortest legs have to match even where both are too long for any stay to be split.
 - Two gaps are no change, whatever their errors. A band of changes shows the error of its first stay.
 - Of two equal rises or cuts, the largest is the one on the shorter stay, and then the earlier one.
