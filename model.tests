@@ -83,6 +83,32 @@ pub fn Model.quote(self, entry: Int, exit: Int) -> Answer {
   if fee is some(cents) { :fee(cents) } else { :failed }
 }
 
+// Draws how many of each stay's first tries fail, before billing answers as `fees` says.
+pub fn Model.draw_slips(self, seed: u64) -> Map<(Int, Int), Int> {
+  var rng = random.new(~seed)
+  share = [0.02, 0.3, 1.0][rng.below(3)]
+  Map.of(@fees.keys(), stay => (stay, if rng.chance(share) { rng.between(1, 4) } else { 0 }))
+}
+
+// Returns the stays that billing is asked about, in order, and the garage that a report then shows.
+pub fn Model.retried(self, slips: Map<(Int, Int), Int>) -> (List<(Int, Int)>, Model) {
+  var asked = List<(Int, Int)>(), fees = Map<(Int, Int), Int?>()
+  for stay, fee in @fees {
+    fees[stay] = none
+    for tries_before in 0..=@settings.retries {
+      // The limit has to leave a quote for each later stay.
+      if asked.size + 1 + (@fees.size - fees.size) > @settings.most_stays { break }
+      asked.push(stay)
+      if fee is not none and tries_before >= slips[stay] {
+        fees[stay] = fee
+        break
+      }
+    }
+  }
+
+  (asked, Model { ..self, fees })
+}
+
 pub fn Model.report(self) -> Report {
   probe(@settings, (entry, exit) => @quote(entry, exit), () => false)
 }

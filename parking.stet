@@ -13,7 +13,7 @@ import ./groups {
 import ./losses { Losses, bears_on, lacks_a_quote, was_lost }
 import ./oddities { Kind, find_oddity, is_alternative, is_odd }
 import ./problems { Mismatch, Problem }
-import ./quotes { Answer, Price, Quotes, Ticket, total_fee }
+import ./quotes { Answer, Price, Quotes, Retries, Ticket, total_fee }
 import ./savings { Savings, saving_on }
 import ./splits { Splits }
 import ./stops
@@ -29,6 +29,7 @@ pub data Settings {
   longest_stay: Int,                     // Longer stays aren't probed.
   shortest_leg: Int = 0,                 // A stay isn't split into legs that are shorter.
   most_stays: Int = default_most_stays,  // A grid with more stays is refused.
+  retries: Int = 0,                      // A failed quote is tried up to this many more times.
 }
 
 // Says that these settings ask for a stay to be probed. It checks Grid, so it mustn't use it.
@@ -57,6 +58,7 @@ spec fn Settings.is_valid(self) -> Bool {
   1 <= @step <= @longest_stay
     and @step <= @end - @start <= Int.max_value()
     and @shortest_leg >= 0
+    and @retries >= 0
     and @stay_count() <= @most_stays
 }
 
@@ -84,8 +86,9 @@ pub type Report { splits: Splits, findings: List<List<Finding>> }
     every found in group { is_found(@splits, found) }
   }
 
-// Calls `quote` once with the entry and exit time of each stay on the grid. The search that follows
-// calls `should_stop` very often, so that has to be quick.
+// Calls `quote` with the entry and exit time of each stay on the grid, and again for each retry.
+// Retries only use the quotes that `most_stays` leaves over, after one for each stay. The search
+// that follows calls `should_stop` very often, so that has to be quick.
 export fn probe(
   settings: Settings,
   quote: fn(Int, Int) -> Answer,
@@ -106,10 +109,14 @@ export fn probe(
     }
   }
 
-  // Billing is asked about those stays and no others, once each, until it says to stop.
+  // Billing is asked about those stays and no others, until it says to stop.
   claim before quotes.call_billing(entry, exit) { settings.includes(entry, exit) }
-  claim before quotes.call_billing(entry, exit) { quotes.call_billing(entry, exit) never called }
   claim before quotes.call_billing { quotes.call_billing never returned :stop }
+
+  // A stay gets one try, and no more retries than the caller chose.
+  claim before quotes.call_billing(entry, exit) {
+    quotes.call_billing(entry, exit).calls.size <= settings.retries
+  }
 
   // The harm would be more quotes than the caller allowed, or any for a grid that's too large.
   claim quotes.call_billing.calls.size <= max(0, settings.most_stays)
@@ -137,7 +144,9 @@ export fn probe(
   // The harm would be a failed quote that passes for free parking, or for any other fee.
   claim if succeeds {
     every quotes.call_billing(entry, exit) returned answer {
-      if answer is :failed { result.price(entry, exit) == :gap }
+      if answer is :failed and quotes.call_billing(entry, exit) never returned :fee(_) {
+        result.price(entry, exit) == :gap
+      }
     }
   }
 
@@ -161,12 +170,14 @@ export fn probe(
 
   if settings.shortest_leg < 0 { fail :negative_leg }
   if settings.most_stays < 0 { fail :negative_limit }
+  if settings.retries < 0 { fail :negative_retries }
   stays = probed.stay_count()
   proof totals_agree(probed, settings)
   if stays > settings.most_stays { fail :too_many_stays(Int.of(stays)) }
 
   shortest_leg = max(1, settings.shortest_leg.ceil_div(probed.step))
-  splits = Splits(Quotes.collect(probed, quote), shortest_leg, should_stop)
+  retries = Retries { per_stay: settings.retries, in_all: settings.most_stays - Int(stays) }
+  splits = Splits(Quotes.collect(probed, quote, retries), shortest_leg, should_stop)
   findings = worst_first(splits, should_stop)
   Report { splits, findings }
 }

@@ -64,6 +64,7 @@ test "settings that can't be probed are refused before anything is asked" {
     (Settings { ..ten_minutes, start: Int.min_value() }, Problem.too_wide),
     (Settings { ..ten_minutes, shortest_leg: -1 }, Problem.negative_leg),
     (Settings { ..ten_minutes, most_stays: -1 }, Problem.negative_limit),
+    (Settings { ..ten_minutes, retries: -1 }, Problem.negative_retries),
     (Settings { ..ten_minutes, most_stays: 39 }, Problem.too_many_stays(40)),
     (
       Settings {
@@ -100,6 +101,29 @@ test "billing is asked about the model's stays, once each" (seed: u64) {
   )
 
   expect asked == model.fees.keys()
+}
+
+test "the tries and the prices are the model's, whatever the limit leaves over" (seed: u64) {
+  drawn = Model.draw(seed)
+  slips = drawn.draw_slips(seed)
+  (retries, spare) = each((0, 9), (1, 9999), (3, 9999), (2, 0), (2, 9), (Int.max_value(), 99))
+  settings = Settings { ..drawn.settings, retries, most_stays: drawn.fees.size + spare }
+  var asked = List<(Int, Int)>(), tries = Map<(Int, Int), Int>()
+  report = probe(
+    settings,
+    (entry, exit) => {
+      asked.push((entry, exit))
+      tries.increment((entry, exit))
+      if tries[(entry, exit)] <= slips[(entry, exit)] { :failed } else { drawn.quote(entry, exit) }
+    },
+    () => false,
+  )
+
+  (expected, model) = Model { ..drawn, settings }.retried(slips)
+  expect asked == expected
+  for (entry, exit), _ in model.fees {
+    expect report.price(entry, exit) == model.price(entry, exit)
+  }
 }
 
 test "the limit has to allow the model's stays, and no more" (seed: u64) {

@@ -5,6 +5,7 @@ pub type Problem =
   | too_wide              // The seconds from start to end don't fit in 64 bits.
   | negative_leg          // The shortest leg is less than zero.
   | negative_limit        // The limit on the number of stays is less than zero.
+  | negative_retries      // The number of retries is less than zero.
   | too_many_stays(Int?)  // It holds their number, if that fits in 64 bits.
   | saving_too_large      // An oddity's saving doesn't fit in 64 bits, which takes negative fees.
   | stopped               // The fee function answered `stop`, or the search was stopped.

@@ -10,23 +10,30 @@ pub type Price = fee(Int) | gap
 // Billing's answer about one stay.
 pub type Answer = fee(Int) | failed | stop
 
+// How many more tries may follow a failed quote: for one stay, and for all of them together.
+pub data Retries { per_stay: Int = 0, in_all: Int = 0 } where per_stay >= 0 and in_all >= 0
+
 // There's a row for each entry, with a price for each exit after it.
 pub type Quotes { pub readonly grid: Grid, rows: List<List<Price>> }
   claim @rows.size == @grid.last_point
   claim every entry, row in @rows { row.size == @grid.last_exit(entry) - entry }
 
-// Asks about each stay once, in order of entry and then of exit. `quote` is given their times.
-pub fn Quotes.collect(grid: Grid, quote: fn(Int, Int) -> Answer) -> Quotes fails Problem {
+// Asks about each stay, in order of entry and then of exit. `quote` is given their times.
+pub fn Quotes.collect(
+  grid: Grid,
+  quote: fn(Int, Int) -> Answer,
+  retries: Retries = Retries {},
+) -> Quotes fails Problem {
   claim if succeeds { result.grid == grid }
 
-  // Each price is an answer of billing's, and each answer is kept as a price.
+  // Each price is an answer of billing's, and each fee is kept as a price.
   claim every stay: Stay {
     if succeeds and grid.has(stay) { was_quoted(grid, stay, result.price(stay)) }
   }
 
   claim if succeeds {
     every call_billing(entry, exit) returned answer {
-      grid.stay_at(entry, exit) is some(stay) and result.price(stay).records(answer)
+      grid.stay_at(entry, exit) is some(stay) and result.price(stay).keeps(answer)
     }
   }
 
@@ -35,21 +42,24 @@ pub fn Quotes.collect(grid: Grid, quote: fn(Int, Int) -> Answer) -> Quotes fails
     any call_billing returned :fee(cents) { cents < 0 }
   }
 
-  // Nothing is asked off the grid, or twice, or after a stop.
+  // Nothing is asked off the grid, or too often, or after a stop.
   claim before call_billing(entry, exit) { grid.stay_at(entry, exit) is not none }
-  claim before call_billing(entry, exit) { call_billing(entry, exit) never called }
+  claim before call_billing(entry, exit) {
+    call_billing(entry, exit).calls.size <= retries.per_stay
+  }
+
   claim before call_billing { call_billing never returned :stop }
-  claim call_billing.calls.size <= grid.stays_before(grid.last_point)
+  claim call_billing.calls.size <= grid.stays_before(grid.last_point) + retries.in_all
   claim fails == (call_billing returned :stop)
   claim if fails { fails :stopped }
 
-  var rows = List<List<Price>>()
+  var rows = List<List<Price>>(), left = retries
   for entry in 0..grid.last_point {
-    invariant call_billing.calls.size == grid.stays_before(entry)
+    invariant call_billing.calls.size == grid.stays_before(entry) + retries.in_all - left.in_all
     invariant every call_billing(from, to) returned answer {
       grid.stay_at(from, to) is some(stay)
         and stay.entry < entry
-        and rows[stay.entry][stay.exit - stay.entry - 1].records(answer)
+        and rows[stay.entry][stay.exit - stay.entry - 1].keeps(answer)
     }
 
     invariant every done, row in rows {
@@ -58,18 +68,23 @@ pub fn Quotes.collect(grid: Grid, quote: fn(Int, Int) -> Answer) -> Quotes fails
       }
     }
 
-    rows.push(ask_row(grid, entry, quote))
+    rows.push(ask_row(grid, entry, edit left, quote))
   }
 
   Quotes { grid, rows }
 }
 
-fn ask_row(grid: Grid, entry: Int, quote: fn(Int, Int) -> Answer) -> List<Price> fails Problem {
+fn ask_row(
+  grid: Grid,
+  entry: Int,
+  edit retries: Retries,
+  quote: fn(Int, Int) -> Answer,
+) -> List<Price> fails Problem {
   claim if succeeds {
     every call_billing(from, to) returned answer {
       grid.stay_at(from, to) is some(stay)
         and stay.entry == entry
-        and result[stay.exit - stay.entry - 1].records(answer)
+        and result[stay.exit - stay.entry - 1].keeps(answer)
     }
   }
 
@@ -79,28 +94,37 @@ fn ask_row(grid: Grid, entry: Int, quote: fn(Int, Int) -> Answer) -> List<Price>
       grid.stay_at(from, to) is some(stay)
         and stay.entry == entry
         and stay.exit <= entry + column
-        and row[stay.exit - stay.entry - 1].records(answer)
+        and row[stay.exit - stay.entry - 1].keeps(answer)
     }
 
-    row.push(ask(grid, Stay { entry, exit: entry + column + 1 }, quote))
+    row.push(ask(grid, Stay { entry, exit: entry + column + 1 }, edit retries, quote))
   }
 
   row
 }
 
-fn ask(grid: Grid, stay: Stay, quote: fn(Int, Int) -> Answer) -> Price fails Problem {
+// Returns the first fee that a try gives. Each retry is taken out of `retries.in_all`.
+fn ask(grid: Grid, stay: Stay, edit retries: Retries, quote: fn(Int, Int) -> Answer) -> Price
+    fails Problem {
   require grid.has(stay)
   claim if succeeds { was_quoted(grid, stay, result) }
   claim every call_billing(entry, exit) returned answer {
-    grid.is_at(stay, entry, exit) and if succeeds { result.records(answer) }
+    grid.is_at(stay, entry, exit) and if succeeds { result.keeps(answer) }
   }
 
   claim fails == (call_billing returned :stop)
 
-  match call_billing(grid.time_of(stay.entry), grid.time_of(stay.exit), quote) {
-    :fee(cents) => :fee(cents)
-    :failed => :gap
-    :stop => fail :stopped
+  var retried = 0
+  loop {
+    match call_billing(grid.time_of(stay.entry), grid.time_of(stay.exit), quote) {
+      :fee(cents) => return :fee(cents)
+      :failed => {}
+      :stop => fail :stopped
+    }
+
+    if retried == retries.per_stay or retries.in_all == 0 { return :gap }
+    retried += 1
+    retries.in_all -= 1
   }
 }
 
@@ -122,6 +146,11 @@ pub spec fn Price.records(self, answer: Answer) -> Bool {
     :fee(cents) => answer == :fee(cents)
     :gap => answer == :failed
   }
+}
+
+// Says that if this answer is a fee, it's the price.
+spec fn Price.keeps(self, answer: Answer) -> Bool {
+  if answer is :fee(cents) { self == :fee(cents) }
 }
 
 pub fn Quotes.price(self, stay: Stay) -> Price {

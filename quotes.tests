@@ -27,3 +27,17 @@ test "nothing is asked after billing says to stop" {
 
   expect count == 3
 }
+
+test "a stop ends a stay's retries" {
+  var count = 0
+  expect Quotes.collect(
+    Grid(0, 9, 1, 9),
+    (_, _) => {
+      count += 1
+      if count == 3 { :stop } else { :failed }
+    },
+    Retries { per_stay: 5, in_all: 99 },
+  ) fails :stopped
+
+  expect count == 3
+}
