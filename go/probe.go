@@ -31,7 +31,8 @@ func (c Cents) String() string {
 	return fmt.Sprintf("%s%d.%02d", sign, size/100, size%100)
 }
 
-// A FeeFunc quotes the fee for one stay. If it returns an error or panics, the stay is a gap.
+// A FeeFunc quotes the fee for one stay. If it returns an error or panics, that try has failed.
+// A stay whose tries all fail is a gap, with the error of the last.
 type FeeFunc func(entry, exit time.Time) (Cents, error)
 
 // A Grid chooses the times that are probed, which are Start, Start+Step and so on, up to End.
@@ -50,6 +51,11 @@ type Grid struct {
 
 	// A grid with more stays to quote than MostStays is refused. Zero means 10,000,000.
 	MostStays int
+
+	// A failed quote is tried again at once, up to Retries more times. Billing is never asked for
+	// more than MostStays quotes in all, so retries end once they've used what that leaves over
+	// after one quote for each stay.
+	Retries int
 }
 
 // ErrBadGrid is wrapped in the error for a Grid that can't be probed.
@@ -85,12 +91,13 @@ func (g Grid) settings() (C.parking_Settings, error) {
 		longest_stay: C.int64_t(g.LongestStay / time.Second),
 		shortest_leg: C.int64_t(g.ShortestLeg / time.Second),
 		most_stays:   C.int64_t(g.MostStays),
+		retries:      C.int64_t(g.Retries),
 	}, nil
 }
 
-// Probe calls fee once for each stay on the grid, one call at a time, and works out a report from
-// the answers. If ctx is done before the report is, Probe returns ctx's error and no report. That
-// takes at most about a second, once any call of fee that's under way has returned.
+// Probe calls fee for each stay on the grid and for each retry, one call at a time, and works out a
+// report from the answers. If ctx is done before the report is, Probe returns ctx's error and no
+// report. That takes at most about a second, once any call of fee that's under way has returned.
 func Probe(ctx context.Context, grid Grid, fee FeeFunc) (*Report, error) {
 	if ctx == nil {
 		return nil, errors.New("parking: there's no context")
@@ -104,7 +111,7 @@ func Probe(ctx context.Context, grid Grid, fee FeeFunc) (*Report, error) {
 	}
 
 	report := &Report{location: grid.Start.Location(), failures: map[[2]C.int64_t]error{}}
-	handle := cgo.NewHandle(&prober{ctx, fee, report})
+	handle := cgo.NewHandle(&prober{ctx: ctx, fee: fee, report: report})
 	defer handle.Delete()
 	heap := newHeap()
 	defer func() {
@@ -160,6 +167,8 @@ func problemError(ctx context.Context, settings C.parking_Settings, problem *C.p
 		return badGrid("ShortestLeg can't be negative")
 	case C.parking_Problem_negative_limit:
 		return badGrid("MostStays can't be negative")
+	case C.parking_Problem_negative_retries:
+		return badGrid("Retries can't be negative")
 	case C.parking_Problem_too_many_stays:
 		stays := "too many stays to count"
 		if count := payload[C.parking_IntOrNone](&problem.anon0); count.is_some {
@@ -181,6 +190,8 @@ type prober struct {
 	ctx    context.Context
 	fee    FeeFunc
 	report *Report
+
+	lastFailed bool // whether the latest try did
 }
 
 // quote turns a panic into an error, since a panic mustn't pass through the library.
@@ -209,7 +220,13 @@ func parkingQuote(handle unsafe.Pointer, entry, exit C.int64_t) C.parking_Answer
 			return C.parking_Answer{kind: C.parking_Answer_stop}
 		}
 		p.report.failures[[2]C.int64_t{entry, exit}] = err
+		p.lastFailed = true
 		return C.parking_Answer{kind: C.parking_Answer_failed}
+	}
+	if p.lastFailed {
+		// This may be a retry, and then the report mustn't keep the stay's earlier error.
+		delete(p.report.failures, [2]C.int64_t{entry, exit})
+		p.lastFailed = false
 	}
 	answer := C.parking_Answer{kind: C.parking_Answer_fee}
 	*payload[Cents](&answer.anon0) = fee

@@ -56,6 +56,29 @@ Up to 14.00 saved by reentering, where the best value is a fee of 6.00 (stays af
 `)
 }
 
+func TestRetriesOfQuotesThatAlwaysFailChangeNothing(t *testing.T) {
+	grid := day(15*time.Minute, time.Hour)
+	usual := output(t, grid)
+	grid.Retries = 2
+	quotes := 0
+	report, err := parking.Probe(t.Context(), grid, func(entry, exit time.Time) (parking.Cents, error) {
+		quotes++
+		return fee(entry, exit)
+	})
+	if err != nil {
+		t.Fatal(err)
+	}
+	defer report.Close()
+	table, tableErr := report.Table()
+	groups, groupsErr := report.Groups()
+	if err := cmp.Or(tableErr, groupsErr); quotes != 4764 || len(table) != 17 || len(groups) != 7 || err != nil {
+		t.Errorf("got %d quotes, %d bands, %d groups and the error %v", quotes, len(table), len(groups), err)
+	}
+	if retried := output(t, grid); retried != usual {
+		t.Errorf("got:\n%s\nwant:\n%s", retried, usual)
+	}
+}
+
 func TestTimesKeepTheirSeconds(t *testing.T) {
 	wantParts(t, output(t, day(450*time.Second, 0)),
 		"Jan 6 00:00:00 - Jan 6 02:45:00  Jan 6 00:07:30 - Jan 6 02:52:30  7m30s - 0h15")
