@@ -46,7 +46,7 @@ import (
 	"parking"
 )
 
-// Call your billing code here. An error or a panic makes that stay a gap.
+// Call your billing code here. An error or a panic is a failed quote, and makes a gap.
 func fee(entry, exit time.Time) (parking.Cents, error) {
 	if entry.Hour() >= 18 {
 		return 500, nil
@@ -108,9 +108,25 @@ report. Once any quote that's under way has returned, that usually takes millise
 about a second near the usual limit. Most of that is freeing memory, so a grid far above the limit
 can take longer. A later cancel doesn't affect a report that you already have.
 
-Whatever the fee function panics with, that stay is a gap, and its error is safe to print. The
+Whatever the fee function panics with, that quote has failed, and a gap's error is safe to print. The
 exception is a value that overflows the stack when it's printed, such as a map that holds itself,
 since Go treats that as fatal.
+
+## Try a failed quote again
+If billing fails now and then, each slip is a gap, which breaks up the table and makes verdicts
+unsure. To turn retries on, add this to the example above, just before it calls `Probe`:
+
+```go
+	grid.Retries = 2 // Each stay gets up to three tries.
+```
+
+- After an error or a panic, the same stay is asked about again at once, with no pause. The first fee
+  is its price, and earlier failures leave no trace.
+- If no try gives a fee, the stay is a gap, with the error of its last try.
+- The default is no retries, and a negative number is `ErrBadGrid`. No try begins after a cancel.
+- Retries count against `MostStays`, since billing is never asked for more quotes than that. One quote
+  is kept for each stay, and once retries have used the rest, each later stay gets just one try. To
+  be sure of every retry, have a limit of at least the number of stays times `Retries + 1`.
 
 ## Check a change of tariff
 Probe the old tariff and the new one on the same grid, and compare the two reports. In go/, this does
@@ -132,7 +148,7 @@ Here's some of what it prints:
     Oddities that are larger: 222
     Oddities that are mended: 314
 
-To try a new rate in the example above, add this to the end of its `main`:
+To try a new rate in the example under "Use it", add this to the end of its `main`:
 
 ```go
 	changed, err := parking.Probe(context.Background(), grid, func(entry, exit time.Time) (parking.Cents, error) {
@@ -171,10 +187,11 @@ To try a new rate in the example above, add this to the end of its `main`:
 
 - Oddities are matched by kind and stay, whatever their groups, and judged by their savings.
 - `Unsure` means that a failed quote may be why the savings differ: the report with the lower saving
-  has a gap that bears on the oddity, where the other has a fee. Mend billing and probe again.
+  has a gap that bears on the oddity, where the other has a fee. Mend billing, or
+  turn retries on, and probe again.
 - The reports need the same stays, and the same shortest leg in whole steps, or the error is
-  `ErrMismatch` and says what differs. Their time zones and `MostStays` may differ, and a comparison's
-  times are in the new report's zone.
+  `ErrMismatch` and says what differs. Their time zones, `MostStays` and `Retries` may differ, and a
+  comparison's times are in the new report's zone.
 - Keep both reports open while you read a comparison, or its calls give `ErrClosed`.
 
 `Compare` has taken under a third of the two probes' time, on grids of up to 10,000,000 stays, with
@@ -262,8 +279,8 @@ proved to fit in 64 bits. They're checked as they grow, and it would take 2^62 s
   after one. That comparing takes no longer than the two probes did.
 - All of the Go code, including time zones and clock changes, the error that a gap shows, the words
   of a refusal, cancellation, closing and use from several goroutines.
-- That the steps under "Try it", "Use it" and "Check a change of tariff" work in a clean copy.
-  test/readme.sh reads them from this page.
+- That the steps under "Try it", "Use it", "Try a failed quote again" and "Check a change of tariff"
+  work in a clean copy. test/readme.sh reads them from this page.
 
 Whole reports and comparisons are also checked against slow, plain models (model.tests and
 comparison.tests), on drawn garages of up to 30 steps with various starts, steps, longest stays and

@@ -66,6 +66,21 @@ test "$(go run .)" = "$expected"
 go mod vendor
 test "$(go run -mod=vendor .)" = "$expected"
 
+# The retries go before the probe. They make up for billing that fails each stay's first two tries.
+readme_go 'Try a failed quote again' > ../retries.txt
+readme_go 'Use it' | sed -e '/grid := /r ../retries.txt' -e 's/grid, fee)/grid, flaky)/' > main.go
+cat >> main.go << 'END'
+var quotes int
+
+func flaky(entry, exit time.Time) (parking.Cents, error) {
+	if quotes++; quotes%3 != 0 {
+		return 0, context.DeadlineExceeded
+	}
+	return fee(entry, exit)
+}
+END
+test "$(go run .)" = "$expected"
+
 # The comparison goes before the brace that ends the example's main. Entering at 17:00 now costs 5.00,
 # which mends the four such stays that end from 20:00 to 23:00. The five earlier stays that end at
 # 19:00 can now be split at 17:00.
