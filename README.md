@@ -205,12 +205,16 @@ parking.stet and comparison.stet.
 **Probing**
 - The report has a price for just the stays that the chosen grid has, by their exact times. It has
   none for a stay that's between grid points, outside the grid or too long.
-- Billing is asked about each of those stays once, and about no other. Nothing is asked once Go
-  has answered "stop", as it does when it notices a cancel.
-- Billing is never asked for more quotes than the limit, and for none if the grid has more stays than
-  that. Only such a grid is refused for having too many, and the refusal has its true count if that
-  fits in 64 bits.
-- Each price is what billing answered for that stay. A failed quote is a gap, and never a fee.
+- Billing is asked about each of those stays, in order of entry and then of exit, and about no other.
+  Nothing is asked once Go has answered "stop", as it does when it notices a cancel.
+- A stay is asked about again only straight after its own failure, so never once it has a fee. It
+  gets no more retries than were chosen, so with none it's asked about once.
+- A stay that's a gap has had all of its retries, unless the probe used up its limit on quotes.
+- Billing is never asked for more quotes than the limit, retries included, and for none if the grid has
+  more stays than that. Only such a grid is refused for having too many, and the refusal has its true
+  count if that fits in 64 bits.
+- Each fee is what billing answered for that stay. A stay is a gap just when none of its tries gave a
+  fee.
 - Bad settings are refused. A probe that's told to stop, in its quotes or in its search, says that it
   was stopped and gives no report. Any other probe gives one, unless a negative fee was quoted, which
   can make it fail with an overflow.
@@ -271,6 +275,7 @@ proved to fit in 64 bits. They're checked as they grow, and it would take 2^62 s
 ## What's only tested
 - How ties are broken, as NOTES.md gives it. That includes leaving a stay whole when a split of it
   would cost the same.
+- Which stays get the retries, when the limit leaves too few for all of them.
 - That no two bands could be merged into one, and the order of the bands. Merging is greedy, so the
   table needn't be the smallest possible.
 - That the table of changes is merged and ordered as a price table is, and that an entry's oddities

@@ -118,6 +118,21 @@ export fn probe(
     quotes.call_billing(entry, exit).calls.size <= settings.retries
   }
 
+  // The stays come in order, so a retry comes before the next stay.
+  claim before quotes.call_billing(entry, exit) {
+    every quotes.call_billing(from, to) returned _ { from < entry or from == entry and to <= exit }
+  }
+
+  // The harm would be asking again about a stay that has a fee, and perhaps getting another.
+  claim before quotes.call_billing(entry, exit) {
+    quotes.call_billing(entry, exit) never returned :fee(_)
+  }
+
+  // A stay is only given up on when it has had all of its tries, or the limit has none to spare.
+  claim if succeeds and quotes.call_billing.calls.size < settings.most_stays {
+    quotes.gave_up_on_none_early(settings.retries)
+  }
+
   // The harm would be more quotes than the caller allowed, or any for a grid that's too large.
   claim quotes.call_billing.calls.size <= max(0, settings.most_stays)
   claim before quotes.call_billing { settings.stay_count() <= settings.most_stays }
@@ -138,6 +153,13 @@ export fn probe(
       any quotes.call_billing(from, to) returned answer {
         from == entry and to == exit and price.records(answer)
       }
+    }
+  }
+
+  // The harm would be a gap, or another fee, for a stay that billing gave a fee for.
+  claim if succeeds {
+    every quotes.call_billing(entry, exit) returned answer {
+      if answer is :fee(cents) { result.price(entry, exit) == :fee(cents) }
     }
   }
 

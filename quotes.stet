@@ -42,19 +42,30 @@ pub fn Quotes.collect(
     any call_billing returned :fee(cents) { cents < 0 }
   }
 
-  // Nothing is asked off the grid, or too often, or after a stop.
+  // Nothing is asked off the grid, out of order, too often, after a fee or after a stop.
   claim before call_billing(entry, exit) { grid.stay_at(entry, exit) is not none }
+  claim before call_billing(entry, exit) { is_next(entry, exit) }
   claim before call_billing(entry, exit) {
     call_billing(entry, exit).calls.size <= retries.per_stay
   }
 
+  claim before call_billing(entry, exit) { call_billing(entry, exit) never returned :fee(_) }
   claim before call_billing { call_billing never returned :stop }
-  claim call_billing.calls.size <= grid.stays_before(grid.last_point) + retries.in_all
+
+  // Retries go on for as long as there are any to be had.
+  spec most_quotes = grid.stays_before(grid.last_point) + retries.in_all
+  claim call_billing.calls.size <= most_quotes
+  claim if succeeds and call_billing.calls.size < most_quotes {
+    gave_up_on_none_early(retries.per_stay)
+  }
+
   claim fails == (call_billing returned :stop)
   claim if fails { fails :stopped }
 
   var rows = List<List<Price>>(), left = retries
   for entry in 0..grid.last_point {
+    invariant left.per_stay == retries.per_stay
+    invariant if left.in_all > 0 { gave_up_on_none_early(left.per_stay) }
     invariant call_billing.calls.size == grid.stays_before(entry) + retries.in_all - left.in_all
     invariant every call_billing(from, to) returned answer {
       grid.stay_at(from, to) is some(stay)
@@ -80,6 +91,7 @@ fn ask_row(
   edit retries: Retries,
   quote: fn(Int, Int) -> Answer,
 ) -> List<Price> fails Problem {
+  require 0 <= entry < grid.last_point
   claim if succeeds {
     every call_billing(from, to) returned answer {
       grid.stay_at(from, to) is some(stay)
@@ -88,14 +100,23 @@ fn ask_row(
     }
   }
 
+  claim if succeeds and retries.in_all > 0 { gave_up_on_none_early(retries.per_stay) }
+  claim retries.per_stay == old retries.per_stay and retries.in_all <= old retries.in_all
+  spec most_quotes = grid.last_exit(entry) - entry + old retries.in_all
+  claim call_billing.calls.size <= most_quotes
+  claim if succeeds { call_billing.calls.size == most_quotes - retries.in_all }
+
   var row = List<Price>()
   for column in 0..grid.last_exit(entry) - entry {
+    invariant call_billing.calls.size == column + old retries.in_all - retries.in_all
     invariant every call_billing(from, to) returned answer {
       grid.stay_at(from, to) is some(stay)
         and stay.entry == entry
         and stay.exit <= entry + column
         and row[stay.exit - stay.entry - 1].keeps(answer)
     }
+
+    invariant if retries.in_all > 0 { gave_up_on_none_early(retries.per_stay) }
 
     row.push(ask(grid, Stay { entry, exit: entry + column + 1 }, edit retries, quote))
   }
@@ -108,14 +129,27 @@ fn ask(grid: Grid, stay: Stay, edit retries: Retries, quote: fn(Int, Int) -> Ans
     fails Problem {
   require grid.has(stay)
   claim if succeeds { was_quoted(grid, stay, result) }
+  claim if succeeds and retries.in_all > 0 { gave_up_on_none_early(retries.per_stay) }
   claim every call_billing(entry, exit) returned answer {
     grid.is_at(stay, entry, exit) and if succeeds { result.keeps(answer) }
   }
 
+  claim retries.per_stay == old retries.per_stay and retries.in_all <= old retries.in_all
+  claim call_billing.calls.size == 1 + old retries.in_all - retries.in_all
   claim fails == (call_billing returned :stop)
 
   var retried = 0
   loop {
+    invariant retried == call_billing.calls.size == old retries.in_all - retries.in_all
+    invariant retried <= retries.per_stay
+    invariant every entry: Int, exit: Int {
+      if grid.is_at(stay, entry, exit) { call_billing(entry, exit).calls.size == retried }
+    }
+
+    invariant every call_billing(entry, exit) returned answer {
+      grid.is_at(stay, entry, exit) and answer is :failed
+    }
+
     match call_billing(grid.time_of(stay.entry), grid.time_of(stay.exit), quote) {
       :fee(cents) => return :fee(cents)
       :failed => {}
@@ -137,6 +171,19 @@ fn call_billing(entry: Int, exit: Int, quote: fn(Int, Int) -> Answer) -> Answer 
 spec fn was_quoted(grid: Grid, stay: Stay, price: Price) -> Bool {
   any call_billing(entry, exit) returned answer {
     grid.is_at(stay, entry, exit) and price.records(answer)
+  }
+}
+
+// Says that no stay that comes after this one has been asked about.
+spec fn is_next(entry: Int, exit: Int) -> Bool {
+  every call_billing(from, to) returned _ { from < entry or from == entry and to <= exit }
+}
+
+// Says that each stay that was asked about got a fee, or else had all of its retries.
+pub spec fn gave_up_on_none_early(retries: Int) -> Bool {
+  every call_billing(entry, exit) returned _ {
+    call_billing(entry, exit) returned :fee(_)
+      or call_billing(entry, exit).calls.size == retries + 1
   }
 }
 
