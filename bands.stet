@@ -72,8 +72,19 @@ pub fn price_table<T: Priced>(priced: T) -> List<Band<T.Price>> {
   var above = Map<Int, Size>(), here = Map<Int, Size>()
   var bands = List<Band<T.Price>>()
   for entry in 0..priced.stays().last_point {
+    invariant is_accurate(bands, priced)
+    invariant every _, index in above { index < bands.size }
+    invariant every _, index in here { index < bands.size }
+    invariant every stay: Stay {
+      band_count(bands, stay) == if priced.stays().has(stay) and stay.entry < entry { 1 } else { 0 }
+    }
+
     var done = entry
     while done < priced.stays().last_exit(entry) {
+      decreases priced.stays().last_exit(entry) - done
+      invariant is_accurate(bands, priced)
+      invariant every _, index in above { index < bands.size }
+      invariant every _, index in here { index < bands.size }
       invariant every stay: Stay {
         band_count(bands, stay)
           == if priced.stays().has(stay)
@@ -105,6 +116,8 @@ fn longest_run<T: Priced>(priced: T, first: Stay) -> Run<T.Price> {
   var last = first.exit
   while last < priced.stays().last_exit(first.entry)
       and priced.price_of(Stay { entry: first.entry, exit: last + 1 }) == price {
+    decreases priced.stays().last_exit(first.entry) - last
+
     last += 1
   }
 

@@ -73,11 +73,11 @@ export fn compare(older: Report, newer: Report, should_stop: fn() -> Bool) -> Co
     losses: Losses(tariffs.newer, tariffs.older, newer.splits.shortest_leg, should_stop),
   }
 
-  Comparison {
-    probed: tariffs.newer.grid,
-    prices,
-    verdicts: judge_all(old_side, new_side, should_stop),
-  }
+  verdicts = judge_all(old_side, new_side, should_stop)
+
+  // Without this step, the proof of Comparison's claims takes a long search.
+  proof lists_are_on_the_grid(verdicts, older.splits, newer.splits)
+  Comparison { probed: tariffs.newer.grid, prices, verdicts }
 }
 
 fn tariffs_of(older: Report, newer: Report) -> Tariffs {
@@ -251,21 +251,29 @@ pub proof fn just_the_same_stays_match(older: Report, newer: Report) {
 }
 
 // The harm would be an operator who puts the changes into the old table, and doesn't get the new
-// one.
-pub proof fn the_changes_make_the_new_table(older: Report, newer: Report, stay: Stay) {
-  require can_compare(older, newer)
+// one. This makes its calls as code does, since a lemma would start a long search for a proof that
+// they return.
+pub fn the_changes_make_the_new_table(older: Report, newer: Report) -> ProofOnly<Bool> {
+  proved require can_compare(older, newer)
+  claim result
 
   spec probed = newer.splits.quotes.grid
-  claim every was in older.bands(), now in newer.bands() {
-    if holds(was, probed, stay) and holds(now, probed, stay) {
-      if changed_bands(older, newer).first_where(band => holds(band, probed, stay))
-          is some(change) {
-        change.price.older == was.price and change.price.newer == now.price
-      } else {
-        was.price == now.price
+  old_table = older.bands()
+  new_table = newer.bands()
+  changed = changed_bands(older, newer)
+  proof_only(
+    every stay: Stay {
+      every was in old_table, now in new_table {
+        if holds(was, probed, stay) and holds(now, probed, stay) {
+          if changed.first_where(band => holds(band, probed, stay)) is some(change) {
+            change.price.older == was.price and change.price.newer == now.price
+          } else {
+            was.price == now.price
+          }
+        }
       }
     }
-  }
+  )
 }
 
 // The harm would be an oddity that's left out of the verdicts, or is in two of them.

@@ -117,7 +117,19 @@ fn all_findings(splits: Splits, should_stop: fn() -> Bool) -> List<Finding> fail
 
   var findings = List<Finding>()
   for entry in 0..splits.quotes.grid.last_point {
+    invariant check_for_stop never failed _
+    invariant every found in findings { is_found(splits, found) }
+    invariant every stay: Stay, kind: Kind {
+      if is_odd(splits, kind, stay) and stay.entry < entry { lists(findings, kind, stay) }
+    }
+
+    invariant every stay: Stay, kind: Kind {
+      times_listed(findings, kind, stay) <= if stay.entry < entry { 1 } else { 0 }
+    }
+
     for exit in entry + 1..splits.quotes.grid.last_exit(entry) + 1 {
+      invariant check_for_stop never failed _
+      invariant every found in findings { is_found(splits, found) }
       invariant every stay: Stay, kind: Kind {
         if is_odd(splits, kind, stay)
             and (stay.entry < entry or stay.entry == entry and stay.exit < exit) {

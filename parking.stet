@@ -11,7 +11,7 @@ import ./groups {
   worst_first,
 }
 import ./losses { Losses, bears_on, lacks_a_quote, was_lost }
-import ./oddities { Kind, find_oddity, is_alternative, is_odd }
+import ./oddities { Kind, find_oddity, is_alternative, is_odd, is_real }
 import ./problems { Mismatch, Problem }
 import ./quotes { Answer, Price, Quotes, Retries, Ticket, total_fee }
 import ./savings { Savings, saving_on }
@@ -198,6 +198,16 @@ export fn probe(
   if stays > settings.most_stays { fail :too_many_stays(Int.of(stays)) }
 
   shortest_leg = max(1, settings.shortest_leg.ceil_div(probed.step))
+
+  // Without this step, the proof about the shortest leg takes a long search.
+  prove every entry: Int, exit: Int {
+    if settings.includes(entry, exit) {
+      (exit - entry >= shortest_leg * probed.step) == (exit - entry >= settings.shortest_leg)
+    }
+  } by {
+    leg_is_rounded_up(settings, shortest_leg, entry, exit)
+  }
+
   retries = Retries { per_stay: settings.retries, in_all: settings.most_stays - Int(stays) }
   splits = Splits(Quotes.collect(probed, quote, retries), shortest_leg, should_stop)
   findings = worst_first(splits, should_stop)
@@ -298,6 +308,8 @@ export fn Report.groups(self) -> List<Group> {
     }
   }
 
+  // Without this step, the proof of the order takes a long search.
+  proof groups_are_in_order(@findings, @findings.size)
   @findings.map(group => {
     cause = group[0].cause
     Group {
@@ -315,50 +327,63 @@ export fn Report.oddity(self, group: Int, rank: Int) -> Oddity {
   claim never panics
   claim @shows(result, @findings[group][rank])
 
-  // It has the kind and the bargain that its group shows.
-  claim @is_way_to(@groups()[group].kind, result.stay, result.instead)
-  claim is_bargain(@groups()[group].bargain, result.instead)
-
   @demonstrate(@findings[group][rank])
 }
 
-// The harm would be a driver who finds a cheaper split than the report's.
-pub proof fn no_split_is_cheaper(report: Report, entry: Int, exit: Int, other: [QuotedStay]) {
-  require report.price(entry, exit) is not none and report.is_split(other, entry, exit)
-  claim report.cheapest_split(entry, exit) is some(:legs(legs))
-    and legs.sum(leg => leg.fee) <= other.sum(leg => leg.fee)
+// An oddity has the kind and the bargain that its group shows. This makes its calls as code does,
+// since a claim that called `groups` would start a long search for a proof that it returns.
+pub fn each_oddity_fits_its_group(report: Report, group: Int, rank: Int) -> ProofOnly<Bool> {
+  require 0 <= group < report.findings.size and 0 <= rank < report.findings[group].size
+  claim result
 
-  if report.splits.quotes.grid.stay_at(entry, exit) is some(stay) {
-    split_in_points(report, stay, entry, exit, other)
+  shown = report.groups()[group]
+  oddity = report.oddity(group, rank)
+  proof_only(
+    report.is_way_to(shown.kind, oddity.stay, oddity.instead)
+      and is_bargain(shown.bargain, oddity.instead)
+  )
+}
+
+// The harm would be a driver who finds a cheaper split than the report's. Here and below, `other`
+// comes from an `every`, which is much quicker to prove than a parameter.
+pub proof fn no_split_is_cheaper(report: Report, entry: Int, exit: Int) {
+  require report.price(entry, exit) is not none
+  claim every other: [QuotedStay] {
+    if report.is_split(other, entry, exit) {
+      report.cheapest_split(entry, exit) is some(:legs(legs))
+        and legs.sum(leg => leg.fee) <= other.sum(leg => leg.fee)
+    }
+  } by {
+    if report.splits.quotes.grid.stay_at(entry, exit) is some(stay) {
+      split_in_points(report, stay, entry, exit, other)
+    }
   }
 }
 
 // The harm would be a driver who finds a saving that isn't in the report, or a larger one.
-pub proof fn no_saving_is_missed(
-  report: Report,
-  kind: Kind,
-  stay: QuotedStay,
-  other: [QuotedStay],
-) {
-  require report.is_quoted(stay) and report.is_way_to(kind, stay, other)
-  require other.sum(leg => leg.fee) < stay.fee
-  claim any group in report.findings {
-    any found in group {
-      found.cause.kind == kind
-        and report.splits.quotes.grid.is_at(found.stay, stay.entry, stay.exit)
-        and found.saving >= stay.fee - other.sum(leg => leg.fee)
+pub proof fn no_saving_is_missed(report: Report, kind: Kind, stay: QuotedStay) {
+  require report.is_quoted(stay)
+  claim every other: [QuotedStay] {
+    if report.is_way_to(kind, stay, other) and other.sum(leg => leg.fee) < stay.fee {
+      any group in report.findings {
+        any found in group {
+          found.cause.kind == kind
+            and report.splits.quotes.grid.is_at(found.stay, stay.entry, stay.exit)
+            and found.saving >= stay.fee - other.sum(leg => leg.fee)
+        }
+      }
     }
-  }
+  } by {
+    if report.splits.quotes.grid.stay_at(stay.entry, stay.exit) is some(probed) {
+      tickets = report.in_points(other)
+      legs_in_points(report, other)
+      if kind is :reenter {
+        split_in_points(report, probed, stay.entry, stay.exit, other)
+      }
 
-  if report.splits.quotes.grid.stay_at(stay.entry, stay.exit) is some(probed) {
-    tickets = report.in_points(other)
-    legs_in_points(report, other)
-    if kind is :reenter {
-      split_in_points(report, probed, stay.entry, stay.exit, other)
+      prove is_alternative(report.splits, kind, probed, tickets)
+      prove is_odd(report.splits, kind, probed)
     }
-
-    prove is_alternative(report.splits, kind, probed, tickets)
-    prove is_odd(report.splits, kind, probed)
   }
 }
 
@@ -369,7 +394,11 @@ fn Report.demonstrate(self, found: Finding) -> Oddity {
   oddity = find_oddity(@splits, found.cause.kind, found.stay) else panic("it was found before")
   instead = oddity.instead.map(ticket => @with_times(ticket))
   proof bargain_in_seconds(oddity.instead, instead, @splits.quotes.grid.step, found.cause.bargain)
-  Oddity { stay: @with_times(oddity.ticket), instead, saving: found.saving }
+  stay = @with_times(oddity.ticket)
+
+  // Without this step, the proof takes a long search.
+  proof way_in_seconds(self, found.cause.kind, oddity, stay, instead)
+  Oddity { stay, instead, saving: found.saving }
 }
 
 spec fn Report.shows(self, oddity: Oddity, found: Finding) -> Bool {

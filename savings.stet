@@ -27,19 +27,16 @@ pub fn Savings.new(splits: Splits, groups: [List<Finding>], should_stop: fn() ->
   claim if fails { fails :stopped }
 
   grid = splits.quotes.grid
-  var by_length = List<List<[Int; 2]>>()
-  for shorter in 0..grid.longest_stay {
-    check_for_stop(should_stop)
-    by_length.push(List.filled(grid.last_point - shorter, [0, 0]))
-  }
-
+  var by_length = no_savings(grid, should_stop)
   for index, group in groups {
+    invariant has_rows_of(by_length, grid)
     invariant has_no_wrong_saving(by_length, splits)
     invariant every done in groups[..index] {
       every found in done { is_kept(by_length, found) }
     }
 
     for at, found in group {
+      invariant has_rows_of(by_length, grid)
       invariant has_no_wrong_saving(by_length, splits)
       invariant every done in groups[..index] {
         every earlier in done { is_kept(by_length, earlier) }
@@ -48,11 +45,44 @@ pub fn Savings.new(splits: Splits, groups: [List<Finding>], should_stop: fn() ->
       invariant every earlier in group[..at] { is_kept(by_length, earlier) }
 
       check_now_and_then(at, should_stop)
-      by_length[found.stay.length() - 1][found.stay.entry][Int(found.cause.kind)] = found.saving
+      keep(edit by_length, grid, found)
     }
   }
 
   Savings { grid, by_length }
+}
+
+fn no_savings(grid: Grid, should_stop: fn() -> Bool) -> List<List<[Int; 2]>> fails Problem {
+  claim if succeeds { has_rows_of(result, grid) }
+  claim every kind: Kind, stay: Stay {
+    if succeeds { cell(result, kind, stay) == 0 }
+  }
+
+  claim fails == (check_for_stop failed _)
+  claim if fails { fails :stopped }
+
+  var by_length = List<List<[Int; 2]>>()
+  for shorter in 0..grid.longest_stay {
+    check_for_stop(should_stop)
+    by_length.push(List.filled(grid.last_point - shorter, [0, 0]))
+  }
+
+  by_length
+}
+
+fn keep(edit by_length: List<List<[Int; 2]>>, grid: Grid, found: Finding) {
+  proved require has_rows_of(by_length, grid) and grid.has(found.stay)
+  claim has_rows_of(by_length, grid)
+  claim every kind: Kind, stay: Stay {
+    cell(by_length, kind, stay)
+      == if kind == found.cause.kind and stay == found.stay {
+        found.saving
+      } else {
+        cell(old by_length, kind, stay)
+      }
+  }
+
+  by_length[found.stay.length() - 1][found.stay.entry][Int(found.cause.kind)] = found.saving
 }
 
 // Returns 0 if the stay has no oddity of this kind.
@@ -70,6 +100,8 @@ pub spec fn Savings.are_those_of(self, splits: Splits) -> Bool {
 
 // Returns the saving of the stay's oddity, or 0 if it has none of this kind.
 pub spec fn saving_on(splits: Splits, kind: Kind, stay: Stay) -> Int {
+  opaque  // Looking inside makes the proofs of the verdicts slow.
+
   claim result >= 0
 
   if splits.quotes.grid.has(stay) and find_oddity(splits, kind, stay) is some(oddity) {
@@ -77,6 +109,11 @@ pub spec fn saving_on(splits: Splits, kind: Kind, stay: Stay) -> Int {
   } else {
     0
   }
+}
+
+spec fn has_rows_of(by_length: [List<[Int; 2]>], grid: Grid) -> Bool {
+  by_length.size == grid.longest_stay
+    and every shorter, row in by_length { row.size == grid.last_point - shorter }
 }
 
 spec fn cell(by_length: [List<[Int; 2]>], kind: Kind, stay: Stay) -> Int {

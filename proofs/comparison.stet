@@ -36,6 +36,19 @@ proof fn has_stay_of(report: Report, other: Report, stay: Stay) {
   prove report.price(from, to) is not none
 }
 
+proof fn lists_are_on_the_grid(verdicts: Verdicts, older: Splits, newer: Splits) {
+  require older.quotes.grid == newer.quotes.grid and verdicts.are_those_of(older, newer)
+  claim every list in verdicts.lists {
+    every listed in list { newer.quotes.grid.has(listed.stay) }
+  }
+
+  prove every verdict: Verdict {
+    if verdict is not :unchanged {
+      every listed in verdicts.lists[Int(verdict)] { newer.quotes.grid.has(listed.stay) }
+    }
+  }
+}
+
 proof fn only_fees_undo(higher: Splits, lower: Splits, kind: Kind, stay: Stay) {
   require higher.quotes.grid == lower.quotes.grid and higher.shortest_leg == lower.shortest_leg
   require saving_on(lower, kind, stay) < saving_on(higher, kind, stay)

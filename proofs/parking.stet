@@ -24,6 +24,16 @@ proof fn grid_fits_settings(probed: Grid, settings: Settings, entry: Int, exit: 
   }
 }
 
+proof fn leg_is_rounded_up(settings: Settings, steps: Int, entry: Int, exit: Int) {
+  require settings.includes(entry, exit) and settings.shortest_leg >= 0
+  require steps == max(1, settings.shortest_leg.ceil_div(settings.step))
+  claim (exit - entry >= steps * settings.step) == (exit - entry >= settings.shortest_leg)
+
+  length = (exit - settings.start) / settings.step - (entry - settings.start) / settings.step
+  prove exit - entry == length * settings.step
+  prove (length >= steps) == (exit - entry >= settings.shortest_leg)
+}
+
 spec fn is_scaled(leg: QuotedStay, ticket: Ticket, step: Int) -> Bool {
   leg.fee == ticket.fee and leg.exit - leg.entry == (ticket.stay.exit - ticket.stay.entry) * step
 }
@@ -32,6 +42,42 @@ proof fn bargain_in_seconds(tickets: [Ticket], legs: [QuotedStay], step: Int, fe
   require step >= 1 and legs.size == tickets.size and has_bargain(tickets, fee)
   require every i, leg in legs { is_scaled(leg, tickets[i], step) }
   claim is_bargain(fee, legs)
+}
+
+spec fn is_same_leg(probed: Grid, leg: QuotedStay, ticket: Ticket) -> Bool {
+  probed.is_at(ticket.stay, leg.entry, leg.exit) and leg.fee == ticket.fee
+}
+
+proof fn way_in_seconds(
+  report: Report,
+  kind: Kind,
+  oddity: oddities.Oddity,
+  stay: QuotedStay,
+  legs: [QuotedStay],
+) {
+  spec probed = report.splits.quotes.grid
+
+  require is_real(report.splits, kind, oddity) and is_same_leg(probed, stay, oddity.ticket)
+  require legs.size == oddity.instead.size
+  require every i, leg in legs { is_same_leg(probed, leg, oddity.instead[i]) }
+
+  claim report.is_quoted(stay) and report.is_way_to(kind, stay, legs)
+  claim legs.sum(leg => leg.fee) == total_fee(oddity.instead)
+
+  prove every ticket in oddity.instead { report.splits.quotes.issued(ticket) }
+  prove every leg in legs { report.is_quoted(leg) }
+  prove every i in 1..legs.size { legs[i].entry == legs[i - 1].exit }
+  prove report.is_parked(legs, stay.entry)
+  prove if kind is :reenter { legs.size >= 2 }
+}
+
+proof fn groups_are_in_order(groups: [List<Finding>], count: Int) {
+  require is_worst_first(groups) and 0 <= count <= groups.size
+  claim every i in 0..count {
+    every earlier in 0..i { groups[earlier][0].saving >= groups[i][0].saving }
+  }
+
+  if count > 0 { groups_are_in_order(groups, count - 1) }
 }
 
 // It's only used on legs that were quoted, which never reach the `else`.
