@@ -45,10 +45,12 @@ pub fn Savings.new(splits: Splits, groups: [List<Finding>], should_stop: fn() ->
       invariant every earlier in group[..at] { is_kept(by_length, earlier) }
 
       check_now_and_then(at, should_stop)
-      keep(edit by_length, grid, found)
+      keep(edit by_length, splits, found)
     }
   }
 
+  // A release proves this function several times over, but the lemma just once.
+  proof none_is_missed(by_length, splits, groups)
   Savings { grid, by_length }
 }
 
@@ -70,16 +72,13 @@ fn no_savings(grid: Grid, should_stop: fn() -> Bool) -> List<List<[Int; 2]>> fai
   by_length
 }
 
-fn keep(edit by_length: List<List<[Int; 2]>>, grid: Grid, found: Finding) {
-  proved require has_rows_of(by_length, grid) and grid.has(found.stay)
-  claim has_rows_of(by_length, grid)
-  claim every kind: Kind, stay: Stay {
-    cell(by_length, kind, stay)
-      == if kind == found.cause.kind and stay == found.stay {
-        found.saving
-      } else {
-        cell(old by_length, kind, stay)
-      }
+fn keep(edit by_length: List<List<[Int; 2]>>, splits: Splits, found: Finding) {
+  proved require has_rows_of(by_length, splits.quotes.grid) and is_found(splits, found)
+  proved require has_no_wrong_saving(by_length, splits)
+  claim has_rows_of(by_length, splits.quotes.grid) and has_no_wrong_saving(by_length, splits)
+  claim is_kept(by_length, found)
+  claim every other: Finding {
+    if is_kept(old by_length, other) { is_kept(by_length, other) }
   }
 
   by_length[found.stay.length() - 1][found.stay.entry][Int(found.cause.kind)] = found.saving
@@ -129,5 +128,19 @@ spec fn is_kept(by_length: [List<[Int; 2]>], found: Finding) -> Bool {
 spec fn has_no_wrong_saving(by_length: [List<[Int; 2]>], splits: Splits) -> Bool {
   every kind: Kind, stay: Stay {
     cell(by_length, kind, stay) == 0 or cell(by_length, kind, stay) == saving_on(splits, kind, stay)
+  }
+}
+
+proof fn none_is_missed(by_length: [List<[Int; 2]>], splits: Splits, groups: [List<Finding>]) {
+  require has_rows_of(by_length, splits.quotes.grid) and has_no_wrong_saving(by_length, splits)
+  require misses_none(splits, groups)
+  require every group in groups {
+    every found in group { is_kept(by_length, found) }
+  }
+
+  claim every kind: Kind, stay: Stay {
+    if splits.quotes.grid.has(stay) {
+      by_length[stay.exit - stay.entry - 1][stay.entry][Int(kind)] == saving_on(splits, kind, stay)
+    }
   }
 }
