@@ -68,33 +68,54 @@ fn gather(findings: [Finding], should_stop: fn() -> Bool) -> List<List<Finding>>
     }
   }
 
-  var groups = List<List<Finding>>(), index_of = Map<Cause, Size>()
+  var gathered = Gathered { groups: [], index_of: Map() }
   for at, found in findings {
-    invariant every group in groups {
-      every earlier in group { findings[..at].has(earlier) }
-    }
-
+    invariant every other: Finding { is_in(gathered.groups, other) == findings[..at].has(other) }
     invariant every stay: Stay, kind: Kind {
-      groups.sum(group => times_listed(group, kind, stay))
+      gathered.groups.sum(group => times_listed(group, kind, stay))
         == times_listed(findings[..at], kind, stay)
     }
 
-    invariant every cause, index in index_of {
-      index < groups.size and groups[index][0].cause == cause
-    }
-
-    invariant every index, group in groups { index_of.get(group[0].cause) == index }
-
     check_now_and_then(at, should_stop)
-    if index_of.get(found.cause) is some(index) {
-      groups[index].push(found)
-    } else {
-      index_of[found.cause] = groups.size
-      groups.push([found])
-    }
+    gathered.add(found)
   }
 
-  groups
+  take gathered.groups
+}
+
+// The groups so far, and where to find the one for each cause.
+type Gathered { groups: List<List<Finding>>, index_of: Map<Cause, Size> }
+  claim is_worst_first(@groups) and is_by_cause(@groups)
+  claim every cause, index in @index_of {
+    index < @groups.size and @groups[index][0].cause == cause
+  }
+  claim every index, group in @groups { @index_of.get(group[0].cause) == index }
+
+fn Gathered.add(edit self, found: Finding) {
+  proved require every group in @groups {
+    every earlier in group { earlier.saving >= found.saving }
+  }
+
+  claim every other: Finding {
+    is_in(@groups, other) == (is_in(old @groups, other) or other == found)
+  }
+
+  claim every stay: Stay, kind: Kind {
+    @groups.sum(group => times_listed(group, kind, stay))
+      == (old @groups).sum(group => times_listed(group, kind, stay))
+        + if found.cause.kind == kind and found.stay == stay { 1 } else { 0 }
+  }
+
+  if @index_of.get(found.cause) is some(index) {
+    @groups[index].push(found)
+  } else {
+    @index_of[found.cause] = @groups.size
+    @groups.push([found])
+  }
+}
+
+spec fn is_in(groups: [List<Finding>], found: Finding) -> Bool {
+  any group in groups { group.has(found) }
 }
 
 fn all_findings(splits: Splits, should_stop: fn() -> Bool) -> List<Finding> fails Problem {
