@@ -64,6 +64,8 @@ pub fn Quotes.collect(
 
   var rows = List<List<Price>>(), left = retries
   for entry in 0..grid.last_point {
+    invariant rows.size == entry and call_billing never returned :stop
+    invariant every done, row in rows { row.size == grid.last_exit(done) - done }
     invariant left.per_stay == retries.per_stay
     invariant if left.in_all > 0 { gave_up_on_none_early(left.per_stay) }
     invariant call_billing.calls.size == grid.stays_before(entry) + retries.in_all - left.in_all
@@ -92,6 +94,15 @@ fn ask_row(
   quote: fn(Int, Int) -> Answer,
 ) -> List<Price> fails Problem {
   require 0 <= entry < grid.last_point
+  claim if succeeds { result.size == grid.last_exit(entry) - entry }
+  claim if succeeds {
+    every at, price in result {
+      was_quoted(grid, Stay { entry, exit: entry + at + 1 }, price)
+    }
+  }
+
+  claim fails == (call_billing returned :stop)
+  claim if fails { fails :stopped }
   claim if succeeds {
     every call_billing(from, to) returned answer {
       grid.stay_at(from, to) is some(stay)
@@ -108,6 +119,11 @@ fn ask_row(
 
   var row = List<Price>()
   for column in 0..grid.last_exit(entry) - entry {
+    invariant row.size == column and call_billing never returned :stop
+    invariant every at, price in row {
+      was_quoted(grid, Stay { entry, exit: entry + at + 1 }, price)
+    }
+
     invariant call_billing.calls.size == column + old retries.in_all - retries.in_all
     invariant every call_billing(from, to) returned answer {
       grid.stay_at(from, to) is some(stay)
