@@ -75,16 +75,11 @@ pub fn price_table<T: Priced>(priced: T) -> List<Band<T.Price>> {
     invariant is_accurate(bands, priced)
     invariant every _, index in above { index < bands.size }
     invariant every _, index in here { index < bands.size }
-    invariant every stay: Stay {
-      band_count(bands, stay) == if priced.stays().has(stay) and stay.entry < entry { 1 } else { 0 }
-    }
 
     var done = entry
     while done < priced.stays().last_exit(entry) {
       decreases priced.stays().last_exit(entry) - done
       invariant is_accurate(bands, priced)
-      invariant every _, index in above { index < bands.size }
-      invariant every _, index in here { index < bands.size }
       invariant every stay: Stay {
         band_count(bands, stay)
           == if priced.stays().has(stay)

@@ -71,10 +71,6 @@ fn gather(findings: [Finding], should_stop: fn() -> Bool) -> List<List<Finding>>
   var gathered = Gathered { groups: [], index_of: Map() }
   for at, found in findings {
     invariant every other: Finding { is_in(gathered.groups, other) == findings[..at].has(other) }
-    invariant every stay: Stay, kind: Kind {
-      gathered.groups.sum(group => times_listed(group, kind, stay))
-        == times_listed(findings[..at], kind, stay)
-    }
 
     check_now_and_then(at, should_stop)
     gathered.add(found)
@@ -138,19 +134,12 @@ fn all_findings(splits: Splits, should_stop: fn() -> Bool) -> List<Finding> fail
 
   var findings = List<Finding>()
   for entry in 0..splits.quotes.grid.last_point {
-    invariant check_for_stop never failed _
-    invariant every found in findings { is_found(splits, found) }
     invariant every stay: Stay, kind: Kind {
       if is_odd(splits, kind, stay) and stay.entry < entry { lists(findings, kind, stay) }
     }
 
-    invariant every stay: Stay, kind: Kind {
-      times_listed(findings, kind, stay) <= if stay.entry < entry { 1 } else { 0 }
-    }
-
     for exit in entry + 1..splits.quotes.grid.last_exit(entry) + 1 {
       invariant check_for_stop never failed _
-      invariant every found in findings { is_found(splits, found) }
       invariant every stay: Stay, kind: Kind {
         if is_odd(splits, kind, stay)
             and (stay.entry < entry or stay.entry == entry and stay.exit < exit) {

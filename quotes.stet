@@ -66,7 +66,6 @@ pub fn Quotes.collect(
   for entry in 0..grid.last_point {
     invariant rows.size == entry and call_billing never returned :stop
     invariant every done, row in rows { row.size == grid.last_exit(done) - done }
-    invariant left.per_stay == retries.per_stay
     invariant if left.in_all > 0 { gave_up_on_none_early(left.per_stay) }
     invariant call_billing.calls.size == grid.stays_before(entry) + retries.in_all - left.in_all
     invariant every call_billing(from, to) returned answer {
@@ -131,8 +130,6 @@ fn ask_row(
         and stay.exit <= entry + column
         and row[stay.exit - stay.entry - 1].keeps(answer)
     }
-
-    invariant if retries.in_all > 0 { gave_up_on_none_early(retries.per_stay) }
 
     row.push(ask(grid, Stay { entry, exit: entry + column + 1 }, edit retries, quote))
   }

@@ -41,12 +41,6 @@ proof fn lists_are_on_the_grid(verdicts: Verdicts, older: Splits, newer: Splits)
   claim every list in verdicts.lists {
     every listed in list { newer.quotes.grid.has(listed.stay) }
   }
-
-  prove every verdict: Verdict {
-    if verdict is not :unchanged {
-      every listed in verdicts.lists[Int(verdict)] { newer.quotes.grid.has(listed.stay) }
-    }
-  }
 }
 
 proof fn only_fees_undo(higher: Splits, lower: Splits, kind: Kind, stay: Stay) {

@@ -28,10 +28,6 @@ proof fn leg_is_rounded_up(settings: Settings, steps: Int, entry: Int, exit: Int
   require settings.includes(entry, exit) and settings.shortest_leg >= 0
   require steps == max(1, settings.shortest_leg.ceil_div(settings.step))
   claim (exit - entry >= steps * settings.step) == (exit - entry >= settings.shortest_leg)
-
-  length = (exit - settings.start) / settings.step - (entry - settings.start) / settings.step
-  prove exit - entry == length * settings.step
-  prove (length >= steps) == (exit - entry >= settings.shortest_leg)
 }
 
 spec fn is_scaled(leg: QuotedStay, ticket: Ticket, step: Int) -> Bool {
