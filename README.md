@@ -12,8 +12,8 @@ You need Stet, Go 1.24 or later, and a C compiler for cgo.
     cd go
     go run ./cmd/garage -shortest-leg 1h
 
-The release proves and tests the library, so the first one takes about a minute and a half on 4 cores.
-The last command probes a day at a made-up garage, every 15 minutes. Here's some of what it prints:
+The release proves and tests the library, so the first one takes about a minute on 4 cores. The last
+command probes a day at a made-up garage, every 15 minutes. Here's some of what it prints:
 
     entry                      exit                       length         fee
     Jan 6 00:00 - Jan 6 03:30  Jan 6 03:00 - Jan 6 03:45  0h15 - 3h45    GAP (parking: the quote failed: the rate table is locked)

@@ -1,6 +1,6 @@
 #!/bin/sh
 # Releases the last commit as a new machine would, since stet's cache can hide a slow or a lost proof
-# from test/readme.sh. It runs in the project's folder, and takes about four minutes on 4 cores.
+# from test/readme.sh. It runs in the project's folder, and takes about two minutes on 4 cores.
 set -e
 
 work=$(mktemp -d)
@@ -23,6 +23,6 @@ began=$(date +%s)
 release_a_clone
 took=$(($(date +%s) - began))
 echo "A first build took $took s."
-test $took -le 135  # README.md says about a minute and a half.
+test $took -le 90  # README.md says about a minute.
 
 release_a_clone --fresh
