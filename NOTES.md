@@ -53,8 +53,8 @@
 - Of equally cheap splits, one with the fewest legs is shown.
 - Of two equal savings, the one on the shorter stay comes first, and then the earlier one.
 - Equal cost is no oddity, and one cent is. A stay can have one oddity of each kind.
-- A stay whose own quote failed has no oddity, but `CheapestSplit` still gives quoted legs that
-  cover it, if there are any.
+- A stay that's a gap has no oddity, but `CheapestSplit` still gives quoted legs that cover it,
+  if there are any.
 - A split's group is chosen by the fee of its leg that costs least for its length, and the first
   such leg if several tie.
 - Gaps merge into bands whatever their errors were. A band shows the error of its first stay.
