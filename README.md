@@ -206,18 +206,19 @@ parking.stet and comparison.stet.
 - The report has a price for just the stays that the chosen grid has, by their exact times. It has
   none for a stay that's between grid points, outside the grid or too long.
 - Billing is asked about each of those stays, in order of entry and then of exit, and about no other.
-  Nothing is asked once Go has answered "stop", as it does when it notices a cancel.
+  Nothing is asked once Go has noticed a cancel and told the probe to stop.
 - A stay is asked about again only straight after its own failure, so never once it has a fee. It
   gets no more retries than were chosen, so with none it's asked about once.
-- A stay that's a gap has had all of its retries, unless the probe used up its limit on quotes.
+- A stay that's a gap has had all of its retries, unless the probe used up its limit on quotes,
+  `MostStays`. The report doesn't say whether it did.
 - Billing is never asked for more quotes than the limit, retries included, and for none if the grid has
   more stays than that. Only such a grid is refused for having too many, and the refusal has its true
   count if that fits in 64 bits.
 - Each fee is what billing answered for that stay. A stay is a gap just when none of its tries gave a
   fee.
-- Bad settings are refused. A probe that's told to stop, in its quotes or in its search, says that it
-  was stopped and gives no report. Any other probe gives one, unless a negative fee was quoted, which
-  can make it fail with an overflow.
+- Bad settings are refused.
+- A probe that's told to stop, in its quotes or in its search, says so and gives no report.
+- Any other probe gives a report, except that negative fees can make it fail with an overflow.
 
 **The table**
 - Each probed stay is in exactly one band, which has its fee or its gap.
@@ -236,34 +237,41 @@ parking.stet and comparison.stet.
   split of two or more legs, as above.
 - Each quoted stay that has a cheaper later exit on the grid, or a cheaper split, is listed once for
   that kind, with the largest such saving.
-- Each oddity is of its group's kind, and the group's bargain is the fee of a leg of that oddity that
-  costs least for its length. No two groups have the same kind and bargain.
-- Groups, and the oddities in each, are in order of saving.
+- A group's oddities all have its `Kind` and its `Bargain`. An oddity's bargain is the fee of its later
+  exit, or of its leg that costs least for its length. No two groups have the same kind and bargain.
+- Groups are in order of their worst saving, largest first, and so are the oddities in each group.
 
 **Comparing**
-- Two reports are refused as a mismatch just when their stays or their shortest legs differ, and what
-  the refusal names does differ.
+- Two reports are refused as a mismatch just when their stays differ, or their shortest legs in whole
+  steps. The setting that the refusal names does differ.
 - A comparison that's told to stop says so, and gives no result. Otherwise matching reports give a
   result, or an overflow just when a rise or a cut doesn't fit in 64 bits.
 - Each of the six counts of stays is right. The largest rise and cut were quoted in both reports at
   the fees shown, so neither is a gap. No other is larger, and one is left out only if there's none.
 - Each stay whose price differs is in exactly one band of changes, which has both of its prices, and
   no other stay on the grid's points is in any. So the old table, with those put in, is the new one.
-- Each oddity of either report has exactly one verdict, by the rules in NOTES.md. It's listed once
-  under that verdict, or counted if it's unchanged, and nothing else is.
-- A failed quote can't be why an oddity is new, larger, smaller or mended. The stays that show the
-  higher saving were all quoted in the other report too, and at least one at a different fee.
-- An entry has each report's oddity of that kind on that stay, with its true saving and stays that
-  show it, or none if the report has none. Entries are in order of the difference in saving.
+- Each oddity of either report has exactly one verdict, by the rules in NOTES.md. Unless it's
+  unchanged, it's once in that verdict's list, and the lists have nothing else. The counts in
+  `comparison.Verdicts` are only tested, and so is that `comparison.Oddities` reads a list to its end.
+- A quote that failed in just one report can't be why an oddity is new, larger, smaller or mended. The
+  stays that show the higher saving were all quoted in the other report too, and at least one at a
+  different fee.
+- A listed oddity is shown as each report has it, with its true saving and stays that show it, or as
+  missing from a report that lacks it. The largest difference in saving comes first.
 
-No call panics, unless it asks for an oddity that isn't in the report, which gives Go an error. The
-same goes for a comparison that's read with the reports it came from, except that its counts aren't
-proved to fit in 64 bits. They're checked as they grow, and it would take 2^62 stays to overflow one.
+**Panics**
+- No call panics, unless it asks for an oddity that isn't in the report, which gives Go an error.
+- The same goes for a comparison that's read with the reports it came from, except that its counts
+  aren't proved to fit in 64 bits. They're checked as they grow, and it would take 2^62 stays to
+  overflow one.
 
 ## Where the proofs stop
 - They end at the library's exports. None of the Go code is proved, and it's Go that converts times
   to seconds, turns an error or a panic of the fee function into a failed quote, and notices a cancel.
-- They're about calls that finish. That a call ends, or has enough memory, isn't proved.
+- Splits, savings and verdicts go by the fees that were quoted, so a gap can hide a cheaper way to
+  park. If a quote fails in both reports, an oddity can look mended or new when it isn't. If it fails
+  in even one, an oddity can look unchanged when it isn't.
+- The proofs are about calls that finish. That a call ends, or has enough memory, isn't proved.
 - "Billing is asked" means a call of `call_billing` in quotes.stet, whose one line calls the fee
   function. That it passes the times and the answer on, and that nothing goes round it, is only tested.
   So is a fee function that calls this library itself. In the same way, a search is "told to stop"
@@ -278,8 +286,8 @@ proved to fit in 64 bits. They're checked as they grow, and it would take 2^62 s
 - Which stays get the retries, when the limit leaves too few for all of them.
 - That no two bands could be merged into one, and the order of the bands. Merging is greedy, so the
   table needn't be the smallest possible.
-- That the table of changes is merged and ordered as a price table is, and that an entry's oddities
-  have the very legs that their groups show.
+- That the table of changes is merged and ordered as a price table is, and that a comparison shows an
+  oddity with the very legs that its group shows.
 - That each stage of a search or a comparison looks for a cancel often enough, and how soon it ends
   after one. That comparing takes no longer than the two probes did.
 - All of the Go code, including time zones and clock changes, the error that a gap shows, the words
