@@ -34,6 +34,8 @@
 16. Once a stay has a fee, billing isn't asked about it again.
 17. With no retries, billing is asked about each stay just once.
 18. No try begins once the probe is cancelled.
+19. Billing that works when it's called directly works the same in a probe, and afterwards. Rule 7
+    has the one exception.
 
 ## Other rules
 - A stay lasts at least one step. The grid ends at its last whole step, `LongestStay` is rounded

@@ -108,9 +108,10 @@ report. Once any quote that's under way has returned, that usually takes millise
 about a second near the usual limit. Most of that is freeing memory, so a grid far above the limit
 can take longer. A later cancel doesn't affect a report that you already have.
 
-Whatever the fee function panics with, that quote has failed, and a gap's error is safe to print. The
-exception is a value that overflows the stack when it's printed, such as a map that holds itself,
-since Go treats that as fatal.
+The fee function is called just as you'd call it: on the goroutine that called `Probe`, and locked to
+a thread only if you locked it. Whatever it panics with, that quote has failed, and a gap's error is
+safe to print. The exception is a value that overflows the stack when it's printed, such as a map
+that holds itself, since Go treats that as fatal.
 
 ## Try a failed quote again
 If billing fails now and then, each slip is a gap, which breaks up the table and makes verdicts
@@ -272,7 +273,7 @@ parking.stet and comparison.stet.
   park. If a quote fails in both reports, an oddity can look mended or new when it isn't. If it fails
   in even one, an oddity can look unchanged when it isn't.
 - The proofs are about calls that finish. That a call ends, or has enough memory, isn't proved.
-- "Billing is asked" means a call of `call_billing` in quotes.stet, whose one line calls the fee
+- "Billing is asked" means a call of `call_billing` in survey.stet, whose one line calls the fee
   function. That it passes the times and the answer on, and that nothing goes round it, is only tested.
   So is a fee function that calls this library itself. In the same way, a search is "told to stop"
   by the one line of `check_for_stop` in stops.stet.

@@ -2,6 +2,7 @@
 // points, and not times.
 
 import ./grid { Grid, Stay }
+import ./parking { Retries, Survey }
 import ./quotes { Answer, Quotes }
 
 // Prices come from a few values, so that equal prices and ties are common.
@@ -35,15 +36,21 @@ pub fn Garage.stays(self) -> List<Stay> {
   stays
 }
 
+pub fn collect(grid: Grid, quote: fn(Int, Int) -> Answer, retries: Retries = Retries {}) -> Quotes {
+  var survey = Survey(grid, retries)
+  survey.ask_billing(quote)
+  survey.into_quotes()
+}
+
 pub fn Garage.quotes(self) -> Quotes {
   start = Int(@start)
   grid = Grid(start, start + @last_point * @step, @step, @longest_stay * @step)
-  Quotes.collect(grid, (entry, exit) => @quote((entry - start) / @step, (exit - start) / @step))
+  collect(grid, (entry, exit) => @quote((entry - start) / @step, (exit - start) / @step))
 }
 
 // This grid starts at 0 and has a step of 1, so that times and points are the same.
 pub fn quotes_until(last_point: Int, quote: fn(Int, Int) -> Answer) -> Quotes {
-  Quotes.collect(Grid(0, last_point, 1, last_point), quote)
+  collect(Grid(0, last_point, 1, last_point), quote)
 }
 
 // Lists every way to cover a stay by quoted legs, each as the fees of its legs.

@@ -1,7 +1,7 @@
 // Questions a garage's fee function, to rebuild its price table and find its oddities.
 // Here times are Unix seconds, lengths are seconds and money is cents.
 
-part comparison, proofs/comparison, proofs/parking
+part comparison, survey, proofs/comparison, proofs/parking
 
 import ./bands { Band, Range, price_table }
 import ./changes { Change, Move, PriceSummary, StayCounts, Tariffs }
@@ -13,7 +13,7 @@ import ./groups {
 import ./losses { Losses, bears_on, lacks_a_quote, was_lost }
 import ./oddities { Kind, find_oddity, is_alternative, is_odd, is_real }
 import ./problems { Mismatch, Problem }
-import ./quotes { Answer, Price, Quotes, Retries, Ticket, total_fee }
+import ./quotes { Answer, Price, Quotes, Ticket, total_fee }
 import ./savings { Savings, saving_on }
 import ./splits { Splits }
 import ./stops
@@ -62,9 +62,7 @@ spec fn Settings.is_valid(self) -> Bool {
     and @stay_count() <= @most_stays
 }
 
-spec fn was_stopped() -> Bool {
-  quotes.call_billing returned :stop or stops.check_for_stop failed _
-}
+spec fn was_stopped() -> Bool { call_billing returned :stop or stops.check_for_stop failed _ }
 
 // A stay on the grid, with the fee that was quoted for it.
 pub data QuotedStay { entry: Int, exit: Int, fee: Int }
@@ -110,32 +108,30 @@ export fn probe(
   }
 
   // Billing is asked about those stays and no others, until it says to stop.
-  claim before quotes.call_billing(entry, exit) { settings.includes(entry, exit) }
-  claim before quotes.call_billing { quotes.call_billing never returned :stop }
+  claim before call_billing(entry, exit) { settings.includes(entry, exit) }
+  claim before call_billing { call_billing never returned :stop }
 
   // A stay gets one try, and no more retries than the caller chose.
-  claim before quotes.call_billing(entry, exit) {
-    quotes.call_billing(entry, exit).calls.size <= settings.retries
+  claim before call_billing(entry, exit) {
+    call_billing(entry, exit).calls.size <= settings.retries
   }
 
   // The stays come in order, so a retry comes before the next stay.
-  claim before quotes.call_billing(entry, exit) {
-    every quotes.call_billing(from, to) returned _ { from < entry or from == entry and to <= exit }
+  claim before call_billing(entry, exit) {
+    every call_billing(from, to) returned _ { from < entry or from == entry and to <= exit }
   }
 
   // The harm would be asking again about a stay that has a fee, and perhaps getting another.
-  claim before quotes.call_billing(entry, exit) {
-    quotes.call_billing(entry, exit) never returned :fee(_)
-  }
+  claim before call_billing(entry, exit) { call_billing(entry, exit) never returned :fee(_) }
 
   // A stay is only given up on when it has had all of its tries, or the limit has none to spare.
-  claim if succeeds and quotes.call_billing.calls.size < settings.most_stays {
-    quotes.gave_up_on_none_early(settings.retries)
+  claim if succeeds and call_billing.calls.size < settings.most_stays {
+    gave_up_on_none_early(settings.retries)
   }
 
   // The harm would be more quotes than the caller allowed, or any for a grid that's too large.
-  claim quotes.call_billing.calls.size <= max(0, settings.most_stays)
-  claim before quotes.call_billing { settings.stay_count() <= settings.most_stays }
+  claim call_billing.calls.size <= max(0, settings.most_stays)
+  claim before call_billing { settings.stay_count() <= settings.most_stays }
 
   // A grid is refused for its size only if it's really too large, and with its true count.
   claim if fails :too_many_stays(count) {
@@ -150,7 +146,7 @@ export fn probe(
   // Each price is billing's answer about that stay.
   claim every entry: Int, exit: Int {
     if succeeds and result.price(entry, exit) is some(price) {
-      any quotes.call_billing(from, to) returned answer {
+      any call_billing(from, to) returned answer {
         from == entry and to == exit and price.records(answer)
       }
     }
@@ -158,15 +154,15 @@ export fn probe(
 
   // The harm would be a gap, or another fee, for a stay that billing gave a fee for.
   claim if succeeds {
-    every quotes.call_billing(entry, exit) returned answer {
+    every call_billing(entry, exit) returned answer {
       if answer is :fee(cents) { result.price(entry, exit) == :fee(cents) }
     }
   }
 
   // The harm would be a failed quote that passes for free parking, or for any other fee.
   claim if succeeds {
-    every quotes.call_billing(entry, exit) returned answer {
-      if answer is :failed and quotes.call_billing(entry, exit) never returned :fee(_) {
+    every call_billing(entry, exit) returned answer {
+      if answer is :failed and call_billing(entry, exit) never returned :fee(_) {
         result.price(entry, exit) == :gap
       }
     }
@@ -179,10 +175,17 @@ export fn probe(
   claim if was_stopped() { fails :stopped }
 
   claim if settings.is_valid() and not was_stopped() {
-    succeeds
-      or fails :saving_too_large and any quotes.call_billing returned :fee(cents) { cents < 0 }
+    succeeds or fails :saving_too_large and any call_billing returned :fee(cents) { cents < 0 }
   }
 
+  var survey = begin_probe(settings)
+  survey.ask_billing(quote)
+  finish_probe(settings, survey, should_stop)
+}
+
+// A caller that asks billing itself makes a probe in steps. It begins with this, answers each of
+// the survey's questions, and ends with `finish_probe`.
+export fn begin_probe(settings: Settings) -> Survey fails Problem {
   probed = Grid(settings.start, settings.end, settings.step, settings.longest_stay)
   prove every entry: Int, exit: Int {
     (probed.stay_at(entry, exit) is not none) == settings.includes(entry, exit)
@@ -197,19 +200,27 @@ export fn probe(
   proof totals_agree(probed, settings)
   if stays > settings.most_stays { fail :too_many_stays(Int.of(stays)) }
 
-  shortest_leg = max(1, settings.shortest_leg.ceil_div(probed.step))
+  Survey(probed, Retries { per_stay: settings.retries, in_all: settings.most_stays - Int(stays) })
+}
+
+// Searches a survey that has no question left, given the settings that it began with.
+export fn finish_probe(settings: Settings, take survey: Survey, should_stop: fn() -> Bool) -> Report
+    fails Problem {
+  require survey.is_finished()
+
+  step = survey.grid.step
+  shortest_leg = max(1, settings.shortest_leg.ceil_div(step))
 
   // Without this step, the proof about the shortest leg takes a long search.
   prove every entry: Int, exit: Int {
     if settings.includes(entry, exit) {
-      (exit - entry >= shortest_leg * probed.step) == (exit - entry >= settings.shortest_leg)
+      (exit - entry >= shortest_leg * step) == (exit - entry >= settings.shortest_leg)
     }
   } by {
     leg_is_rounded_up(settings, shortest_leg, entry, exit)
   }
 
-  retries = Retries { per_stay: settings.retries, in_all: settings.most_stays - Int(stays) }
-  splits = Splits(Quotes.collect(probed, quote, retries), shortest_leg, should_stop)
+  splits = Splits(survey.into_quotes(), shortest_leg, should_stop)
   findings = worst_first(splits, should_stop)
   Report { splits, findings }
 }

@@ -101,7 +101,8 @@ func useEverything(t *testing.T, hook func()) {
 		t.Fatal(err)
 	}
 	defer report.Close()
-	wantPrice(t, report, 14, 15, "parking: the quote failed: no rate")
+	wantEqual(t, price(report.Fee(utc(14), utc(15))), "parking: the quote failed: no rate")
+	table(t, report)
 	for range groups(t, report)[0].Oddities() {
 		hook()
 	}

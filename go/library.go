@@ -32,16 +32,15 @@ func freeHeap(heap *C.parking_Heap) {
 }
 
 // attempt makes one call of the library, and returns an error if that panics or runs out of memory.
+// None of the caller's code may run inside it, since the thread is locked.
 func attempt(call func() C.parking_TryStatus) error {
-	// The reason for a stop belongs to the thread. The unlock isn't deferred, so that if a fee
-	// function ends its goroutine, the thread ends too, along with its half-finished call.
+	// The reason for a stop belongs to the thread.
 	runtime.LockOSThread()
-	var err error
+	defer runtime.UnlockOSThread()
 	if call() != C.parking_RETURNED {
-		err = fmt.Errorf("parking: the library stopped: %s", C.GoString(C.parking_stopped()))
+		return fmt.Errorf("parking: the library stopped: %s", C.GoString(C.parking_stopped()))
 	}
-	runtime.UnlockOSThread()
-	return err
+	return nil
 }
 
 // payload returns what a case holds. cgo shows a C union as an array of bytes.

@@ -181,7 +181,7 @@ func TestAnOddityThatIsNotThereIsAnErrorAndHarmsNothing(t *testing.T) {
 	askTooFar()
 	wantSplit(t, report, stay(15, 18, 900), stay(18, 23, 500))
 
-	// Nor does it harm a probe that's under way on the same thread.
+	// Nor does it harm a probe that's under way.
 	other := probe(t, hours(0, 3), func(entry, exit time.Time) (parking.Cents, error) {
 		askTooFar()
 		return hourly(entry, exit)

@@ -4,7 +4,6 @@
 package parking
 
 // #include "lib/parking.h"
-// extern parking_Answer parkingQuote(void *, int64_t, int64_t);
 // extern bool parking_go_is_set(void *);
 import "C"
 
@@ -13,7 +12,6 @@ import (
 	"context"
 	"errors"
 	"fmt"
-	"runtime/cgo"
 	"sync/atomic"
 	"time"
 	"unsafe"
@@ -98,6 +96,8 @@ func (g Grid) settings() (C.parking_Settings, error) {
 // Probe calls fee for each stay on the grid and for each retry, one call at a time, and works out a
 // report from the answers. If ctx is done before the report is, Probe returns ctx's error and no
 // report. That takes at most about a second, once any call of fee that's under way has returned.
+//
+// Each call of fee is an ordinary one, on the goroutine that called Probe.
 func Probe(ctx context.Context, grid Grid, fee FeeFunc) (*Report, error) {
 	if ctx == nil {
 		return nil, errors.New("parking: there's no context")
@@ -111,8 +111,6 @@ func Probe(ctx context.Context, grid Grid, fee FeeFunc) (*Report, error) {
 	}
 
 	report := &Report{location: grid.Start.Location(), failures: map[[2]C.int64_t]error{}}
-	handle := cgo.NewHandle(&prober{ctx: ctx, fee: fee, report: report})
-	defer handle.Delete()
 	heap := newHeap()
 	defer func() {
 		if report.memory.heap == nil {
@@ -120,15 +118,28 @@ func Probe(ctx context.Context, grid Grid, fee FeeFunc) (*Report, error) {
 		}
 	}()
 
+	var begun C.parking_SurveyOrProblem
+	err = attempt(func() C.parking_TryStatus { return C.parking_try_begin_probe(heap, &settings, &begun) })
+	if err != nil {
+		return nil, err
+	}
+	if begun.kind != C.parking_SurveyOrProblem_ok {
+		return nil, problemError(ctx, settings, payload[C.parking_Problem](&begun.anon0))
+	}
+	survey := payload[C.parking_Survey](&begun.anon0)
+
+	billing := prober{ctx: ctx, fee: fee, report: report}
+	if err := billing.answerAll(heap, survey); err != nil {
+		return nil, err
+	}
+
 	isDone, stopWatching := watch(ctx)
 	defer stopWatching()
 
 	var result C.parking_ReportOrProblem
 	err = attempt(func() C.parking_TryStatus {
-		quote := C.parking_probe_quote(C.parkingQuote)
-		isSet := C.parking_probe_should_stop(C.parking_go_is_set)
-		return C.parking_try_probe(
-			heap, &settings, quote, unsafe.Pointer(&handle), isSet, isDone, &result)
+		isSet := C.parking_finish_probe_should_stop(C.parking_go_is_set)
+		return C.parking_try_finish_probe(heap, &settings, C.parking_SurveyTaken{survey}, isSet, isDone, &result)
 	})
 	if err != nil {
 		return nil, err
@@ -183,52 +194,4 @@ func problemError(ctx context.Context, settings C.parking_Settings, problem *C.p
 		return ctx.Err()
 	}
 	panic(fmt.Sprint("parking: unknown problem ", problem.kind))
-}
-
-// A prober is what the library's calls to parkingQuote need.
-type prober struct {
-	ctx    context.Context
-	fee    FeeFunc
-	report *Report
-
-	lastFailed bool // whether the latest try did
-}
-
-// quote turns a panic into an error, since a panic mustn't pass through the library.
-func (p *prober) quote(entry, exit C.int64_t) (fee Cents, err error) {
-	returned := false
-	defer func() {
-		if cause := recover(); !returned {
-			err = errors.New("the fee function panicked: " + describe(cause))
-		}
-	}()
-	fee, err = p.fee(p.report.time(entry), p.report.time(exit))
-	returned = true
-	return fee, err
-}
-
-//export parkingQuote
-func parkingQuote(handle unsafe.Pointer, entry, exit C.int64_t) C.parking_Answer {
-	p := (*cgo.Handle)(handle).Value().(*prober)
-	if p.ctx.Err() != nil {
-		return C.parking_Answer{kind: C.parking_Answer_stop}
-	}
-	fee, err := p.quote(entry, exit)
-	if err != nil {
-		if p.ctx.Err() != nil {
-			// The cancellation may be why it failed, and then it's no gap in the prices.
-			return C.parking_Answer{kind: C.parking_Answer_stop}
-		}
-		p.report.failures[[2]C.int64_t{entry, exit}] = err
-		p.lastFailed = true
-		return C.parking_Answer{kind: C.parking_Answer_failed}
-	}
-	if p.lastFailed {
-		// This may be a retry, and then the report mustn't keep the stay's earlier error.
-		delete(p.report.failures, [2]C.int64_t{entry, exit})
-		p.lastFailed = false
-	}
-	answer := C.parking_Answer{kind: C.parking_Answer_fee}
-	*payload[Cents](&answer.anon0) = fee
-	return answer
 }

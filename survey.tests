@@ -1,8 +1,8 @@
-import ./garages { Garage }
+import ./garages { Garage, collect }
 
 test "each stay is asked about once, by its times" {
   var asked = List<(Int, Int)>()
-  _ = Quotes.collect(Grid(100, 130, 10, 20), (entry, exit) => {
+  _ = collect(Grid(100, 130, 10, 20), (entry, exit) => {
     asked.push((entry, exit))
     :fee(0)
   })
@@ -20,7 +20,7 @@ test "fees are kept as quoted, and failures as gaps" (garage: Garage) {
 
 test "nothing is asked after billing says to stop" {
   var count = 0
-  expect Quotes.collect(Grid(0, 9, 1, 9), (_, _) => {
+  expect collect(Grid(0, 9, 1, 9), (_, _) => {
     count += 1
     if count == 3 { :stop } else { :failed }
   }) fails :stopped
@@ -30,7 +30,7 @@ test "nothing is asked after billing says to stop" {
 
 test "a stop ends a stay's retries" {
   var count = 0
-  expect Quotes.collect(
+  expect collect(
     Grid(0, 9, 1, 9),
     (_, _) => {
       count += 1
