@@ -201,7 +201,7 @@ you call it, and can't be cancelled. That takes up to a second for each million 
 
 ## What's proved
 These hold of the Stet library, for any grid and any answers from billing. Its claims are in
-parking.stet and comparison.stet.
+parking.stet, survey.stet and comparison.stet.
 
 **Probing**
 - The report has a price for just the stays that the chosen grid has, by their exact times. It has
@@ -273,6 +273,9 @@ parking.stet and comparison.stet.
   park. If a quote fails in both reports, an oddity can look mended or new when it isn't. If it fails
   in even one, an oddity can look unchanged when it isn't.
 - The proofs are about calls that finish. That a call ends, or has enough memory, isn't proved.
+- A probe goes in steps: the library chooses a stay, its caller asks billing, and the library records
+  the answer. The proofs are of `probe`, which takes those steps in Stet. Go takes the same steps by a
+  short loop of its own, in go/billing.go, and that it does so is only tested.
 - "Billing is asked" means a call of `call_billing` in survey.stet, whose one line calls the fee
   function. That it passes the times and the answer on, and that nothing goes round it, is only tested.
   So is a fee function that calls this library itself. In the same way, a search is "told to stop"

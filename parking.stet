@@ -179,6 +179,17 @@ export fn probe(
   }
 
   var survey = begin_probe(settings)
+
+  // Without this step, the proof about the shortest leg takes a long search.
+  spec shortest_leg = max(1, settings.shortest_leg.ceil_div(settings.step))
+  prove every entry: Int, exit: Int {
+    if settings.includes(entry, exit) {
+      (exit - entry >= shortest_leg * settings.step) == (exit - entry >= settings.shortest_leg)
+    }
+  } by {
+    leg_is_rounded_up(settings, shortest_leg, entry, exit)
+  }
+
   survey.ask_billing(quote)
   finish_probe(settings, survey, should_stop)
 }
@@ -186,6 +197,21 @@ export fn probe(
 // A caller that asks billing itself makes a probe in steps. It begins with this, answers each of
 // the survey's questions, and ends with `finish_probe`.
 export fn begin_probe(settings: Settings) -> Survey fails Problem {
+  claim never panics
+  claim succeeds == settings.is_valid()
+  claim if succeeds { result.is_new() and is_grid_of(result.grid, settings) }
+  claim every entry: Int, exit: Int {
+    if succeeds {
+      (result.grid.stay_at(entry, exit) is not none) == settings.includes(entry, exit)
+    }
+  }
+
+  claim if succeeds {
+    result.retries.per_stay == settings.retries
+      and result.grid.stays_before(result.grid.last_point) + result.retries.in_all
+        == settings.most_stays
+  }
+
   probed = Grid(settings.start, settings.end, settings.step, settings.longest_stay)
   prove every entry: Int, exit: Int {
     (probed.stay_at(entry, exit) is not none) == settings.includes(entry, exit)
@@ -207,19 +233,22 @@ export fn begin_probe(settings: Settings) -> Survey fails Problem {
 export fn finish_probe(settings: Settings, take survey: Survey, should_stop: fn() -> Bool) -> Report
     fails Problem {
   require survey.is_finished()
-
-  step = survey.grid.step
-  shortest_leg = max(1, settings.shortest_leg.ceil_div(step))
-
-  // Without this step, the proof about the shortest leg takes a long search.
-  prove every entry: Int, exit: Int {
-    if settings.includes(entry, exit) {
-      (exit - entry >= shortest_leg * step) == (exit - entry >= settings.shortest_leg)
-    }
-  } by {
-    leg_is_rounded_up(settings, shortest_leg, entry, exit)
+  claim never panics
+  claim if succeeds {
+    result.splits.quotes.grid == survey.grid
+      and result.splits.shortest_leg == max(1, settings.shortest_leg.ceil_div(survey.grid.step))
   }
 
+  claim every stay: Stay {
+    if succeeds and survey.grid.has(stay) { survey.price(stay) == result.splits.quotes.price(stay) }
+  }
+
+  claim (fails :stopped) == (stops.check_for_stop failed _)
+  claim if fails {
+    fails :stopped or fails :saving_too_large and survey.has_negative_fee()
+  }
+
+  shortest_leg = max(1, settings.shortest_leg.ceil_div(survey.grid.step))
   splits = Splits(survey.into_quotes(), shortest_leg, should_stop)
   findings = worst_first(splits, should_stop)
   Report { splits, findings }
