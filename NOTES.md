@@ -36,6 +36,7 @@
 18. No try begins once the probe is cancelled.
 19. Billing that works when it's called directly works the same in a probe, and afterwards. Rule 7
     has the one exception.
+20. A report or a comparison, or any copy of it, gives its own answers or says that it's closed.
 
 ## Other rules
 - A stay lasts at least one step. The grid ends at its last whole step, `LongestStay` is rounded

@@ -87,6 +87,8 @@ When you read a report, keep in mind that:
 - A driver may come straight back in. If your garage has a no-return rule, the report doesn't know.
 - A negative fee is a fee, and is shown as quoted. If your billing code returns -1 for "no price",
   have the fee function return an error instead.
+- A copy of a report or a comparison is the same one. Closing either closes both, and closing again
+  does nothing. Until then it's usable for as long as any copy is held.
 
 `go doc -all` in go/ has the details, and NOTES.md has the choices that the spec left open.
 
@@ -295,7 +297,7 @@ parking.stet, survey.stet and comparison.stet.
 - That each stage of a search or a comparison looks for a cancel often enough, and how soon it ends
   after one. That comparing takes no longer than the two probes did.
 - All of the Go code, including time zones and clock changes, the error that a gap shows, the words
-  of a refusal, cancellation, closing and use from several goroutines.
+  of a refusal, cancellation, copying, closing and use from several goroutines.
 - That the steps under "Try it", "Use it", "Try a failed quote again" and "Check a change of tariff"
   work in a clean copy. test/readme.sh reads them from this page.
 

@@ -23,7 +23,7 @@ func (changeOverflow) Unwrap() error { return ErrOverflow }
 
 // A Comparison says what changed from an old report to a new one. Its times are all in the new
 // report's location. Its methods need both reports to be open, and its fields don't. Any number of
-// goroutines may use it at once.
+// goroutines may use it at once. A copy is the same comparison, so closing either closes both.
 type Comparison struct {
 	Stays StayCounts
 
@@ -33,9 +33,9 @@ type Comparison struct {
 	// Verdicts counts the oddities that have each Verdict, as in Verdicts[Mended].
 	Verdicts [Unchanged + 1]int
 
-	older, newer *Report
+	older, newer Report // copies, since the caller can assign over its own
 	handle       *C.parking_Comparison
-	memory       memory
+	memory       *memory
 }
 
 // StayCounts counts each probed stay once. The first three were quoted in both reports.
@@ -62,16 +62,16 @@ func Compare(ctx context.Context, older, newer *Report) (*Comparison, error) {
 	if older == nil || newer == nil {
 		return nil, errors.New("parking: there's no report to compare")
 	}
-	return whileOpen([]*memory{&older.memory, &newer.memory}, func() (*Comparison, error) {
-		return compare(ctx, older, newer)
+	return whileOpen([]*memory{older.memory, newer.memory}, func() (*Comparison, error) {
+		return compare(ctx, *older, *newer)
 	})
 }
 
-func compare(ctx context.Context, older, newer *Report) (*Comparison, error) {
+func compare(ctx context.Context, older, newer Report) (*Comparison, error) {
 	c := &Comparison{older: older, newer: newer}
 	heap := newHeap()
 	defer func() {
-		if c.memory.heap == nil {
+		if c.memory == nil {
 			freeHeap(heap)
 		}
 	}()
@@ -101,7 +101,7 @@ func compare(ctx context.Context, older, newer *Report) (*Comparison, error) {
 		return nil, err
 	}
 	c.setSummary(&summary)
-	c.memory.keep(heap)
+	c.memory = keep(heap)
 	return c, nil
 }
 
@@ -153,9 +153,9 @@ func (c *Comparison) feeChange(raw C.parking_FeeChangeOrNone) *FeeChange {
 	}
 }
 
-// Close frees the comparison's memory, and leaves its reports open.
+// Close frees the comparison's memory, and leaves its reports open. Closing it again does nothing.
 func (c *Comparison) Close() { c.memory.free() }
 
 func (c *Comparison) needs() []*memory {
-	return []*memory{&c.memory, &c.older.memory, &c.newer.memory}
+	return []*memory{c.memory, c.older.memory, c.newer.memory}
 }

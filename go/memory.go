@@ -10,19 +10,24 @@ import (
 	"unsafe"
 )
 
-// A memory holds a value of the library's until that's closed or collected.
+// A memory holds a value of the library's until that's closed or collected. It's only ever held
+// by a pointer, so that all the copies of a Report or a Comparison share it. Nil counts as closed.
 type memory struct {
 	lock    sync.RWMutex
 	heap    *C.parking_Heap // nil once it's freed
 	cleanup runtime.Cleanup
 }
 
-func (m *memory) keep(heap *C.parking_Heap) {
-	m.heap = heap
+func keep(heap *C.parking_Heap) *memory {
+	m := &memory{heap: heap}
 	m.cleanup = runtime.AddCleanup(m, freeHeap, heap)
+	return m
 }
 
 func (m *memory) free() {
+	if m == nil {
+		return
+	}
 	m.lock.Lock()
 	defer m.lock.Unlock()
 	if m.heap != nil {
@@ -39,7 +44,7 @@ func whileOpen[T any](all []*memory, read func() (T, error)) (nothing T, _ error
 	}
 	// Only free takes the whole lock, so there's nothing to wait for but ErrClosed. To wait while
 	// holding another lock, or this one again, could deadlock, and no cancel could end it.
-	if !all[0].lock.TryRLock() {
+	if all[0] == nil || !all[0].lock.TryRLock() {
 		return nothing, ErrClosed
 	}
 	defer all[0].lock.RUnlock()

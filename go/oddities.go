@@ -39,7 +39,7 @@ type Group struct {
 	Count int
 	Worst Oddity
 
-	report *Report
+	report Report // a copy, since the caller can assign over its own
 	index  int
 }
 
@@ -61,7 +61,7 @@ func (r *Report) Groups() ([]Group, error) {
 // they're needed, so it has to be open. An error ends the sequence.
 func (g Group) Oddities() iter.Seq2[Oddity, error] {
 	return func(yield func(Oddity, error) bool) {
-		if g.report == nil {
+		if g.report.handle == nil {
 			yield(Oddity{}, ErrNoReport)
 			return
 		}
@@ -88,7 +88,7 @@ func (r *Report) group(raw *C.parking_Group) Group {
 		Bargain: Cents(raw.bargain),
 		Count:   int(raw.count),
 		Worst:   r.oddity(&raw.worst),
-		report:  r,
+		report:  *r,
 	}
 }
 

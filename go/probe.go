@@ -113,7 +113,7 @@ func Probe(ctx context.Context, grid Grid, fee FeeFunc) (*Report, error) {
 	report := &Report{location: grid.Start.Location(), failures: map[[2]C.int64_t]error{}}
 	heap := newHeap()
 	defer func() {
-		if report.memory.heap == nil {
+		if report.memory == nil {
 			freeHeap(heap)
 		}
 	}()
@@ -155,7 +155,7 @@ func Probe(ctx context.Context, grid Grid, fee FeeFunc) (*Report, error) {
 
 	handed := *payload[C.parking_Report](&result.anon0)
 	report.handle = &handed
-	report.memory.keep(heap)
+	report.memory = keep(heap)
 	return report, nil
 }
 

@@ -27,20 +27,20 @@ var (
 )
 
 // A Report holds what a probe found. It never calls the fee function again, and any number of
-// goroutines may use it at once.
+// goroutines may use it at once. A copy is the same report, so closing either closes both.
 type Report struct {
 	location *time.Location
 	failures map[[2]C.int64_t]error // by entry and exit
 
 	handle *C.parking_Report
-	memory memory
+	memory *memory
 }
 
 // Close frees the report's memory. The garbage collector would in the end, but it can't see how
-// much there is.
+// much there is. Closing it again does nothing.
 func (r *Report) Close() { r.memory.free() }
 
-func (r *Report) needs() []*memory { return []*memory{&r.memory} }
+func (r *Report) needs() []*memory { return []*memory{r.memory} }
 
 // Fee returns what was quoted for a stay. If there's no fee, the error is ErrGap or ErrNotProbed.
 func (r *Report) Fee(entry, exit time.Time) (Cents, error) {

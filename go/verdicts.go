@@ -49,14 +49,15 @@ type OddityChange struct {
 // difference in saving comes first, then the shorter stay, then the earlier, then LeaveLater.
 // They're read as they're needed, and an error ends the sequence.
 func (c *Comparison) Oddities(verdict Verdict) iter.Seq2[OddityChange, error] {
+	own := *c // The caller can assign over c while it reads.
 	return func(yield func(OddityChange, error) bool) {
-		count, err := c.listed(verdict)
+		count, err := own.listed(verdict)
 		if err != nil {
 			yield(OddityChange{}, err)
 			return
 		}
 		for rank := range count {
-			change, err := c.oddityAt(verdict, rank)
+			change, err := own.oddityAt(verdict, rank)
 			if !yield(change, err) || err != nil {
 				return
 			}
