@@ -3,6 +3,7 @@ package parking_test
 import (
 	"errors"
 	"fmt"
+	"io/fs"
 	"strings"
 	"testing"
 	"time"
@@ -106,4 +107,44 @@ func TestAGapShowsAPanicThatCanBePrinted(t *testing.T) {
 			t.Error(gap)
 		}
 	}
+}
+
+type reusedError struct{ message string }
+
+func (r *reusedError) Error() string { return r.message }
+
+func TestAGapKeepsTheWordsOfAnErrorThatIsReused(t *testing.T) {
+	reused := &reusedError{}
+	report := probe(t, fromNoon(14), func(entry, exit time.Time) (parking.Cents, error) {
+		reused.message = fmt.Sprintf("no rate for %d-%d", entry.Hour(), exit.Hour())
+		return 0, reused
+	})
+	for range 2 {
+		for _, stay := range [][2]int{{12, 13}, {12, 14}, {13, 14}} {
+			_, err := report.Fee(utc(stay[0]), utc(stay[1]))
+			wantEqual(t, err.Error(), fmt.Sprintf("parking: the quote failed: no rate for %d-%d", stay[0], stay[1]))
+			wantError(t, err, reused)
+		}
+		bands := table(t, report)
+		wantEqual(t, len(bands), 1)
+		_, err := bands[0].Fee()
+		wantEqual(t, err.Error(), "parking: the quote failed: no rate for 12-13")
+		wantError(t, err, reused)
+		reused.message = "all is well"
+	}
+}
+
+func TestAGapWhoseErrorIsANilPointerCanBeTested(t *testing.T) {
+	_, err := probe(t, fromNoon(14), answer(0, (*fs.PathError)(nil))).Fee(utc(12), utc(13))
+	wantError(t, err, parking.ErrGap)
+	wantEqual(t, errors.Is(err, parking.ErrNotProbed), false)
+	wantEqual(t, errors.Is(err, parking.ErrClosed), false)
+}
+
+func TestAGapWasProbedEvenIfBillingSaysItWasNot(t *testing.T) {
+	report := probe(t, fromNoon(14), probe(t, fromNoon(13), tariffA).Fee)
+	wantPrice(t, report, 12, 13, "4.00")
+	_, err := report.Fee(utc(12), utc(14))
+	wantError(t, err, parking.ErrGap)
+	wantEqual(t, errors.Is(err, parking.ErrNotProbed), false)
 }
