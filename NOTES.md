@@ -16,8 +16,8 @@
 5. No oddity of either kind on the grid is missed, and no split is cheaper than the one that's shown.
 6. The worst comes first.
 7. Whatever the fee function panics with or returns as an error, that try has failed, and a gap's
-   error is safe to print. The one exception, which README.md gives, is a value that overflows the
-   stack when it's printed.
+   error is safe to print, and to test against another error or for a type of error. The one
+   exception, which README.md gives, is a value that overflows the stack when it's printed.
 8. Billing is never asked for more quotes than the limit, and for none if the grid is refused. Each
    try is a quote.
 9. A grid is refused for its size only if it really has more stays than the limit, or is wider than
@@ -37,6 +37,8 @@
 19. Billing that works when it's called directly works the same in a probe, and afterwards. Rule 7
     has the one exception.
 20. A report or a comparison, or any copy of it, gives its own answers or says that it's closed.
+21. A gap keeps the words that its last try's error had at that moment. It matches that error, but of
+    the library's own errors it matches only `ErrGap`.
 
 ## Other rules
 - A stay lasts at least one step. The grid ends at its last whole step, `LongestStay` is rounded
@@ -62,6 +64,8 @@
   such leg if several tie.
 - Gaps merge into bands whatever their errors were. A band shows the error of its first stay.
 - If printing the fee function's error or panic would itself panic, a gap's error gives its type.
+- A gap's error matches whatever billing's error wraps when it's tested, since only the words are
+  copied. A method of that error that panics counts as no match, and the rest are still searched.
 - A band's price and a group's list of oddities aren't kept by JSON or gob. Asking a decoded band or
   group for them gives `ErrNoReport`.
 - A failed quote is tried again at once, before the next stay, up to `Retries` more times. The first

@@ -115,6 +115,10 @@ a thread only if you locked it. Whatever it panics with, that quote has failed, 
 safe to print. The exception is a value that overflows the stack when it's printed, such as a map
 that holds itself, since Go treats that as fatal.
 
+A gap's error has the words that billing's error had when the quote failed. `errors.Is` and
+`errors.As` find billing's error in it, and don't panic even if that error's methods do. Of this
+library's errors it matches only `ErrGap`, even if billing returned another of them.
+
 ## Try a failed quote again
 If billing fails now and then, each slip is a gap, which breaks up the table and makes verdicts
 unsure. To turn retries on, add this to the example above, just before it calls `Probe`:

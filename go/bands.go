@@ -18,7 +18,7 @@ type Band struct {
 	fromReport bool
 }
 
-// Fee returns the band's fee. If the band is a gap, the error is ErrGap, and wraps the fee
+// Fee returns the band's fee. If the band is a gap, the error is ErrGap, and has the fee
 // function's error for the band's first stay. Encoders such as JSON's leave the price out, so to
 // save a table, save what this returns too. A decoded band gives ErrNoReport.
 func (b Band) Fee() (Cents, error) {

@@ -13,8 +13,6 @@ type prober struct {
 	ctx    context.Context
 	fee    FeeFunc
 	report *Report
-
-	lastFailed bool // whether the latest try did
 }
 
 // answerAll is the loop of Survey.ask_billing in survey.stet, and has to stay the same as that for the
@@ -25,40 +23,45 @@ func (p *prober) answerAll(heap *C.parking_Heap, survey *C.parking_Survey) error
 	var recorded C.parking_QuestionOrNoneOrProblem
 	next := payload[C.parking_QuestionOrNone](&recorded.anon0)
 	err := attempt(func() C.parking_TryStatus { return C.parking_try_Survey_question(heap, survey, next) })
-	for err == nil && next.is_some {
-		answer = p.answer(next.value.entry, next.value.exit)
+	if err != nil {
+		return err
+	}
+	for next.is_some {
+		stay := next.value
+		var failure error
+		answer, failure = p.answer(stay)
 		err = attempt(func() C.parking_TryStatus {
 			return C.parking_try_Survey_record(heap, survey, &answer, &recorded)
 		})
-		if err == nil && recorded.kind != C.parking_QuestionOrNoneOrProblem_ok {
+		if err != nil {
+			return err
+		}
+		if recorded.kind != C.parking_QuestionOrNoneOrProblem_ok {
 			return p.ctx.Err() // It only fails for a stop.
 		}
+		if willRetry := next.is_some && next.value == stay; failure != nil && !willRetry {
+			p.report.gaps = append(p.report.gaps, gap{stay, failure, wordsOf(failure)})
+		}
 	}
-	return err
+	return nil
 }
 
-func (p *prober) answer(entry, exit C.int64_t) C.parking_Answer {
+// answer also returns billing's error, if that's the answer.
+func (p *prober) answer(stay C.parking_Question) (C.parking_Answer, error) {
 	if p.ctx.Err() != nil {
-		return C.parking_Answer{kind: C.parking_Answer_stop}
+		return C.parking_Answer{kind: C.parking_Answer_stop}, nil
 	}
-	fee, err := p.quote(entry, exit)
+	fee, err := p.quote(stay.entry, stay.exit)
 	if err != nil {
 		if p.ctx.Err() != nil {
 			// The cancellation may be why it failed, and then it's no gap in the prices.
-			return C.parking_Answer{kind: C.parking_Answer_stop}
+			return C.parking_Answer{kind: C.parking_Answer_stop}, nil
 		}
-		p.report.failures[[2]C.int64_t{entry, exit}] = err
-		p.lastFailed = true
-		return C.parking_Answer{kind: C.parking_Answer_failed}
-	}
-	if p.lastFailed {
-		// This may be a retry, and then the report mustn't keep the stay's earlier error.
-		delete(p.report.failures, [2]C.int64_t{entry, exit})
-		p.lastFailed = false
+		return C.parking_Answer{kind: C.parking_Answer_failed}, err
 	}
 	answer := C.parking_Answer{kind: C.parking_Answer_fee}
 	*payload[Cents](&answer.anon0) = fee
-	return answer
+	return answer, nil
 }
 
 // quote turns a panic into an error.

@@ -98,6 +98,20 @@ func TestWhateverErrorBillingReturnsIsAGapThatPrintsAndWrapsIt(t *testing.T) {
 	}
 }
 
+// A formatted error says more to fmt than to Error.
+type formatted struct{ error }
+
+func (formatted) Format(out fmt.State, _ rune) { fmt.Fprint(out, "no rate (code 7)") }
+
+func TestAGapShowsAnErrorAsFmtWould(t *testing.T) {
+	for cause, want := range map[error]string{
+		formatted{errDown}: "no rate (code 7)", (*fs.PathError)(nil): "<nil>",
+		selfPanic{}: "a parking_test.selfPanic that can't be printed",
+	} {
+		wantEqual(t, printedGaps(t, answer(0, cause))[0].Error(), "parking: the quote failed: "+want)
+	}
+}
+
 func TestAGapShowsAPanicThatCanBePrinted(t *testing.T) {
 	for value, want := range map[any]string{
 		"no rate": "no rate", errDown: "billing is down", time.Hour: "1h0m0s", struct{ code int }{7}: "{7}",

@@ -110,7 +110,7 @@ func Probe(ctx context.Context, grid Grid, fee FeeFunc) (*Report, error) {
 		return nil, err
 	}
 
-	report := &Report{location: grid.Start.Location(), failures: map[[2]C.int64_t]error{}}
+	report := &Report{location: grid.Start.Location()}
 	heap := newHeap()
 	defer func() {
 		if report.memory == nil {

@@ -13,8 +13,9 @@ var (
 	// than the grid's LongestStay, or that doesn't end after it begins.
 	ErrNotProbed = errors.New("parking: that stay wasn't probed")
 
-	// ErrGap is the answer for a stay whose quote failed. It's wrapped together with the fee
-	// function's own error.
+	// ErrGap is the answer for a stay whose quote failed. That answer has the words of the fee
+	// function's own error, as they were at the time. It also matches that error, for errors.Is and
+	// errors.As, but never another of this package's.
 	ErrGap = errors.New("parking: the quote failed")
 
 	// ErrClosed is the answer of a report or a comparison that has been closed, and of a comparison
@@ -30,7 +31,7 @@ var (
 // goroutines may use it at once. A copy is the same report, so closing either closes both.
 type Report struct {
 	location *time.Location
-	failures map[[2]C.int64_t]error // by entry and exit
+	gaps     gapsInOrder
 
 	handle *C.parking_Report
 	memory *memory
@@ -60,13 +61,9 @@ func (r *Report) Fee(entry, exit time.Time) (Cents, error) {
 
 func (r *Report) fee(price C.parking_Price, entry, exit C.int64_t) (Cents, error) {
 	if price.kind != C.parking_Price_fee {
-		return 0, r.gap(entry, exit)
+		return 0, r.gaps.errorFor(entry, exit)
 	}
 	return *payload[Cents](&price.anon0), nil
-}
-
-func (r *Report) gap(entry, exit C.int64_t) error {
-	return newGapError(r.failures[[2]C.int64_t{entry, exit}])
 }
 
 // unixSeconds refuses a fraction of a second, which would otherwise be rounded onto the grid.
