@@ -89,6 +89,7 @@ When you read a report, keep in mind that:
   have the fee function return an error instead.
 - A copy of a report or a comparison is the same one. Closing either closes both, and closing again
   does nothing. Until then it's usable for as long as any copy is held.
+- Closing a report frees its gaps too. Bands and errors that you've already read stay usable.
 
 `go doc -all` in go/ has the details, and NOTES.md has the choices that the spec left open.
 

@@ -13,6 +13,7 @@ type prober struct {
 	ctx    context.Context
 	fee    FeeFunc
 	report *Report
+	gaps   gapsInOrder
 }
 
 // answerAll is the loop of Survey.ask_billing in survey.stet, and has to stay the same as that for the
@@ -40,7 +41,7 @@ func (p *prober) answerAll(heap *C.parking_Heap, survey *C.parking_Survey) error
 			return p.ctx.Err() // It only fails for a stop.
 		}
 		if willRetry := next.is_some && next.value == stay; failure != nil && !willRetry {
-			p.report.gaps = append(p.report.gaps, gap{stay, failure, wordsOf(failure)})
+			p.gaps = append(p.gaps, gap{stay, failure, wordsOf(failure)})
 		}
 	}
 	return nil

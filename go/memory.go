@@ -16,10 +16,12 @@ type memory struct {
 	lock    sync.RWMutex
 	heap    *C.parking_Heap // nil once it's freed
 	cleanup runtime.Cleanup
+
+	gaps gapsInOrder // A report's are here, so that they're freed with the rest.
 }
 
-func keep(heap *C.parking_Heap) *memory {
-	m := &memory{heap: heap}
+func keep(heap *C.parking_Heap, gaps gapsInOrder) *memory {
+	m := &memory{heap: heap, gaps: gaps}
 	m.cleanup = runtime.AddCleanup(m, freeHeap, heap)
 	return m
 }
@@ -33,7 +35,7 @@ func (m *memory) free() {
 	if m.heap != nil {
 		m.cleanup.Stop()
 		freeHeap(m.heap)
-		m.heap = nil
+		m.heap, m.gaps = nil, nil
 	}
 }
 

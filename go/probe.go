@@ -155,7 +155,7 @@ func Probe(ctx context.Context, grid Grid, fee FeeFunc) (*Report, error) {
 
 	handed := *payload[C.parking_Report](&result.anon0)
 	report.handle = &handed
-	report.memory = keep(heap)
+	report.memory = keep(heap, billing.gaps)
 	return report, nil
 }
 

@@ -31,14 +31,12 @@ var (
 // goroutines may use it at once. A copy is the same report, so closing either closes both.
 type Report struct {
 	location *time.Location
-	gaps     gapsInOrder
-
-	handle *C.parking_Report
-	memory *memory
+	handle   *C.parking_Report
+	memory   *memory
 }
 
 // Close frees the report's memory. The garbage collector would in the end, but it can't see how
-// much there is. Closing it again does nothing.
+// much there is. Bands and errors that have been read stay usable. Closing it again does nothing.
 func (r *Report) Close() { r.memory.free() }
 
 func (r *Report) needs() []*memory { return []*memory{r.memory} }
@@ -61,7 +59,7 @@ func (r *Report) Fee(entry, exit time.Time) (Cents, error) {
 
 func (r *Report) fee(price C.parking_Price, entry, exit C.int64_t) (Cents, error) {
 	if price.kind != C.parking_Price_fee {
-		return 0, r.gaps.errorFor(entry, exit)
+		return 0, r.memory.gaps.errorFor(entry, exit)
 	}
 	return *payload[Cents](&price.anon0), nil
 }
