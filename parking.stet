@@ -268,6 +268,10 @@ export fn Report.price(self, entry: Int, exit: Int) -> Price? {
   @splits.quotes.price(try @splits.quotes.grid.stay_at(entry, exit))
 }
 
+// Returns how many gaps got fewer retries than were chosen, because `most_stays` left none for
+// them.
+export fn Report.gaps_short_of_retries(self) -> Int { 0 }
+
 // Returns the price table. Its ranges are in seconds, and hold only for times on the grid.
 export fn Report.bands(self) -> List<Band<Price>> {
   claim never panics

@@ -128,6 +128,7 @@ func reportReads(r *parking.Report) []read {
 	return []read{
 		func() (any, error) { return r.Fee(at(0), at(2)) },
 		func() (any, error) { return r.CheapestSplit(at(0), at(4)) },
+		func() (any, error) { return r.GapsShortOfRetries() },
 		func() (all any, _ error) {
 			bands, err := r.Table()
 			for _, band := range bands {

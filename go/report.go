@@ -64,6 +64,16 @@ func (r *Report) fee(price C.parking_Price, entry, exit C.int64_t) (Cents, error
 	return *payload[Cents](&price.anon0), nil
 }
 
+// GapsShortOfRetries returns how many stays are gaps and got fewer retries than Grid.Retries, because
+// Grid.MostStays left no quotes for them. If it isn't zero, raise that limit and probe again.
+func (r *Report) GapsShortOfRetries() (int, error) {
+	return query(r.needs(), func(heap *C.parking_Heap, count *C.int64_t) C.parking_TryStatus {
+		return C.parking_try_Report_gaps_short_of_retries(heap, r.handle, count)
+	}, func(count *C.int64_t) (int, error) {
+		return int(*count), nil
+	})
+}
+
 // unixSeconds refuses a fraction of a second, which would otherwise be rounded onto the grid.
 func unixSeconds(entry, exit time.Time) (from, to C.int64_t, err error) {
 	if entry.Nanosecond() != 0 || exit.Nanosecond() != 0 {

@@ -193,3 +193,42 @@ func TestRetriesNeitherPassTheLimitNorGetAGridRefused(t *testing.T) {
 		wantEqual(t, slices.Compact(billing.asked), sixStays)
 	}
 }
+
+// wantShortfall checks a probe's number of quotes, its gaps, and how many of those were short of retries.
+func wantShortfall(t *testing.T, billing *flaky, retries, limit, quotes int, gaps []string, short int) {
+	t.Helper()
+	grid := withRetries(retries)
+	grid.MostStays = limit
+	report := probe(t, grid, billing.fee)
+	wantEqual(t, len(billing.asked), quotes)
+	for entry := 12; entry < 15; entry++ {
+		for exit := entry + 1; exit <= 15; exit++ {
+			want := price(tariffA(utc(entry), utc(exit)))
+			if slices.Contains(gaps, fmt.Sprint(entry, "-", exit)) {
+				want = "parking: the quote failed: billing is down"
+			}
+			wantPrice(t, report, entry, exit, want)
+		}
+	}
+	got, err := report.GapsShortOfRetries()
+	wantError(t, err, nil)
+	wantEqual(t, got, short)
+}
+
+func TestASkippedRetryIsCounted(t *testing.T) {
+	slip := []string{"12-15"}
+	wantShortfall(t, scripted(slip, down), 1, 6, 6, slip, 1)
+	wantShortfall(t, scripted(slip, down), 1, 7, 7, nil, 0)
+	wantShortfall(t, scripted(slip, down), 0, 6, 6, slip, 0)
+}
+
+func TestAGapThatHadAllItsRetriesIsNotCounted(t *testing.T) {
+	billing := func() *flaky {
+		billing := scripted([]string{"12-15"}, down)
+		billing.scripts["12-13"] = slices.Repeat([]parking.FeeFunc{down}, 99)
+		return billing
+	}
+	wantShortfall(t, billing(), 2, 7, 7, []string{"12-13", "12-15"}, 2)
+	wantShortfall(t, billing(), 2, 8, 8, []string{"12-13", "12-15"}, 1)
+	wantShortfall(t, billing(), 2, 9, 9, []string{"12-13"}, 0)
+}
