@@ -129,6 +129,22 @@ export fn probe(
     gave_up_on_none_early(settings.retries)
   }
 
+  // The report counts just the gaps that got fewer retries than the caller chose.
+  claim if succeeds {
+    any short: Set<Question> {
+      short.size == result.gaps_short_of_retries() and every stay: Question {
+        short.has(stay)
+          == (result.price(stay.entry, stay.exit) == :gap
+            and call_billing(stay.entry, stay.exit).calls.size <= settings.retries)
+      }
+    }
+  }
+
+  // The harm would be blaming billing for a gap, when a higher limit would have tried it again.
+  claim if succeeds and result.gaps_short_of_retries() == 0 {
+    gave_up_on_none_early(settings.retries)
+  }
+
   // The harm would be more quotes than the caller allowed, or any for a grid that's too large.
   claim call_billing.calls.size <= max(0, settings.most_stays)
   claim before call_billing { settings.stay_count() <= settings.most_stays }

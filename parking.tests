@@ -124,6 +124,9 @@ test "the tries and the prices are the model's, whatever the limit leaves over" 
   for (entry, exit), _ in model.fees {
     expect report.price(entry, exit) == model.price(entry, exit)
   }
+
+  short = model.fees.count((stay, fee) => fee is none and tries[stay] - 1 < retries)
+  expect report.gaps_short_of_retries() == short
 }
 
 test "the limit has to allow the model's stays, and no more" (seed: u64) {
