@@ -1,10 +1,12 @@
 # Notes
 
 ## Open questions
-- Should retries count against `MostStays`? For now they do, since rule 8 says that billing is never
-  asked for more quotes than the limit, and the ticket for retries doesn't lift it. So a stay can get
-  fewer retries than the caller chose, and a grid with exactly as many stays as the limit gets none.
-  If the limit should count just stays, rule 8 has to change.
+- A probe may take at most twice as long as it did, and a gap has to keep its error's words. To keep
+  them, a probe calls `Error` once for each gap, where it used not to. If most quotes fail, and that
+  call is much slower than the quote itself, the two clash. For now the words are kept (rule 21).
+- A gap has to match billing's error, and testing it mustn't panic. Matching calls that error's own
+  `Is`, `As` and `Unwrap`, and Go can't survive one that recurses for ever, or a chain that never
+  comes to an end or back to an equal error. For now that's as fatal as printing such a value (rule 7).
 
 ## Rules that must always hold
 1. The table shows what billing quoted for every stay on the grid, to the cent.
@@ -19,7 +21,7 @@
    error is safe to print, and to test against another error or for a type of error. The one
    exception, which README.md gives, is a value that overflows the stack when it's printed.
 8. Billing is never asked for more quotes than the limit, and for none if the grid is refused. Each
-   try is a quote.
+   try is a quote, so retries count against the limit.
 9. A grid is refused for its size only if it really has more stays than the limit, or is wider than
    a `time.Duration` can hold (292 years). One that wide is refused however few stays it has.
 10. A probe gives either the whole report, or an error and no report. A search that was stopped
@@ -39,6 +41,7 @@
 20. A report or a comparison, or any copy of it, gives its own answers or says that it's closed.
 21. A gap keeps the words that its last try's error had at that moment. It matches that error, but of
     the library's own errors it matches only `ErrGap`.
+22. A report's number of gaps that were short of retries is exact.
 
 ## Other rules
 - A stay lasts at least one step. The grid ends at its last whole step, `LongestStay` is rounded
@@ -73,6 +76,7 @@
   its last try. A negative number of retries is a bad grid.
 - One quote of the limit is kept for each stay, and retries use what's left, in the order that they
   come. Once that's gone, each later stay gets one try, and the probe still gives a report.
+- A closed report's number of gaps that were short of retries is `ErrClosed`, as its other answers are.
 - A context that's done before the probe has finished gives the context's error, even in place of
   `ErrOverflow`. But a bad grid is `ErrBadGrid` whatever the context says, since no probe begins.
 - A grid is refused if it has no stay on it.

@@ -80,6 +80,7 @@ func main() {
 | `group.Oddities()` | All of a group's oddities, in the same form |
 | `report.Fee(entry, exit)` | The quoted fee, or `ErrGap` or `ErrNotProbed` |
 | `report.CheapestSplit(entry, exit)` | The legs of the cheapest way to cover a stay |
+| `report.GapsShortOfRetries()` | How many gaps got fewer retries than you chose |
 
 When you read a report, keep in mind that:
 - Reentering and leaving later are two separate kinds. A stay that gets cheaper only by doing both
@@ -133,8 +134,25 @@ unsure. To turn retries on, add this to the example above, just before it calls 
 - If no try gives a fee, the stay is a gap, with the error of its last try.
 - The default is no retries, and a negative number is `ErrBadGrid`. No try begins after a cancel.
 - Retries count against `MostStays`, since billing is never asked for more quotes than that. One quote
-  is kept for each stay, and once retries have used the rest, each later stay gets just one try. To
-  be sure of every retry, have a limit of at least the number of stays times `Retries + 1`.
+  is kept for each stay, and once retries have used the rest, each later stay gets just one try.
+
+## See whether retries ran out
+Before you blame billing for a gap, add this to the end of the example's `main`:
+
+```go
+	short, err := report.GapsShortOfRetries()
+	if err != nil {
+		log.Fatal(err)
+	}
+	fmt.Println("gaps short of retries:", short)
+```
+
+It's the number of stays that are gaps, and got fewer retries than you chose because of the limit.
+- If it's zero, every gap had all of its retries, and a higher limit would have made no more tries.
+  It's always zero with no retries.
+- If it isn't, raise `Grid.MostStays` and probe again, since another try might have priced those stays.
+  A limit of the number of stays times `Retries + 1` is always enough. If some stays never get a fee,
+  a lower `Retries` also leaves more for the others.
 
 ## Check a change of tariff
 Probe the old tariff and the new one on the same grid, and compare the two reports. In go/, this does
@@ -218,7 +236,7 @@ parking.stet, survey.stet and comparison.stet.
 - A stay is asked about again only straight after its own failure, so never once it has a fee. It
   gets no more retries than were chosen, so with none it's asked about once.
 - A stay that's a gap has had all of its retries, unless the probe used up its limit on quotes,
-  `MostStays`. The report doesn't say whether it did.
+  `MostStays`. The report's count of the gaps that got fewer retries than were chosen is exact.
 - Billing is never asked for more quotes than the limit, retries included, and for none if the grid has
   more stays than that. Only such a grid is refused for having too many, and the refusal has its true
   count if that fits in 64 bits.
@@ -303,8 +321,8 @@ parking.stet, survey.stet and comparison.stet.
   after one. That comparing takes no longer than the two probes did.
 - All of the Go code, including time zones and clock changes, the error that a gap shows, the words
   of a refusal, cancellation, copying, closing and use from several goroutines.
-- That the steps under "Try it", "Use it", "Try a failed quote again" and "Check a change of tariff"
-  work in a clean copy. test/readme.sh reads them from this page.
+- That the steps under "Try it", "Use it", "Try a failed quote again", "See whether retries ran out"
+  and "Check a change of tariff" work in a clean copy. test/readme.sh reads them from this page.
 
 Whole reports and comparisons are also checked against slow, plain models (model.tests and
 comparison.tests), on drawn garages of up to 30 steps with various starts, steps, longest stays and

@@ -73,6 +73,14 @@ proof fn stays_before_in_closed_form(grid: Grid, point: Int) {
   if point > 0 { stays_before_in_closed_form(grid, point - 1) }
 }
 
+pub proof fn stays_before_are_some_of_all(grid: Grid, point: Int) {
+  require 0 <= point <= grid.last_point
+  claim grid.stays_before(point) <= grid.stays_before(grid.last_point)
+  decreases grid.last_point - point
+
+  if point < grid.last_point { stays_before_are_some_of_all(grid, point + 1) }
+}
+
 pub fn Grid.time_of(self, point: Int) -> Int {
   require 0 <= point <= @last_point
 

@@ -5,7 +5,7 @@ part comparison, survey, proofs/comparison, proofs/parking
 
 import ./bands { Band, Range, price_table }
 import ./changes { Change, Move, PriceSummary, StayCounts, Tariffs }
-import ./grid { Grid, Stay }
+import ./grid { Grid, Stay, stays_before_are_some_of_all }
 import ./groups {
   Finding, finding, has_bargain, is_by_cause, is_found, is_worst_first, misses_none, repeats_none,
   worst_first,
@@ -77,7 +77,7 @@ pub data Oddity { stay: QuotedStay, instead: List<QuotedStay>, saving: Int }
 // for its length.
 pub data Group { kind: Kind, bargain: Int, count: Int, worst: Oddity }
 
-pub type Report { splits: Splits, findings: List<List<Finding>> }
+pub type Report { splits: Splits, findings: List<List<Finding>>, short_of_retries: Int }
   claim is_worst_first(@findings) and is_by_cause(@findings)
   claim misses_none(@splits, @findings) and repeats_none(@findings)
   claim every group in @findings {
@@ -131,8 +131,8 @@ export fn probe(
 
   // The report counts just the gaps that got fewer retries than the caller chose.
   claim if succeeds {
-    any short: Set<Question> {
-      short.size == result.gaps_short_of_retries() and every stay: Question {
+    any short: SpecSet<Question> {
+      short.size() == result.gaps_short_of_retries() and every stay: Question {
         short.has(stay)
           == (result.price(stay.entry, stay.exit) == :gap
             and call_billing(stay.entry, stay.exit).calls.size <= settings.retries)
@@ -207,7 +207,18 @@ export fn probe(
   }
 
   survey.ask_billing(quote)
-  finish_probe(settings, survey, should_stop)
+  spec short = survey.short_stays
+  report = finish_probe(settings, survey, should_stop)
+
+  // These are the stays that the report counts.
+  prove short.size() == report.gaps_short_of_retries()
+  prove every stay: Question {
+    short.has(stay)
+      == (report.price(stay.entry, stay.exit) == :gap
+        and call_billing(stay.entry, stay.exit).calls.size <= settings.retries)
+  }
+
+  report
 }
 
 // A caller that asks billing itself makes a probe in steps. It begins with this, answers each of
@@ -253,10 +264,11 @@ export fn finish_probe(settings: Settings, take survey: Survey, should_stop: fn(
   claim if succeeds {
     result.splits.quotes.grid == survey.grid
       and result.splits.shortest_leg == max(1, settings.shortest_leg.ceil_div(survey.grid.step))
+      and result.short_of_retries == survey.short_of_retries
   }
 
-  claim every stay: Stay {
-    if succeeds and survey.grid.has(stay) { survey.price(stay) == result.splits.quotes.price(stay) }
+  claim every entry: Int, exit: Int {
+    if succeeds { result.price(entry, exit) == survey.price_at(entry, exit) }
   }
 
   claim (fails :stopped) == (stops.check_for_stop failed _)
@@ -265,9 +277,10 @@ export fn finish_probe(settings: Settings, take survey: Survey, should_stop: fn(
   }
 
   shortest_leg = max(1, settings.shortest_leg.ceil_div(survey.grid.step))
+  short_of_retries = survey.short_of_retries
   splits = Splits(survey.into_quotes(), shortest_leg, should_stop)
   findings = worst_first(splits, should_stop)
-  Report { splits, findings }
+  Report { splits, findings, short_of_retries }
 }
 
 // Returns none unless a stay with exactly these times was probed.
@@ -286,7 +299,11 @@ export fn Report.price(self, entry: Int, exit: Int) -> Price? {
 
 // Returns how many gaps got fewer retries than were chosen, because `most_stays` left none for
 // them.
-export fn Report.gaps_short_of_retries(self) -> Int { 0 }
+export fn Report.gaps_short_of_retries(self) -> Int {
+  claim never panics
+
+  @short_of_retries
+}
 
 // Returns the price table. Its ranges are in seconds, and hold only for times on the grid.
 export fn Report.bands(self) -> List<Band<Price>> {

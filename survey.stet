@@ -16,18 +16,38 @@ pub type Survey {
   rows: List<List<Price>>,  // for the entries that are finished
   row: List<Price>,         // for the next entry's first exits
   retried: Int,             // how many tries of the current stay have failed
+
+  // The gaps that were due another retry when `in_all` had run out: how many, and which.
+  short_of_retries: Int = 0,
+  short_stays: ProofOnly<SpecSet<Question>> = proof_only(SpecSet<Question>()),
 }
   claim @rows.size <= @grid.last_point and 0 <= @retried <= @retries.per_stay
   claim every entry, row in @rows { row.size == @grid.last_exit(entry) - entry }
   claim @row.is_empty() or @rows.size + @row.size < @grid.last_exit(@rows.size)
 
+  claim @short_of_retries == @short_stays.size()
+  claim every stay: Question {
+    if @short_stays.has(stay) { @price_at(stay.entry, stay.exit) == :gap }
+  }
+
+  // The count can't overflow.
+  claim @short_of_retries <= @settled_count()
+    and @grid.stays_before(@grid.last_point) <= Int.max_value()
+
 pub fn Survey.new(grid: Grid, retries: Retries) -> Survey {
+  require grid.stay_count() <= Int.max_value()
   claim result.is_new() and result.grid == grid and result.retries == retries
 
   Survey { grid, retries, rows: [], row: [], retried: 0 }
 }
 
-spec fn Survey.is_new(self) -> Bool { @rows.is_empty() and @row.is_empty() and @retried == 0 }
+spec fn Survey.is_new(self) -> Bool {
+  @rows.is_empty()
+    and @row.is_empty()
+    and @retried == 0
+    and @short_of_retries == 0
+    and @short_stays.is_empty()
+}
 
 fn Survey.is_finished(self) -> Bool { @rows.size == @grid.last_point }
 
@@ -47,15 +67,25 @@ spec fn Survey.price(self, stay: Stay) -> Price? {
   if stay.entry < @rows.size { @rows[stay.entry][column] } else { @row[column] }
 }
 
+spec fn Survey.price_at(self, entry: Int, exit: Int) -> Price? {
+  opaque  // The proof of `ask_billing` is much quicker without the grid's arithmetic.
+
+  if @grid.stay_at(entry, exit) is some(stay) { @price(stay) } else { none }
+}
+
 spec fn Survey.has_negative_fee(self) -> Bool {
-  any stay: Stay { @price(stay) is some(:fee(cents)) and cents < 0 }
+  any entry: Int, exit: Int { @price_at(entry, exit) is some(:fee(cents)) and cents < 0 }
 }
 
 spec fn Survey.settled_count(self) -> Int { @grid.stays_before(@rows.size) + @row.size }
 
+// Says that this is the current stay, or none if there's none.
 spec fn Survey.asks(self, next: Question?) -> Bool {
   if next is some(question) {
-    not @is_finished() and @grid.is_at(@current(), question.entry, question.exit)
+    not @is_finished()
+      and question == @times_of(@current())
+      and @grid.stay_at(question.entry, question.exit) is not none
+      and @price_at(question.entry, question.exit) is none
   } else {
     @is_finished()
   }
@@ -67,7 +97,12 @@ export fn Survey.question(self) -> Question? {
   claim @asks(result)
 
   if @is_finished() { return none }
-  stay = @current()
+  @times_of(@current())
+}
+
+fn Survey.times_of(self, stay: Stay) -> Question {
+  require @grid.has(stay)
+
   Question { entry: @grid.time_of(stay.entry), exit: @grid.time_of(stay.exit) }
 }
 
@@ -79,14 +114,52 @@ export fn Survey.record(edit self, answer: Answer) -> Question? fails Problem {
   claim fails == (answer is :stop)
   claim if fails { fails :stopped }
   claim if succeeds { @asks(result) }
+  claim @grid == old @grid and @retries.per_stay == old @retries.per_stay
+
+  spec asked = (old self).times_of((old self).current())
+  spec wants_retry = answer is :failed and old @retried < old @retries.per_stay
+  spec gets_retry = wants_retry and old @retries.in_all > 0
+  claim if succeeds and gets_retry {
+    result == asked
+      and @retried == old @retried + 1
+      and @retries.in_all == old @retries.in_all - 1
+      and @settled_count() == (old self).settled_count()
+  }
+
+  claim if succeeds and not gets_retry {
+    @retried == 0
+      and @retries.in_all == old @retries.in_all
+      and @settled_count() == (old self).settled_count() + 1
+      and @price_at(asked.entry, asked.exit) is some(price)
+      and price.records(answer)
+      and if result is some(next) { next != asked and is_in_order(asked.entry, asked.exit, next) }
+  }
+
+  claim every entry: Int, exit: Int {
+    if gets_retry or entry != asked.entry or exit != asked.exit {
+      @price_at(entry, exit) == (old self).price_at(entry, exit)
+    }
+  }
+
+  spec is_short = wants_retry and not gets_retry
+  claim @short_of_retries == old @short_of_retries + if is_short { 1 } else { 0 }
+  claim every stay: Question {
+    @short_stays.has(stay) == if stay == asked { is_short } else { (old @short_stays).has(stay) }
+  }
 
   match answer {
     :fee(cents) => @settle(:fee(cents))
-    :failed if @retried < @retries.per_stay and @retries.in_all > 0 => {
+    :failed if @retried == @retries.per_stay => @settle(:gap)
+    :failed if @retries.in_all == 0 => {
+      spec given_up = @times_of(@current())
+      @settle(:gap)
+      @short_stays = proof_only(@short_stays.with_key(given_up))
+      @short_of_retries += 1
+    }
+    :failed => {
       @retried += 1
       @retries.in_all -= 1
     }
-    :failed => @settle(:gap)
     :stop => fail :stopped
   }
 
@@ -97,11 +170,13 @@ export fn Survey.record(edit self, answer: Answer) -> Question? fails Problem {
 fn Survey.settle(edit self, price: Price) {
   require not @is_finished()
   claim @grid == old @grid and @retries == old @retries and @retried == 0
-  claim @settled_count() == (old self).settled_count() + 1
+  claim @short_of_retries == old @short_of_retries and identical(@short_stays, old @short_stays)
+  claim @settled_count() == (old self).settled_count() + 1 <= @grid.stays_before(@grid.last_point)
   claim every stay: Stay {
     @price(stay) == if stay == (old self).current() { some(price) } else { (old self).price(stay) }
   }
 
+  proof stays_before_are_some_of_all(@grid, @rows.size + 1)
   stay = @current()
   @retried = 0
   @row.push(price)
@@ -111,8 +186,17 @@ fn Survey.settle(edit self, price: Price) {
 pub fn Survey.into_quotes(take self) -> Quotes {
   require @is_finished()
   claim result.grid == @grid
-  claim every stay: Stay {
-    if @grid.has(stay) { @price(stay) == result.price(stay) }
+  claim every entry: Int, exit: Int {
+    @price_at(entry, exit)
+      == if @grid.stay_at(entry, exit) is some(stay) { some(result.price(stay)) } else { none }
+  }
+
+  claim if result.has_negative_fee() { @has_negative_fee() }
+
+  prove every stay: Stay {
+    if @grid.has(stay) {
+      @price_at(@grid.time_of(stay.entry), @grid.time_of(stay.exit)) == @price(stay)
+    }
   }
 
   Quotes(@grid, @rows)
@@ -127,7 +211,7 @@ pub fn Survey.ask_billing(edit self, quote: fn(Int, Int) -> Answer) fails Proble
   claim if succeeds { @is_finished() }
 
   // Each price is an answer of billing's, and each fee is kept as a price.
-  claim if succeeds { @has_only_answers() and @keeps_each_fee() }
+  claim if succeeds { @has_only_answers() and @keeps_each_fee(none) }
 
   // This follows from those, but `probe` would take a long search to see it.
   claim if succeeds and @has_negative_fee() {
@@ -151,6 +235,9 @@ pub fn Survey.ask_billing(edit self, quote: fn(Int, Int) -> Answer) fails Proble
     gave_up_on_none_early(retries.per_stay)
   }
 
+  claim if succeeds { @knows_the_short_gaps() }
+  claim if succeeds and @short_of_retries == 0 { gave_up_on_none_early(retries.per_stay) }
+
   claim fails == (call_billing returned :stop)
   claim if fails { fails :stopped }
 
@@ -159,22 +246,34 @@ pub fn Survey.ask_billing(edit self, quote: fn(Int, Int) -> Answer) fails Proble
     invariant @grid == grid and @retries.per_stay == retries.per_stay and @asks(next)
     invariant call_billing never returned :stop
     invariant call_billing.calls.size == @settled_count() + retries.in_all - @retries.in_all
-    invariant @has_only_answers() and @keeps_each_fee()
-    invariant every entry: Int, exit: Int {
-      if grid.stay_at(entry, exit) is some(stay) and @price(stay) is none {
-        call_billing(entry, exit).calls.size == if stay == @current() { @retried } else { 0 }
-      }
+    invariant @has_only_answers() and @keeps_each_fee(next)
+    invariant @knows_the_short_gaps()
+    invariant @retries.in_all == 0 or @short_of_retries == 0
+    invariant if next is some(due) {
+      call_billing(due.entry, due.exit).calls.size == @retried
+        and call_billing(due.entry, due.exit) never returned :fee(_)
+        and is_next(due.entry, due.exit)
     }
 
-    invariant every call_billing(entry, exit) returned _ {
-      if @retries.in_all > 0 and grid.stay_at(entry, exit) is some(stay) and @has_settled(stay) {
-        call_billing(entry, exit) returned :fee(_)
-          or call_billing(entry, exit).calls.size == retries.per_stay + 1
-      }
+    prove @settled_count() < grid.stays_before(grid.last_point) by {
+      stays_before_are_some_of_all(grid, @rows.size + 1)
     }
 
     next = @record(call_billing(question.entry, question.exit, quote))
   }
+
+  // Without these steps, the proofs about retries take a long search.
+  prove @settled_count() == grid.stays_before(grid.last_point)
+  prove every call_billing(entry, exit) returned _ { @price_at(entry, exit) is not none }
+  prove every entry: Int, exit: Int {
+    if @price_at(entry, exit) is some(:fee(_)) { call_billing(entry, exit) returned :fee(_) }
+  }
+
+  prove if @short_of_retries == 0 {
+    every stay: Question { not @short_stays.has(stay) }
+  }
+
+  prove if @short_of_retries == 0 { gave_up_on_none_early(retries.per_stay) }
 }
 
 // A claim can't name the calls of a closure, so they all go through here.
@@ -182,29 +281,43 @@ fn call_billing(entry: Int, exit: Int, quote: fn(Int, Int) -> Answer) -> Answer 
   quote(entry, exit)
 }
 
+// Says that each price so far is an answer that billing gave about that stay.
 spec fn Survey.has_only_answers(self) -> Bool {
-  every stay: Stay {
-    if @price(stay) is some(price) { was_quoted(@grid, stay, price) }
-  }
-}
-
-// Says that each answer so far is kept, unless it's a failure. The current stay has had only those.
-spec fn Survey.keeps_each_fee(self) -> Bool {
-  every call_billing(entry, exit) returned answer {
-    @grid.stay_at(entry, exit) is some(stay)
-      and if @price(stay) is some(price) {
-        price.keeps(answer)
-      } else {
-        stay == @current() and answer is :failed
+  every entry: Int, exit: Int {
+    if @price_at(entry, exit) is some(price) {
+      any call_billing(from, to) returned answer {
+        from == entry and to == exit and price.records(answer)
       }
+    }
   }
 }
 
-// Says that billing was asked about this stay, by its times, and that the price is its answer.
-spec fn was_quoted(grid: Grid, stay: Stay, price: Price) -> Bool {
-  any call_billing(entry, exit) returned answer {
-    grid.is_at(stay, entry, exit) and price.records(answer)
+// Says that each answer so far is kept, unless it's a failure. Only the next stay has no price yet.
+spec fn Survey.keeps_each_fee(self, next: Question?) -> Bool {
+  every call_billing(entry, exit) returned answer {
+    if @price_at(entry, exit) is some(price) {
+      price.keeps(answer)
+    } else {
+      next == Question { entry, exit }
+    }
   }
+}
+
+// Says that a gap is in `short_stays` unless it had all of its tries.
+spec fn Survey.knows_the_short_gaps(self) -> Bool {
+  every entry: Int, exit: Int {
+    if @price_at(entry, exit) == :gap {
+      if @short_stays.has(Question { entry, exit }) {
+        call_billing(entry, exit).calls.size <= @retries.per_stay
+      } else {
+        call_billing(entry, exit).calls.size == @retries.per_stay + 1
+      }
+    }
+  }
+}
+
+spec fn is_in_order(entry: Int, exit: Int, next: Question) -> Bool {
+  entry < next.entry or entry == next.entry and exit <= next.exit
 }
 
 // Says that no stay that comes after this one has been asked about.

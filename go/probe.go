@@ -52,7 +52,7 @@ type Grid struct {
 
 	// A failed quote is tried again at once, up to Retries more times. Billing is never asked for
 	// more than MostStays quotes in all, so retries end once they've used what that leaves over
-	// after one quote for each stay.
+	// after one quote for each stay. Report.GapsShortOfRetries says whether that happened to any gap.
 	Retries int
 }
 

@@ -81,6 +81,23 @@ func flaky(entry, exit time.Time) (parking.Cents, error) {
 END
 test "$(go run .)" = "$expected"
 
+# The count goes before the brace that ends main. The grid has 66 stays, so 198 quotes are enough.
+# With 66 there are no retries at all, and two stays in three are gaps.
+readme_go 'See whether retries ran out' > ../short.txt
+sed -e '/^var quotes/,$!d' main.go > ../flaky.txt
+expect_short() {
+  {
+    readme_go 'Use it' | sed -e '$d' -e '/grid := /r ../retries.txt' -e 's/grid, fee)/grid, flaky)/' \
+      -e "s/Step: time.Hour}/Step: time.Hour, MostStays: $1}/"
+    cat ../short.txt
+    echo '}'
+    cat ../flaky.txt
+  } > main.go
+  test "$(go run . | tail -n 1)" = "gaps short of retries: $2"
+}
+expect_short 198 0
+expect_short 66 44
+
 # The comparison goes before the brace that ends the example's main. Entering at 17:00 now costs 5.00,
 # which mends the four such stays that end from 20:00 to 23:00. The five earlier stays that end at
 # 19:00 can now be split at 17:00.
