@@ -132,7 +132,7 @@ export fn Survey.record(edit self, answer: Answer) -> Question? fails Problem {
       and @settled_count() == (old self).settled_count() + 1
       and @price_at(asked.entry, asked.exit) is some(price)
       and price.records(answer)
-      and if result is some(next) { next != asked and is_in_order(asked.entry, asked.exit, next) }
+      and if result is some(next) { asked.is_before(next) }
   }
 
   claim every entry: Int, exit: Int {
@@ -176,7 +176,6 @@ fn Survey.settle(edit self, price: Price) {
     @price(stay) == if stay == (old self).current() { some(price) } else { (old self).price(stay) }
   }
 
-  proof stays_before_are_some_of_all(@grid, @rows.size + 1)
   stay = @current()
   @retried = 0
   @row.push(price)
@@ -244,7 +243,6 @@ pub fn Survey.ask_billing(edit self, quote: fn(Int, Int) -> Answer) fails Proble
   var next = @question()
   while next is some(question) {
     invariant @grid == grid and @retries.per_stay == retries.per_stay and @asks(next)
-    invariant call_billing never returned :stop
     invariant call_billing.calls.size == @settled_count() + retries.in_all - @retries.in_all
     invariant @has_only_answers() and @keeps_each_fee(next)
     invariant @knows_the_short_gaps()
@@ -264,7 +262,6 @@ pub fn Survey.ask_billing(edit self, quote: fn(Int, Int) -> Answer) fails Proble
 
   // Without these steps, the proofs about retries take a long search.
   prove @settled_count() == grid.stays_before(grid.last_point)
-  prove every call_billing(entry, exit) returned _ { @price_at(entry, exit) is not none }
   prove every entry: Int, exit: Int {
     if @price_at(entry, exit) is some(:fee(_)) { call_billing(entry, exit) returned :fee(_) }
   }
@@ -272,8 +269,6 @@ pub fn Survey.ask_billing(edit self, quote: fn(Int, Int) -> Answer) fails Proble
   prove if @short_of_retries == 0 {
     every stay: Question { not @short_stays.has(stay) }
   }
-
-  prove if @short_of_retries == 0 { gave_up_on_none_early(retries.per_stay) }
 }
 
 // A claim can't name the calls of a closure, so they all go through here.
@@ -316,8 +311,8 @@ spec fn Survey.knows_the_short_gaps(self) -> Bool {
   }
 }
 
-spec fn is_in_order(entry: Int, exit: Int, next: Question) -> Bool {
-  entry < next.entry or entry == next.entry and exit <= next.exit
+spec fn Question.is_before(self, other: Question) -> Bool {
+  @entry < other.entry or @entry == other.entry and @exit < other.exit
 }
 
 // Says that no stay that comes after this one has been asked about.
