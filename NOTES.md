@@ -5,8 +5,9 @@
   them, a probe calls `Error` once for each gap, where it used not to. If most quotes fail, and that
   call is much slower than the quote itself, the two clash. For now the words are kept (rule 21).
 - A gap has to match billing's error, and testing it mustn't panic. Matching calls that error's own
-  `Is`, `As` and `Unwrap`, and Go can't survive one that recurses for ever, or a chain that never
-  comes to an end or back to an equal error. For now that's as fatal as printing such a value (rule 7).
+  `Is`, `As` and `Unwrap`. If one of those recurses for ever, or a chain of them never ends or comes
+  back to an equal error, the test can't finish, just as one of billing's error couldn't. For now no
+  limit cuts such a search short.
 
 ## Rules that must always hold
 1. The table shows what billing quoted for every stay on the grid, to the cent.

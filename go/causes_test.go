@@ -12,6 +12,7 @@ import (
 	"math/rand/v2"
 	"os"
 	"path/filepath"
+	"runtime/debug"
 	"slices"
 	"strings"
 	"testing"
@@ -159,6 +160,16 @@ func TestAGapMatchesJustErrGapAndWhatBillingsErrorHolds(t *testing.T) {
 			want("another type", errors.As(gap, new(*time.ParseError)), false)
 		}
 	}
+}
+
+// Billing makes such a chain if each of its errors wraps the one before.
+func TestALongChainOfErrorsNeedsNoMoreStack(t *testing.T) {
+	defer debug.SetMaxStack(debug.SetMaxStack(1 << 20))
+	chain := errDown
+	for range 100_000 {
+		chain = &wrapper{[]error{chain}}
+	}
+	wantError(t, printedGaps(t, answer(0, chain))[0], errDown)
 }
 
 func TestEveryCallShowsAGapInTheWordsOfItsLastTry(t *testing.T) {

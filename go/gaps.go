@@ -75,25 +75,29 @@ func (g *gapError) As(target any) bool {
 // may match by itself, or by a method. But a step that panics finds nothing, and a loop is left.
 func (g *gapError) anyCause(byItself, byMethod func(error) bool) bool {
 	seen := map[error]bool{}
-	var search func(error) bool
-	search = func(err error) bool {
+	for pending := []error{g.cause}; len(pending) > 0; {
+		err := pending[len(pending)-1]
+		pending = pending[:len(pending)-1]
 		if err == nil || safely(func() bool { was := seen[err]; seen[err] = true; return was }) {
-			return false
+			continue
 		}
-		if safely(func() bool { return byItself(err) }) {
+		_, isGap := err.(*gapError) // Its methods would begin a new search, and miss a loop.
+		if safely(func() bool { return byItself(err) }) || !isGap && safely(func() bool { return byMethod(err) }) {
 			return true
 		}
-		if inner, ok := err.(*gapError); ok {
-			return search(inner.cause) // Its methods would begin a new search, and miss a loop.
+		for _, inner := range slices.Backward(wrappedBy(err)) {
+			pending = append(pending, inner)
 		}
-		return safely(func() bool { return byMethod(err) }) ||
-			safely(func() bool { return slices.ContainsFunc(wrappedBy(err), search) })
 	}
-	return search(g.cause)
+	return false
 }
 
+// wrappedBy returns nothing if Unwrap panics.
 func wrappedBy(err error) []error {
+	defer func() { recover() }()
 	switch err := err.(type) {
+	case *gapError:
+		return []error{err.cause}
 	case interface{ Unwrap() error }:
 		return []error{err.Unwrap()}
 	case interface{ Unwrap() []error }:
