@@ -286,7 +286,8 @@ parking.stet, survey.stet and comparison.stet.
   missing from a report that lacks it. The largest difference in saving comes first.
 
 **Panics**
-- No call panics, unless it asks for an oddity that isn't in the report, which gives Go an error.
+- No call panics, unless it asks for an oddity that isn't in the report, which gives Go an error, or
+  takes a probe's steps out of order, which Go doesn't do.
 - The same goes for a comparison that's read with the reports it came from, except that its counts
   aren't proved to fit in 64 bits. They're checked as they grow, and it would take 2^62 stays to
   overflow one.
@@ -320,7 +321,8 @@ parking.stet, survey.stet and comparison.stet.
 - That each stage of a search or a comparison looks for a cancel often enough, and how soon it ends
   after one. That comparing takes no longer than the two probes did.
 - All of the Go code, including time zones and clock changes, the error that a gap shows, the words
-  of a refusal, cancellation, copying, closing and use from several goroutines.
+  of a refusal, cancellation, copying, closing and use from several goroutines. That includes how
+  the fee function is called, and that closing frees the gaps.
 - That the steps under "Try it", "Use it", "Try a failed quote again", "See whether retries ran out"
   and "Check a change of tariff" work in a clean copy. test/readme.sh reads them from this page.
 
