@@ -177,9 +177,13 @@ fn Survey.settle(edit self, price: Price) {
   }
 
   stay = @current()
+  last_exit = @grid.last_exit(stay.entry)
   @retried = 0
+
+  // A short row that just grew would take several times the memory, and be slower to free.
+  if @row.is_empty() { @row.reserve_exact(last_exit - stay.entry) }
   @row.push(price)
-  if stay.exit == @grid.last_exit(stay.entry) { @rows.push(replace(edit @row, [])) }
+  if stay.exit == last_exit { @rows.push(replace(edit @row, [])) }
 }
 
 pub fn Survey.into_quotes(take self) -> Quotes {
