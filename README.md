@@ -114,8 +114,7 @@ can take longer. A later cancel doesn't affect a report that you already have.
 
 The fee function is called just as you'd call it: on the goroutine that called `Probe`, and locked to
 a thread only if you locked it. Whatever it panics with, that quote has failed, and a gap's error is
-safe to print. The exception is a value that overflows the stack when it's printed, such as a map
-that holds itself, since Go treats that as fatal.
+safe to print.
 
 A gap's error has the words that billing's error had when the quote failed. `errors.Is` and
 `errors.As` find billing's error in it, and don't panic even if that error's methods do. Of this
@@ -223,6 +222,16 @@ To try a new rate in the example under "Use it", add this to the end of its `mai
 `Compare` has taken under a third of the two probes' time, on grids of up to 10,000,000 stays, with
 or without gaps. It can be cancelled as a probe can. As with a report, `Table` merges its bands when
 you call it, and can't be cancelled. That takes up to a second for each million bands.
+
+## Limits
+**Billing's errors**
+- A gap keeps its words, however slow its error is to print. A probe calls `Error` once for each gap,
+  so a slow one slows a probe in which many quotes fail.
+- No limit cuts short the search of an error whose own methods never end. If its `Is`, `As` or `Unwrap`
+  recurses for ever, or unwrapping it gives new errors without end, `errors.Is` and `errors.As` can't
+  finish on its gap, just as they couldn't on the error itself.
+- An error or a panic that overflows the stack when it's printed, such as a map that holds itself, ends
+  the process, since Go treats that as fatal.
 
 ## What's proved
 These hold of the Stet library, for any grid and any answers from billing. Its claims are in
