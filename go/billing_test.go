@@ -26,7 +26,7 @@ func TestBillingMayPullItsFeesFromAnIterator(t *testing.T) {
 	replay := func(t *testing.T) {
 		next, stop := iter.Pull(slices.Values([]parking.Cents{400, 900, 700, 400, 900, 400}))
 		defer stop()
-		wantUsualReport(t, probe(t, fromNoon(15), func(_, _ time.Time) (parking.Cents, error) {
+		wantUsualReport(t, probe(t, hours(12, 15), func(_, _ time.Time) (parking.Cents, error) {
 			fee, _ := next()
 			return fee, nil
 		}))
@@ -54,9 +54,9 @@ func TestBillingThatMakesAnIteratorInAProbeWorksAfterIt(t *testing.T) {
 		nextRequest()
 		return tariffA(entry, exit)
 	}
-	wantUsualReport(t, probe(t, fromNoon(15), billing))
+	wantUsualReport(t, probe(t, hours(12, 15), billing))
 	defer stop()
-	wantEqual(t, price(billing(utc(12), utc(13))), "4.00")
+	wantEqual(t, price(billing(at(12), at(13))), "4.00")
 }
 
 // asIfDirect returns a check that it's being called as the caller of asIfDirect could call it: on
@@ -101,13 +101,13 @@ func useEverything(t *testing.T, hook func()) {
 		t.Fatal(err)
 	}
 	defer report.Close()
-	wantEqual(t, price(report.Fee(utc(14), utc(15))), "parking: the quote failed: no rate")
+	wantEqual(t, price(report.Fee(at(14), at(15))), "parking: the quote failed: no rate")
 	table(t, report)
 	for range groups(t, report)[0].Oddities() {
 		hook()
 	}
 
-	comparison, err := parking.Compare(ctx, probe(t, fromNoon(15), flatFee), report)
+	comparison, err := parking.Compare(ctx, probe(t, hours(12, 15), flatFee), report)
 	if err != nil {
 		t.Fatal(err)
 	}
@@ -127,7 +127,7 @@ func TestAllOfTheCallersCodeRunsAsIfItWereCalledDirectly(t *testing.T) {
 			next()
 		},
 		"another probe": func(t *testing.T, work func()) {
-			probe(t, fromNoon(13), func(_, _ time.Time) (parking.Cents, error) { work(); return 0, nil })
+			probe(t, hours(12, 13), func(_, _ time.Time) (parking.Cents, error) { work(); return 0, nil })
 		},
 	} {
 		for locks := range 3 {
@@ -150,22 +150,23 @@ func TestAllOfTheCallersCodeRunsAsIfItWereCalledDirectly(t *testing.T) {
 // A quote is about as much work as a lookup, unless it's handed from one thread to another.
 func TestAQuoteTakesNoLongerThanThreeLookups(t *testing.T) {
 	const stays = 20_000
-	grid := fromMonday(stays*time.Minute, time.Minute)
+	grid := fromMidnight(stays*time.Minute, time.Minute)
 	grid.LongestStay = time.Minute
+	entry, exit := grid.Start, grid.Start.Add(time.Minute)
 
 	// A busy machine can hold up one try.
 	quoting, looking := time.Duration(math.MaxInt64), time.Duration(0)
 	for try := 0; try < 5 && quoting > 3*looking; try++ {
 		began := time.Now()
-		report := probe(t, grid, func(entry, exit time.Time) (parking.Cents, error) {
-			if exit.Equal(grid.End) {
+		report := probe(t, grid, func(_, to time.Time) (parking.Cents, error) {
+			if to.Equal(grid.End) {
 				quoting = time.Since(began)
 			}
 			return 500, nil
 		})
 		began = time.Now()
 		for range stays {
-			report.Fee(monday, monday.Add(time.Minute))
+			report.Fee(entry, exit)
 		}
 		looking = time.Since(began)
 	}

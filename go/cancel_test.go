@@ -44,7 +44,7 @@ func wantCanceled(t *testing.T, report *parking.Report, err error) {
 }
 
 func TestACancelStopsTheSearch(t *testing.T) {
-	week := fromMonday(7*24*time.Hour, 5*time.Minute)
+	week := fromMidnight(7*24*time.Hour, 5*time.Minute)
 	report, _, err := cancelLater(t, week, 2_033_136, cappedHourly, 100*time.Millisecond)
 	wantCanceled(t, report, err)
 }
@@ -53,7 +53,7 @@ func TestACancelDuringTheLastQuoteGivesNoReport(t *testing.T) {
 	ctx, cancel := context.WithCancel(t.Context())
 	defer cancel()
 	quotes := 0
-	report, err := parking.Probe(ctx, fromMonday(4*time.Hour, time.Hour), func(entry, exit time.Time) (parking.Cents, error) {
+	report, err := parking.Probe(ctx, hours(0, 4), func(entry, exit time.Time) (parking.Cents, error) {
 		if quotes++; quotes == 10 {
 			cancel()
 		}
@@ -64,13 +64,13 @@ func TestACancelDuringTheLastQuoteGivesNoReport(t *testing.T) {
 
 func TestALaterCancelLeavesTheReportAlone(t *testing.T) {
 	ctx, cancel := context.WithCancel(t.Context())
-	report, err := parking.Probe(ctx, fromMonday(4*time.Hour, time.Hour), cappedHourly)
+	report, err := parking.Probe(ctx, hours(0, 4), cappedHourly)
 	cancel()
 	if err != nil {
 		t.Fatal(err)
 	}
 	defer report.Close()
-	if fee, err := report.Fee(monday, monday.Add(4*time.Hour)); fee != 1600 || err != nil {
+	if fee, err := report.Fee(at(0), at(4)); fee != 1600 || err != nil {
 		t.Error(fee, err)
 	}
 }
@@ -115,7 +115,7 @@ func TestACancelAtAnyMomentOfTheSearchIsPrompt(t *testing.T) {
 		t.Run(fmt.Sprint("stays of up to ", longest, " steps"), func(t *testing.T) {
 			steps := *searchSize / longest
 			stays := steps*longest - longest*(longest-1)/2
-			grid := fromMonday(time.Duration(steps)*time.Minute, time.Minute)
+			grid := fromMidnight(time.Duration(steps)*time.Minute, time.Minute)
 			grid.LongestStay = time.Duration(longest) * time.Minute
 			report, whole, err := cancelLater(t, grid, stays, scatteredFee, time.Hour)
 			if err != nil {

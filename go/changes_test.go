@@ -40,23 +40,23 @@ func wantChanges(t *testing.T, comparison *parking.Comparison, want ...string) {
 }
 
 func TestChangesAreMergedIntoBands(t *testing.T) {
-	wantChanges(t, compare(t, fromNoon(15), tariffA, byHours(400, 800, 1300)),
+	wantChanges(t, compare(t, hours(12, 15), tariffA, byHours(400, 800, 1300)),
 		"in 12-13, out 14-15, for 2-2: 9.00 to 8.00", "in 12-12, out 15-15, for 3-3: 7.00 to 13.00")
-	wantChanges(t, compareReports(t, probe(t, fromNoon(15), tariffA), probe(t, inNewYork(t), byHours(400, 900, 1300))),
+	wantChanges(t, compareReports(t, probe(t, hours(12, 15), tariffA), probe(t, inNewYork(t), byHours(400, 900, 1300))),
 		"in 7-7, out 10-10, for 3-3: 7.00 to 13.00")
 }
 
 func TestAChangedGapHasItsOwnReportsError(t *testing.T) {
 	failing := except(tariffA, 12, 15, 0, errDown)
-	c := compare(t, fromNoon(15), tariffA, failing)
+	c := compare(t, hours(12, 15), tariffA, failing)
 	wantChanges(t, c, "in 12-12, out 15-15, for 3-3: 7.00 to parking: the quote failed: billing is down")
 	_, err := changes(t, c)[0].New.Fee()
 	wantError(t, err, parking.ErrGap)
 	wantError(t, err, errDown)
 
-	wantChanges(t, compare(t, fromNoon(15), failing, tariffA),
+	wantChanges(t, compare(t, hours(12, 15), failing, tariffA),
 		"in 12-12, out 15-15, for 3-3: parking: the quote failed: billing is down to 7.00")
-	wantChanges(t, compare(t, fromNoon(15), failing, except(tariffA, 12, 15, 0, errors.New("no rate"))))
+	wantChanges(t, compare(t, hours(12, 15), failing, except(tariffA, 12, 15, 0, errors.New("no rate"))))
 }
 
 func TestTheOldTableWithTheChangesIsTheNewTable(t *testing.T) {
@@ -82,7 +82,7 @@ func TestTheOldTableWithTheChangesIsTheNewTable(t *testing.T) {
 }
 
 func TestAReloadedComparisonKeepsItsCountsAndHasNoTableOrLists(t *testing.T) {
-	c := compare(t, fromNoon(15), tariffA, byHours(400, 800, 1300))
+	c := compare(t, hours(12, 15), tariffA, byHours(400, 800, 1300))
 	for _, loaded := range reloaded(t, c) {
 		wantEqual(t, loaded.Stays, c.Stays)
 		wantEqual(t, loaded.LargestRise.Size, 600)

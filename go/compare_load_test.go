@@ -17,7 +17,7 @@ import (
 func eachShape(t *testing.T, test func(*testing.T, parking.Grid)) {
 	for _, longest := range []int{1, 10, 100} {
 		t.Run(fmt.Sprint("stays of up to ", longest, " steps"), func(t *testing.T) {
-			grid := fromMonday(time.Duration(*searchSize/longest)*time.Minute, time.Minute)
+			grid := fromMidnight(time.Duration(*searchSize/longest)*time.Minute, time.Minute)
 			grid.LongestStay = time.Duration(longest) * time.Minute
 			test(t, grid)
 		})
@@ -147,7 +147,7 @@ func TestReadersOfAComparisonAndACloseAtOnce(t *testing.T) {
 // Waiting for one report's lock while holding another's, or the same one, would deadlock here.
 func TestComparisonsInEveryOrderAndClosesAtOnce(t *testing.T) {
 	for range 200 {
-		a, b := probe(t, fromNoon(15), tariffA), probe(t, fromNoon(15), flatFee)
+		a, b := probe(t, hours(12, 15), tariffA), probe(t, hours(12, 15), flatFee)
 		var jobs []func() error
 		for _, pair := range [][2]*parking.Report{{a, b}, {b, a}, {a, a}, {b, b}} {
 			jobs = append(jobs, func() error {

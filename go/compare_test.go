@@ -12,12 +12,6 @@ import (
 	"parking"
 )
 
-func utc(hour int) time.Time { return time.Date(2027, 1, 6, hour, 0, 0, 0, time.UTC) }
-
-func fromNoon(last int) parking.Grid {
-	return parking.Grid{Start: utc(12), End: utc(last), Step: time.Hour}
-}
-
 // byHours has a fee for one hour, for two and so on.
 func byHours(fees ...parking.Cents) parking.FeeFunc {
 	return func(entry, exit time.Time) (parking.Cents, error) { return fees[(exit.Sub(entry)-1)/time.Hour], nil }
@@ -28,7 +22,7 @@ var tariffA = byHours(400, 900, 700)
 // except gives one stay another answer.
 func except(usual parking.FeeFunc, from, to int, fee parking.Cents, err error) parking.FeeFunc {
 	return func(entry, exit time.Time) (parking.Cents, error) {
-		if entry.Equal(utc(from)) && exit.Equal(utc(to)) {
+		if entry.Equal(at(from)) && exit.Equal(at(to)) {
 			return fee, err
 		}
 		return usual(entry, exit)
@@ -67,18 +61,18 @@ func wantEqual[T any](t *testing.T, got, want T) {
 }
 
 func feeChange(entry, exit int, older, newer, size parking.Cents) *parking.FeeChange {
-	return &parking.FeeChange{Entry: utc(entry), Exit: utc(exit), Old: older, New: newer, Size: size}
+	return &parking.FeeChange{Entry: at(entry), Exit: at(exit), Old: older, New: newer, Size: size}
 }
 
 func TestARiseAndTwoCuts(t *testing.T) {
-	c := compare(t, fromNoon(15), tariffA, byHours(400, 800, 1300))
+	c := compare(t, hours(12, 15), tariffA, byHours(400, 800, 1300))
 	wantEqual(t, c.Stays, parking.StayCounts{Dearer: 1, Cheaper: 2, Same: 3})
 	wantEqual(t, c.LargestRise, feeChange(12, 15, 700, 1300, 600))
 	wantEqual(t, c.LargestCut, feeChange(12, 14, 900, 800, 100))
 }
 
 func TestRisesWithNoCut(t *testing.T) {
-	c := compare(t, fromNoon(15), tariffA, byHours(400, 1000, 900))
+	c := compare(t, hours(12, 15), tariffA, byHours(400, 1000, 900))
 	wantEqual(t, c.Stays, parking.StayCounts{Dearer: 3, Same: 3})
 	wantEqual(t, c.LargestRise, feeChange(12, 15, 700, 900, 200))
 	wantEqual(t, c.LargestCut, nil)
@@ -87,9 +81,9 @@ func TestRisesWithNoCut(t *testing.T) {
 func TestAQuoteThatFailsInOneReportIsNoRiseOrCut(t *testing.T) {
 	failing := except(tariffA, 12, 15, 0, errDown)
 	for want, c := range map[parking.StayCounts]*parking.Comparison{
-		{Same: 5, NewlyFailed: 1}:  compare(t, fromNoon(15), tariffA, failing),
-		{Same: 5, NewlyQuoted: 1}:  compare(t, fromNoon(15), failing, tariffA),
-		{Same: 5, FailedInBoth: 1}: compare(t, fromNoon(15), failing, failing),
+		{Same: 5, NewlyFailed: 1}:  compare(t, hours(12, 15), tariffA, failing),
+		{Same: 5, NewlyQuoted: 1}:  compare(t, hours(12, 15), failing, tariffA),
+		{Same: 5, FailedInBoth: 1}: compare(t, hours(12, 15), failing, failing),
 	} {
 		wantEqual(t, c.Stays, want)
 		wantEqual(t, c.LargestRise, nil)
@@ -97,35 +91,23 @@ func TestAQuoteThatFailsInOneReportIsNoRiseOrCut(t *testing.T) {
 	}
 }
 
-// inNewYork has the same stays and shortest leg as fromNoon(15), though few of its settings.
-func inNewYork(t *testing.T) parking.Grid {
-	newYork, err := time.LoadLocation("America/New_York")
-	if err != nil {
-		t.Fatal(err)
-	}
-	return parking.Grid{
-		Start: utc(12).In(newYork), End: utc(15).Add(30 * time.Minute), Step: time.Hour,
-		LongestStay: 5 * time.Hour, ShortestLeg: 20 * time.Minute, MostStays: 6,
-	}
-}
-
 func TestTheSameStaysMatchAndAreShownInTheNewZone(t *testing.T) {
-	c := compareReports(t, probe(t, fromNoon(15), tariffA), probe(t, inNewYork(t), byHours(400, 800, 1300)))
+	c := compareReports(t, probe(t, hours(12, 15), tariffA), probe(t, inNewYork(t), byHours(400, 800, 1300)))
 	wantEqual(t, c.Stays, parking.StayCounts{Dearer: 1, Cheaper: 2, Same: 3})
 	wantEqual(t, c.LargestRise.Entry.Format("15:04 MST"), "07:00 EST")
 	wantEqual(t, c.LargestCut.Exit.Format("15:04 MST"), "09:00 EST")
 }
 
 func TestOtherStaysOrLegsAreRefused(t *testing.T) {
-	usual := probe(t, fromNoon(15), tariffA)
+	usual := probe(t, hours(12, 15), tariffA)
 	for what, change := range map[string]func(*parking.Grid){
-		"starts (Start)":              func(g *parking.Grid) { g.Start = utc(13) },
+		"starts (Start)":              func(g *parking.Grid) { g.Start = at(13) },
 		"steps (Step)":                func(g *parking.Grid) { g.Step = 30 * time.Minute },
-		"ends (End)":                  func(g *parking.Grid) { g.End = utc(14) },
+		"ends (End)":                  func(g *parking.Grid) { g.End = at(14) },
 		"longest stays (LongestStay)": func(g *parking.Grid) { g.LongestStay = 2 * time.Hour },
 		"shortest legs (ShortestLeg)": func(g *parking.Grid) { g.ShortestLeg = 61 * time.Minute },
 	} {
-		grid := fromNoon(15)
+		grid := hours(12, 15)
 		change(&grid)
 		err := refusal(t, t.Context(), usual, probe(t, grid, tariffA))
 		wantError(t, err, parking.ErrMismatch)
@@ -134,10 +116,10 @@ func TestOtherStaysOrLegsAreRefused(t *testing.T) {
 }
 
 func TestARiseOrACutDoesNotWrap(t *testing.T) {
-	free, dearest := probe(t, fromNoon(13), byHours(0)), probe(t, fromNoon(13), byHours(math.MaxInt64))
+	free, dearest := probe(t, hours(12, 13), byHours(0)), probe(t, hours(12, 13), byHours(math.MaxInt64))
 	wantEqual(t, compareReports(t, free, dearest).LargestRise, feeChange(12, 13, 0, math.MaxInt64, math.MaxInt64))
 
-	negative := probe(t, fromNoon(13), byHours(-1))
+	negative := probe(t, hours(12, 13), byHours(-1))
 	wantError(t, refusal(t, t.Context(), negative, dearest), parking.ErrOverflow)
 	err := refusal(t, t.Context(), dearest, negative)
 	wantError(t, err, parking.ErrOverflow)
@@ -145,7 +127,7 @@ func TestARiseOrACutDoesNotWrap(t *testing.T) {
 }
 
 func TestAClosedOrMissingReportIsRefused(t *testing.T) {
-	open, closed := probe(t, fromNoon(13), tariffA), probe(t, fromNoon(13), tariffA)
+	open, closed := probe(t, hours(12, 13), tariffA), probe(t, hours(12, 13), tariffA)
 	closed.Close()
 	wantError(t, refusal(t, t.Context(), open, closed), parking.ErrClosed)
 	wantError(t, refusal(t, t.Context(), closed, open), parking.ErrClosed)
@@ -157,11 +139,11 @@ func TestAClosedOrMissingReportIsRefused(t *testing.T) {
 func TestACancelBeforeComparingGivesNoResult(t *testing.T) {
 	ctx, cancel := context.WithCancel(t.Context())
 	cancel()
-	dearest := probe(t, fromNoon(13), byHours(math.MaxInt64))
+	dearest := probe(t, hours(12, 13), byHours(math.MaxInt64))
 	for _, fee := range []parking.Cents{0, -1} { // The second would overflow.
-		wantEqual(t, refusal(t, ctx, probe(t, fromNoon(13), byHours(fee)), dearest), context.Canceled)
+		wantEqual(t, refusal(t, ctx, probe(t, hours(12, 13), byHours(fee)), dearest), context.Canceled)
 	}
-	if err := refusal(t, ctx, dearest, probe(t, fromNoon(15), tariffA)); !errors.Is(err, parking.ErrMismatch) {
+	if err := refusal(t, ctx, dearest, probe(t, hours(12, 15), tariffA)); !errors.Is(err, parking.ErrMismatch) {
 		t.Error("a mismatch comes first:", err)
 	}
 }

@@ -31,15 +31,15 @@ func collectGarbage() {
 
 // reuseMemory leaves other comparisons open, in any memory that has been freed.
 func reuseMemory(t *testing.T, older *parking.Report) {
-	other := probe(t, fromNoon(15), byHours(400, 800, 1300))
+	other := probe(t, hours(12, 15), byHours(400, 800, 1300))
 	for range 50 {
 		compareReports(t, older, other)
 	}
 }
 
 func TestACopyOfAClosedComparisonIsClosed(t *testing.T) {
-	older := probe(t, fromNoon(15), byHours(400, 800, 1200))
-	original := compareReports(t, older, probe(t, fromNoon(15), tariffA))
+	older := probe(t, hours(12, 15), byHours(400, 800, 1200))
+	original := compareReports(t, older, probe(t, hours(12, 15), tariffA))
 	copied := copyOf(original, nil)
 	original.Close()
 	reuseMemory(t, older)
@@ -52,8 +52,8 @@ func TestACopyOfAClosedComparisonIsClosed(t *testing.T) {
 }
 
 func TestACopyOfACollectedComparisonHasItsOddities(t *testing.T) {
-	older := probe(t, fromNoon(15), byHours(400, 800, 1200))
-	copied := copyOf(parking.Compare(t.Context(), older, probe(t, fromNoon(15), tariffA)))
+	older := probe(t, hours(12, 15), byHours(400, 800, 1200))
+	copied := copyOf(parking.Compare(t.Context(), older, probe(t, hours(12, 15), tariffA)))
 	collectGarbage()
 	reuseMemory(t, older)
 
@@ -66,10 +66,10 @@ func TestACopyOfACollectedComparisonHasItsOddities(t *testing.T) {
 
 func TestClosingAReportOrItsCopyClosesBoth(t *testing.T) {
 	for first := range 2 {
-		original := probe(t, fromNoon(15), tariffA)
+		original := probe(t, hours(12, 15), tariffA)
 		both := [2]*parking.Report{original, copyOf(original, nil)}
 		both[first].Close()
-		_, err := both[1-first].Fee(utc(12), utc(13))
+		_, err := both[1-first].Fee(at(12), at(13))
 		wantError(t, err, parking.ErrClosed)
 		both[1-first].Close()
 	}
@@ -241,13 +241,13 @@ func TestWhateverIsDoneWithCopiesEachGivesItsOwnAnswersOrIsClosed(t *testing.T) 
 }
 
 func TestAListGoesOnWhenItsComparisonIsAssignedOver(t *testing.T) {
-	c := compare(t, fromNoon(15), byHours(400, 800, 1200), tariffA)
+	c := compare(t, hours(12, 15), byHours(400, 800, 1200), tariffA)
 	want := changedOddities(t, c, parking.New)
 	var got []parking.OddityChange
 	for change, err := range c.Oddities(parking.New) {
 		wantError(t, err, nil)
 		got = append(got, change)
-		*c = *compare(t, fromNoon(15), byHours(400, 800, 1200), byHours(400, 900, 1300))
+		*c = *compare(t, hours(12, 15), byHours(400, 800, 1200), byHours(400, 900, 1300))
 	}
 	wantEqual(t, got, want)
 }
@@ -274,7 +274,7 @@ func TestAnEmptyReportIsClosedAndAnEmptyComparisonHasNoReport(t *testing.T) {
 	for _, read := range reportReads(&report) {
 		wantEqual(t, shown(read()), "closed")
 	}
-	wantError(t, refusal(t, t.Context(), &report, probe(t, fromNoon(15), tariffA)), parking.ErrClosed)
+	wantError(t, refusal(t, t.Context(), &report, probe(t, hours(12, 15), tariffA)), parking.ErrClosed)
 
 	var comparison parking.Comparison
 	comparison.Close()

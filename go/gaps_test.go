@@ -17,20 +17,19 @@ type selfPanic struct{}
 func (s selfPanic) Error() string { panic(s) }
 
 func TestAPanicThatCannotBePrintedIsAGap(t *testing.T) {
-	one, two := monday.Add(time.Hour), monday.Add(2*time.Hour)
-	report := probe(t, fromMonday(2*time.Hour, time.Hour), func(entry, exit time.Time) (parking.Cents, error) {
+	report := probe(t, hours(0, 2), func(entry, exit time.Time) (parking.Cents, error) {
 		if exit.Sub(entry) == 2*time.Hour {
 			panic(selfPanic{})
 		}
 		return cappedHourly(entry, exit)
 	})
 
-	_, err := report.Fee(monday, two)
+	_, err := report.Fee(at(0), at(2))
 	wantError(t, err, parking.ErrGap)
 	if text := fmt.Sprint(err); !strings.HasPrefix(text, "parking: the quote failed: the fee function panicked: ") {
 		t.Error(text)
 	}
-	for _, entry := range []time.Time{monday, one} {
+	for _, entry := range []time.Time{at(0), at(1)} {
 		if fee, err := report.Fee(entry, entry.Add(time.Hour)); fee != 400 || err != nil {
 			t.Error(fee, err)
 		}
@@ -129,13 +128,13 @@ func (r *reusedError) Error() string { return r.message }
 
 func TestAGapKeepsTheWordsOfAnErrorThatIsReused(t *testing.T) {
 	reused := &reusedError{}
-	report := probe(t, fromNoon(14), func(entry, exit time.Time) (parking.Cents, error) {
+	report := probe(t, hours(12, 14), func(entry, exit time.Time) (parking.Cents, error) {
 		reused.message = fmt.Sprintf("no rate for %d-%d", entry.Hour(), exit.Hour())
 		return 0, reused
 	})
 	for range 2 {
 		for _, stay := range [][2]int{{12, 13}, {12, 14}, {13, 14}} {
-			_, err := report.Fee(utc(stay[0]), utc(stay[1]))
+			_, err := report.Fee(at(stay[0]), at(stay[1]))
 			wantEqual(t, err.Error(), fmt.Sprintf("parking: the quote failed: no rate for %d-%d", stay[0], stay[1]))
 			wantError(t, err, reused)
 		}
@@ -149,16 +148,16 @@ func TestAGapKeepsTheWordsOfAnErrorThatIsReused(t *testing.T) {
 }
 
 func TestAGapWhoseErrorIsANilPointerCanBeTested(t *testing.T) {
-	_, err := probe(t, fromNoon(14), answer(0, (*fs.PathError)(nil))).Fee(utc(12), utc(13))
+	_, err := probe(t, hours(12, 14), answer(0, (*fs.PathError)(nil))).Fee(at(12), at(13))
 	wantError(t, err, parking.ErrGap)
 	wantEqual(t, errors.Is(err, parking.ErrNotProbed), false)
 	wantEqual(t, errors.Is(err, parking.ErrClosed), false)
 }
 
 func TestAGapWasProbedEvenIfBillingSaysItWasNot(t *testing.T) {
-	report := probe(t, fromNoon(14), probe(t, fromNoon(13), tariffA).Fee)
+	report := probe(t, hours(12, 14), probe(t, hours(12, 13), tariffA).Fee)
 	wantPrice(t, report, 12, 13, "4.00")
-	_, err := report.Fee(utc(12), utc(14))
+	_, err := report.Fee(at(12), at(14))
 	wantError(t, err, parking.ErrGap)
 	wantEqual(t, errors.Is(err, parking.ErrNotProbed), false)
 }

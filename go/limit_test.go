@@ -41,7 +41,7 @@ func wantTooMany(t *testing.T, grid parking.Grid, numbers ...string) {
 }
 
 func TestADayByTheSecondIsRefused(t *testing.T) {
-	wantTooMany(t, fromMonday(24*time.Hour, time.Second), "3732523200", "10000000")
+	wantTooMany(t, fromMidnight(24*time.Hour, time.Second), "3732523200", "10000000")
 }
 
 // wantExactLimit checks that a grid is accepted with a limit of its own count, and not with less.
@@ -66,9 +66,9 @@ func wantExactLimit(t *testing.T, grid parking.Grid, stays int) {
 }
 
 func TestTheLimitCountsJustTheStaysThatAreQuoted(t *testing.T) {
-	wantExactLimit(t, fromMonday(4*time.Hour, time.Hour), 10)
+	wantExactLimit(t, hours(0, 4), 10)
 
-	grid := fromMonday(270*time.Minute, time.Hour)
+	grid := fromMidnight(270*time.Minute, time.Hour)
 	grid.LongestStay = 150 * time.Minute
 	wantExactLimit(t, grid, 7)
 }
@@ -82,7 +82,7 @@ func TestEverySmallGridHasAnExactLimit(t *testing.T) {
 					stays++
 				}
 			})
-			grid := fromMonday(span, time.Hour)
+			grid := fromMidnight(span, time.Hour)
 			grid.LongestStay, grid.ShortestLeg = longest, 2*time.Hour
 			wantExactLimit(t, grid, stays)
 		}
@@ -91,25 +91,25 @@ func TestEverySmallGridHasAnExactLimit(t *testing.T) {
 
 func TestTheWidestGridsAreRefusedAtOnce(t *testing.T) {
 	began := time.Now()
-	grid := parking.Grid{Start: monday, End: monday.AddDate(290, 0, 0), Step: time.Second, MostStays: math.MaxInt}
+	grid := parking.Grid{Start: at(0), End: at(0).AddDate(290, 0, 0), Step: time.Second, MostStays: math.MaxInt}
 	wantTooMany(t, grid, "9223372036854775807")
 
 	// These two are on either side of the largest count that fits in 64 bits.
-	wantTooMany(t, fromMonday((1<<32-1)*time.Second, time.Second), "9223372034707292160", "10000000")
-	wantTooMany(t, fromMonday((1<<32)*time.Second, time.Second), "10000000")
+	wantTooMany(t, fromMidnight((1<<32-1)*time.Second, time.Second), "9223372034707292160", "10000000")
+	wantTooMany(t, fromMidnight((1<<32)*time.Second, time.Second), "10000000")
 
 	grid.LongestStay, grid.MostStays = time.Second, 0
-	wantTooMany(t, grid, fmt.Sprint(grid.End.Unix()-monday.Unix()), "10000000")
+	wantTooMany(t, grid, fmt.Sprint(grid.End.Unix()-at(0).Unix()), "10000000")
 	if took := time.Since(began); took > time.Second {
 		t.Error("the refusals took", took)
 	}
 }
 
 func TestAGridOver292YearsIsRefusedHoweverFewStaysItHas(t *testing.T) {
-	grid := parking.Grid{Start: monday, End: monday.AddDate(290, 0, 0), Step: 876_000 * time.Hour}
+	grid := parking.Grid{Start: at(0), End: at(0).AddDate(290, 0, 0), Step: 876_000 * time.Hour}
 	wantExactLimit(t, grid, 3)
 
-	grid.End = monday.AddDate(300, 0, 0)
+	grid.End = at(0).AddDate(300, 0, 0)
 	want := "parking: bad grid: Start and End are too far apart for a time.Duration"
 	if text := wantRefusal(t, grid); text != want {
 		t.Errorf("got %q, want %q", text, want)

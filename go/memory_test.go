@@ -21,7 +21,7 @@ func bytesInUse() int64 {
 
 func TestClosingADayOfGapsFreesThem(t *testing.T) {
 	before, quotes := bytesInUse(), 0
-	day := parking.Grid{Start: utc(0), End: utc(24), Step: time.Minute}
+	day := fromMidnight(24*time.Hour, time.Minute)
 	report := probe(t, day, func(entry, exit time.Time) (parking.Cents, error) {
 		quotes++
 		return 0, fmt.Errorf("no rate for %s-%s", entry.Format("15:04"), exit.Format("15:04"))

@@ -9,29 +9,14 @@ import (
 	"sync"
 	"testing"
 	"time"
-	_ "time/tzdata"
 
 	"parking"
 )
 
-var midnight = time.Date(2027, 1, 6, 0, 0, 0, 0, time.FixedZone("garage", -5*3600))
-
 var errDown = errors.New("billing is down")
-
-func at(hour int) time.Time { return midnight.Add(time.Duration(hour) * time.Hour) }
-
-func hours(first, last int) parking.Grid {
-	return parking.Grid{Start: at(first), End: at(last), Step: time.Hour}
-}
 
 func hourly(entry, exit time.Time) (parking.Cents, error) {
 	return 300 * parking.Cents(exit.Sub(entry)/time.Hour), nil
-}
-
-var monday = time.Date(2027, 1, 4, 0, 0, 0, 0, time.UTC)
-
-func fromMonday(span, step time.Duration) parking.Grid {
-	return parking.Grid{Start: monday, End: monday.Add(span), Step: step}
 }
 
 // cappedHourly is 4.00 for each hour that's begun, up to 24.00 for each 24 hours.
@@ -54,41 +39,6 @@ func wantError(t *testing.T, got, want error) {
 	t.Helper()
 	if !errors.Is(got, want) {
 		t.Errorf("got the error %v, want %v", got, want)
-	}
-}
-
-func TestBillingSeesLocalTimes(t *testing.T) {
-	report := probe(t, hours(8, 12), func(entry, exit time.Time) (parking.Cents, error) {
-		return parking.Cents(entry.Hour()*100 + exit.Hour()), nil
-	})
-	if fee, err := report.Fee(at(9).UTC(), at(11)); fee != 911 || err != nil {
-		t.Error(fee, err)
-	}
-}
-
-func TestStepsAreElapsedTimeWhenClocksChange(t *testing.T) {
-	newYork, err := time.LoadLocation("America/New_York")
-	if err != nil {
-		t.Fatal(err)
-	}
-	for start, want := range map[time.Time][]string{
-		time.Date(2027, 3, 14, 0, 0, 0, 0, newYork): {"01:00 EST", "03:00 EDT", "04:00 EDT"},
-		time.Date(2027, 11, 7, 0, 0, 0, 0, newYork): {"01:00 EDT", "01:00 EST", "02:00 EST"},
-	} {
-		grid := parking.Grid{Start: start, End: start.Add(3 * time.Hour).UTC(), Step: time.Hour}
-		var asked, shown []string
-		report := probe(t, grid, func(entry, exit time.Time) (parking.Cents, error) {
-			if entry.Equal(start) {
-				asked = append(asked, exit.Format("15:04 MST"))
-			}
-			return hourly(entry, exit)
-		})
-		for _, band := range table(t, report) {
-			shown = append(shown, band.FirstExit.Format("15:04 MST"))
-		}
-		if !slices.Equal(asked, want) || !slices.Equal(shown, want) {
-			t.Errorf("asked about %v and showed %v, want %v", asked, shown, want)
-		}
 	}
 }
 

@@ -16,7 +16,7 @@ import (
 
 // withRetries has six stays.
 func withRetries(retries int) parking.Grid {
-	grid := fromNoon(15)
+	grid := hours(12, 15)
 	grid.Retries = retries
 	return grid
 }
@@ -58,9 +58,9 @@ var down = answer(0, errDown)
 
 func wantPrice(t *testing.T, report *parking.Report, entry, exit int, want string) {
 	t.Helper()
-	wantEqual(t, price(report.Fee(utc(entry), utc(exit))), want)
+	wantEqual(t, price(report.Fee(at(entry), at(exit))), want)
 	for _, band := range table(t, report) {
-		if covers(band, utc(entry), utc(exit)) {
+		if covers(band, at(entry), at(exit)) {
 			wantEqual(t, price(band.Fee()), want)
 		}
 	}
@@ -79,7 +79,7 @@ func leavingLater(t *testing.T, report *parking.Report) (found []string) {
 
 func TestWithNoRetriesASlipIsAGap(t *testing.T) {
 	billing := scripted([]string{"12-15"}, down)
-	report := probe(t, fromNoon(15), billing.fee)
+	report := probe(t, hours(12, 15), billing.fee)
 	wantEqual(t, billing.asked, sixStays)
 	wantPrice(t, report, 12, 15, "parking: the quote failed: billing is down")
 	wantEqual(t, leavingLater(t, report), nil)
@@ -125,7 +125,7 @@ func TestAFreeStayAfterAPanicAndAnErrorIsNoGap(t *testing.T) {
 
 func TestAMendedSlipLeavesNoTraceInAComparison(t *testing.T) {
 	billing := scripted(sixStays, down)
-	retried, clean := probe(t, withRetries(1), billing.fee), probe(t, fromNoon(15), tariffA)
+	retried, clean := probe(t, withRetries(1), billing.fee), probe(t, hours(12, 15), tariffA)
 	wantEqual(t, len(billing.asked), 12)
 	for _, c := range []*parking.Comparison{compareReports(t, clean, retried), compareReports(t, retried, clean)} {
 		wantEqual(t, c.Stays, parking.StayCounts{Same: 6})
@@ -180,7 +180,7 @@ func TestRetriesUseOnlyWhatTheLimitLeavesOver(t *testing.T) {
 	wantPrice(t, report, 14, 15, "4.00")
 
 	// This gap shares a band with the one above, so only its lookup has its own error.
-	wantEqual(t, price(report.Fee(utc(13), utc(15))), "parking: the quote failed: first")
+	wantEqual(t, price(report.Fee(at(13), at(15))), "parking: the quote failed: first")
 }
 
 func TestRetriesNeitherPassTheLimitNorGetAGridRefused(t *testing.T) {
@@ -203,7 +203,7 @@ func wantShortfall(t *testing.T, billing *flaky, retries, limit, quotes int, gap
 	wantEqual(t, len(billing.asked), quotes)
 	for entry := 12; entry < 15; entry++ {
 		for exit := entry + 1; exit <= 15; exit++ {
-			want := price(tariffA(utc(entry), utc(exit)))
+			want := price(tariffA(at(entry), at(exit)))
 			if slices.Contains(gaps, fmt.Sprint(entry, "-", exit)) {
 				want = "parking: the quote failed: billing is down"
 			}

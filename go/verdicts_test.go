@@ -50,7 +50,7 @@ func wantVerdicts(t *testing.T, c *parking.Comparison, unchanged int, want ...st
 }
 
 func TestOdditiesComeAndGo(t *testing.T) {
-	wantVerdicts(t, compare(t, fromNoon(15), tariffA, byHours(400, 800, 1300)), 0,
+	wantVerdicts(t, compare(t, hours(12, 15), tariffA, byHours(400, 800, 1300)), 0,
 		"new: reentering on 12-15, none to 1.00",
 		"mended: leaving later on 12-14, 2.00 to none",
 		"mended: reentering on 12-14, 1.00 to none",
@@ -58,34 +58,34 @@ func TestOdditiesComeAndGo(t *testing.T) {
 }
 
 func TestOdditiesGrowAndShrink(t *testing.T) {
-	wantVerdicts(t, compare(t, fromNoon(15), tariffA, byHours(400, 1000, 900)), 0,
+	wantVerdicts(t, compare(t, hours(12, 15), tariffA, byHours(400, 1000, 900)), 0,
 		"larger: reentering on 12-14, 1.00 to 2.00",
 		"larger: reentering on 13-15, 1.00 to 2.00",
 		"smaller: leaving later on 12-14, 2.00 to 1.00")
 }
 
 func TestAnEqualSavingIsUnchangedWhateverItsFees(t *testing.T) {
-	wantVerdicts(t, compare(t, fromNoon(15), tariffA, byHours(500, 1100, 900)), 3)
+	wantVerdicts(t, compare(t, hours(12, 15), tariffA, byHours(500, 1100, 900)), 3)
 }
 
 func TestAFailedQuoteNeitherMendsAnOddityNorMakesOne(t *testing.T) {
 	failing := except(tariffA, 12, 15, 0, errDown)
-	wantVerdicts(t, compare(t, fromNoon(15), tariffA, failing), 2, "unsure: leaving later on 12-14, 2.00 to none")
-	wantVerdicts(t, compare(t, fromNoon(15), failing, tariffA), 2, "unsure: leaving later on 12-14, none to 2.00")
+	wantVerdicts(t, compare(t, hours(12, 15), tariffA, failing), 2, "unsure: leaving later on 12-14, 2.00 to none")
+	wantVerdicts(t, compare(t, hours(12, 15), failing, tariffA), 2, "unsure: leaving later on 12-14, none to 2.00")
 }
 
 func TestAnyLaterExitBearsOnLeavingLater(t *testing.T) {
 	usual := except(byHours(2000, 2000, 2000), 12, 13, 1000, nil)
 	older := except(except(usual, 12, 14, 500, nil), 12, 15, 700, nil)
 	newer := except(except(usual, 12, 14, 1200, nil), 12, 15, 0, errDown)
-	wantVerdicts(t, compare(t, fromNoon(15), older, newer), 0, "unsure: leaving later on 12-13, 5.00 to none")
+	wantVerdicts(t, compare(t, hours(12, 15), older, newer), 0, "unsure: leaving later on 12-13, 5.00 to none")
 
 	older = except(older, 12, 15, 0, errDown)
-	wantVerdicts(t, compare(t, fromNoon(15), older, newer), 0, "mended: leaving later on 12-13, 5.00 to none")
+	wantVerdicts(t, compare(t, hours(12, 15), older, newer), 0, "mended: leaving later on 12-13, 5.00 to none")
 }
 
 func TestOnlyAStayThatCouldBeALegBearsOnReentering(t *testing.T) {
-	grid := fromNoon(16)
+	grid := hours(12, 16)
 	grid.ShortestLeg = 2 * time.Hour
 	older, newer := byHours(400, 400, 400, 1000), byHours(400, 400, 400, 800)
 	wantVerdicts(t, compare(t, grid, older, except(newer, 12, 13, 0, errDown)), 0,
@@ -96,8 +96,8 @@ func TestOnlyAStayThatCouldBeALegBearsOnReentering(t *testing.T) {
 
 func TestBothOdditiesAreShownWholeInTheNewZone(t *testing.T) {
 	grid := inNewYork(t)
-	c := compareReports(t, probe(t, fromNoon(15), tariffA), probe(t, grid, byHours(400, 1000, 900)))
-	local := func(hour int) time.Time { return utc(hour).In(grid.Start.Location()) }
+	c := compareReports(t, probe(t, hours(12, 15), tariffA), probe(t, grid, byHours(400, 1000, 900)))
+	local := func(hour int) time.Time { return at(hour).In(grid.Start.Location()) }
 	oddity := func(fee, later parking.Cents) *parking.Oddity {
 		return &parking.Oddity{
 			Stay:    parking.Stay{Entry: local(12), Exit: local(14), Fee: fee},
@@ -111,7 +111,7 @@ func TestBothOdditiesAreShownWholeInTheNewZone(t *testing.T) {
 }
 
 func TestOnlyTheChangedVerdictsHaveLists(t *testing.T) {
-	c := compare(t, fromNoon(15), tariffA, tariffA)
+	c := compare(t, hours(12, 15), tariffA, tariffA)
 	for _, verdict := range []parking.Verdict{parking.Unchanged, -1, 6, 256} {
 		if all, err := readOddities(c, verdict); all != nil || err == nil {
 			t.Errorf("%v: got %v, %v", verdict, all, err)
@@ -141,7 +141,7 @@ func TestComparingAsksNothingAndChangesNeitherReport(t *testing.T) {
 
 func TestAComparisonIsClosedWithEitherReport(t *testing.T) {
 	for closed := range 3 {
-		older, newer := probe(t, fromNoon(15), tariffA), probe(t, fromNoon(15), byHours(400, 800, 1300))
+		older, newer := probe(t, hours(12, 15), tariffA), probe(t, hours(12, 15), byHours(400, 800, 1300))
 		c := compareReports(t, older, newer)
 		var errs []error
 		for _, err := range c.Oddities(parking.Mended) {

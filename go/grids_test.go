@@ -1,0 +1,39 @@
+package parking_test
+
+// The tests' clock, and the grids on it.
+
+import (
+	"testing"
+	"time"
+	_ "time/tzdata"
+
+	"parking"
+)
+
+// at returns an hour of 6 January 2027, in UTC. Other zones are tested in zones_test.go.
+func at(hour int) time.Time { return time.Date(2027, 1, 6, hour, 0, 0, 0, time.UTC) }
+
+func hours(first, last int) parking.Grid {
+	return parking.Grid{Start: at(first), End: at(last), Step: time.Hour}
+}
+
+func fromMidnight(span, step time.Duration) parking.Grid {
+	return parking.Grid{Start: at(0), End: at(0).Add(span), Step: step}
+}
+
+func newYork(t *testing.T) *time.Location {
+	t.Helper()
+	zone, err := time.LoadLocation("America/New_York")
+	if err != nil {
+		t.Fatal(err)
+	}
+	return zone
+}
+
+// inNewYork has the same stays and shortest leg as hours(12, 15), though few of its settings.
+func inNewYork(t *testing.T) parking.Grid {
+	return parking.Grid{
+		Start: at(12).In(newYork(t)), End: at(15).Add(30 * time.Minute), Step: time.Hour,
+		LongestStay: 5 * time.Hour, ShortestLeg: 20 * time.Minute, MostStays: 6,
+	}
+}
