@@ -2,10 +2,8 @@ package parking_test
 
 import (
 	"context"
-	"flag"
 	"fmt"
 	"math"
-	"math/rand/v2"
 	"runtime"
 	"testing"
 	"time"
@@ -100,13 +98,6 @@ func TestACancelInAnyQuoteGivesNoReportWhateverBillingAnswers(t *testing.T) {
 			}
 		}
 	}
-}
-
-var searchSize = flag.Int("stays", 30_000, "the size of the grids whose search is canceled")
-
-// scatteredFee makes nearly every stay an oddity, and gives those a great many groups.
-func scatteredFee(entry, exit time.Time) (parking.Cents, error) {
-	return parking.Cents(rand.NewPCG(uint64(entry.Unix()), uint64(exit.Unix())).Uint64() >> 24), nil
 }
 
 // Each shape of grid spends its time in different stages. slow/cancels.sh runs this on the largest.

@@ -2,42 +2,11 @@ package parking_test
 
 import (
 	"errors"
-	"fmt"
 	"testing"
 	"time"
 
 	"parking"
 )
-
-func changes(t *testing.T, comparison *parking.Comparison) []parking.Change {
-	t.Helper()
-	lines, err := comparison.Table()
-	if err != nil {
-		t.Fatal(err)
-	}
-	return lines
-}
-
-func price(fee parking.Cents, err error) string {
-	if err != nil {
-		return err.Error()
-	}
-	return fee.String()
-}
-
-func wantChanges(t *testing.T, comparison *parking.Comparison, want ...string) {
-	t.Helper()
-	limits := func(b parking.Band) string {
-		return fmt.Sprintf("in %d-%d, out %d-%d, for %v-%v", b.FirstEntry.Hour(), b.LastEntry.Hour(),
-			b.FirstExit.Hour(), b.LastExit.Hour(), b.Shortest.Hours(), b.Longest.Hours())
-	}
-	var got []string
-	for _, change := range changes(t, comparison) {
-		wantEqual(t, limits(change.Old), limits(change.New))
-		got = append(got, limits(change.New)+": "+price(change.Old.Fee())+" to "+price(change.New.Fee()))
-	}
-	wantEqual(t, got, want)
-}
 
 func TestChangesAreMergedIntoBands(t *testing.T) {
 	wantChanges(t, compare(t, hours(12, 15), tariffA, byHours(400, 800, 1300)),

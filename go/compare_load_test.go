@@ -2,29 +2,12 @@ package parking_test
 
 import (
 	"context"
-	"errors"
-	"fmt"
 	"math"
-	"sync"
 	"testing"
 	"time"
 
 	"parking"
 )
-
-// eachShape runs a test on grids of about -stays stays, whose longest stays differ. slow/compares.sh
-// runs these on the largest.
-func eachShape(t *testing.T, test func(*testing.T, parking.Grid)) {
-	for _, longest := range []int{1, 10, 100} {
-		t.Run(fmt.Sprint("stays of up to ", longest, " steps"), func(t *testing.T) {
-			grid := fromMidnight(time.Duration(*searchSize/longest)*time.Minute, time.Minute)
-			grid.LongestStay = time.Duration(longest) * time.Minute
-			test(t, grid)
-		})
-	}
-}
-
-func flatFee(_, _ time.Time) (parking.Cents, error) { return 500, nil }
 
 func rescattered(entry, exit time.Time) (parking.Cents, error) { return scatteredFee(exit, entry) }
 
@@ -94,30 +77,6 @@ func TestACancelAtAnyMomentOfAComparisonIsPrompt(t *testing.T) {
 			}
 		}
 	})
-}
-
-// untilClosed repeats each job in a goroutine of its own, and closes everything at once while
-// they're all busy. Each has to end with ErrClosed.
-func untilClosed(t *testing.T, jobs []func() error, closers ...func()) {
-	var started, finished sync.WaitGroup
-	started.Add(len(jobs))
-	finished.Add(len(jobs))
-	for _, job := range jobs {
-		go func() {
-			defer finished.Done()
-			err := errors.Join(job(), job())
-			started.Done()
-			for err == nil {
-				err = job()
-			}
-			wantError(t, err, parking.ErrClosed)
-		}()
-	}
-	started.Wait()
-	for _, close := range closers {
-		go close()
-	}
-	finished.Wait()
 }
 
 func TestReadersOfAComparisonAndACloseAtOnce(t *testing.T) {

@@ -5,60 +5,11 @@ import (
 	"errors"
 	"fmt"
 	"math"
-	"reflect"
 	"testing"
 	"time"
 
 	"parking"
 )
-
-// byHours has a fee for one hour, for two and so on.
-func byHours(fees ...parking.Cents) parking.FeeFunc {
-	return func(entry, exit time.Time) (parking.Cents, error) { return fees[(exit.Sub(entry)-1)/time.Hour], nil }
-}
-
-var tariffA = byHours(400, 900, 700)
-
-// except gives one stay another answer.
-func except(usual parking.FeeFunc, from, to int, fee parking.Cents, err error) parking.FeeFunc {
-	return func(entry, exit time.Time) (parking.Cents, error) {
-		if entry.Equal(at(from)) && exit.Equal(at(to)) {
-			return fee, err
-		}
-		return usual(entry, exit)
-	}
-}
-
-func compareReports(t *testing.T, older, newer *parking.Report) *parking.Comparison {
-	t.Helper()
-	comparison, err := parking.Compare(t.Context(), older, newer)
-	if err != nil {
-		t.Fatal(err)
-	}
-	t.Cleanup(comparison.Close)
-	return comparison
-}
-
-func compare(t *testing.T, grid parking.Grid, older, newer parking.FeeFunc) *parking.Comparison {
-	t.Helper()
-	return compareReports(t, probe(t, grid, older), probe(t, grid, newer))
-}
-
-func refusal(t *testing.T, ctx context.Context, older, newer *parking.Report) error {
-	t.Helper()
-	comparison, err := parking.Compare(ctx, older, newer)
-	if comparison != nil || err == nil {
-		t.Fatalf("want just an error, got %v and %v", comparison, err)
-	}
-	return err
-}
-
-func wantEqual[T any](t *testing.T, got, want T) {
-	t.Helper()
-	if !reflect.DeepEqual(got, want) {
-		t.Errorf("got %+v, want %+v", got, want)
-	}
-}
 
 func feeChange(entry, exit int, older, newer, size parking.Cents) *parking.FeeChange {
 	return &parking.FeeChange{Entry: at(entry), Exit: at(exit), Old: older, New: newer, Size: size}

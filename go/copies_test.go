@@ -4,30 +4,11 @@ import (
 	"errors"
 	"fmt"
 	"math/rand/v2"
-	"runtime"
 	"slices"
 	"testing"
-	"time"
 
 	"parking"
 )
-
-// copyOf is in a function of its own, so that the original can be collected.
-func copyOf[T any](original *T, err error) *T {
-	if err != nil {
-		panic(err)
-	}
-	copied := *original
-	return &copied
-}
-
-// collectGarbage also leaves time for the cleanups, which run in the background.
-func collectGarbage() {
-	for range 3 {
-		runtime.GC()
-		time.Sleep(time.Millisecond)
-	}
-}
 
 // reuseMemory leaves other comparisons open, in any memory that has been freed.
 func reuseMemory(t *testing.T, older *parking.Report) {

@@ -11,11 +11,6 @@ import (
 	"parking"
 )
 
-// A selfPanic can't be printed, even by fmt, which survives only one panic.
-type selfPanic struct{}
-
-func (s selfPanic) Error() string { panic(s) }
-
 func TestAPanicThatCannotBePrintedIsAGap(t *testing.T) {
 	report := probe(t, hours(0, 2), func(entry, exit time.Time) (parking.Cents, error) {
 		if exit.Sub(entry) == 2*time.Hour {
@@ -60,25 +55,6 @@ func awkwardValues(layers int) []any {
 	return values
 }
 
-// printedGaps returns the error of a one-stay grid, from each call that shows it, once it has
-// printed them in every way.
-func printedGaps(t *testing.T, fee parking.FeeFunc) []error {
-	t.Helper()
-	report := probe(t, hours(0, 1), fee)
-	_, ofStay := report.Fee(at(0), at(1))
-	_, ofSplit := report.CheapestSplit(at(0), at(1))
-	_, ofBand := table(t, report)[0].Fee()
-	gaps := []error{ofStay, ofSplit, ofBand}
-	for _, gap := range gaps {
-		wantError(t, gap, parking.ErrGap)
-		_ = fmt.Sprintf("%v %+[1]v %#[1]v %[1]s %[1]q", gap)
-		if !strings.HasPrefix(gap.Error(), "parking: the quote failed: ") {
-			t.Error(gap)
-		}
-	}
-	return gaps
-}
-
 func TestWhateverBillingPanicsWithIsAGapThatPrints(t *testing.T) {
 	for _, value := range awkwardValues(3) {
 		printedGaps(t, func(_, _ time.Time) (parking.Cents, error) { panic(value) })
@@ -121,10 +97,6 @@ func TestAGapShowsAPanicThatCanBePrinted(t *testing.T) {
 		}
 	}
 }
-
-type reusedError struct{ message string }
-
-func (r *reusedError) Error() string { return r.message }
 
 func TestAGapKeepsTheWordsOfAnErrorThatIsReused(t *testing.T) {
 	reused := &reusedError{}

@@ -3,6 +3,8 @@ package parking_test
 // The tests' clock, and the grids on it.
 
 import (
+	"flag"
+	"fmt"
 	"testing"
 	"time"
 	_ "time/tzdata"
@@ -35,5 +37,38 @@ func inNewYork(t *testing.T) parking.Grid {
 	return parking.Grid{
 		Start: at(12).In(newYork(t)), End: at(15).Add(30 * time.Minute), Step: time.Hour,
 		LongestStay: 5 * time.Hour, ShortestLeg: 20 * time.Minute, MostStays: 6,
+	}
+}
+
+// withRetries has six stays.
+func withRetries(retries int) parking.Grid {
+	grid := hours(12, 15)
+	grid.Retries = retries
+	return grid
+}
+
+func eachStay(lastHour int, visit func(entry, exit time.Time)) {
+	for entry := range lastHour {
+		for exit := entry + 1; exit <= lastHour; exit++ {
+			visit(at(entry), at(exit))
+		}
+	}
+}
+
+func stay(entry, exit int, fee parking.Cents) parking.Stay {
+	return parking.Stay{Entry: at(entry), Exit: at(exit), Fee: fee}
+}
+
+var searchSize = flag.Int("stays", 30_000, "the size of the grids whose search is canceled")
+
+// eachShape runs a test on grids of about -stays stays, whose longest stays differ. slow/compares.sh
+// runs these on the largest.
+func eachShape(t *testing.T, test func(*testing.T, parking.Grid)) {
+	for _, longest := range []int{1, 10, 100} {
+		t.Run(fmt.Sprint("stays of up to ", longest, " steps"), func(t *testing.T) {
+			grid := fromMidnight(time.Duration(*searchSize/longest)*time.Minute, time.Minute)
+			grid.LongestStay = time.Duration(longest) * time.Minute
+			test(t, grid)
+		})
 	}
 }

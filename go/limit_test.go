@@ -1,68 +1,16 @@
 package parking_test
 
 import (
-	"context"
 	"fmt"
 	"math"
-	"regexp"
-	"slices"
-	"strings"
 	"testing"
 	"time"
 
 	"parking"
 )
 
-// wantRefusal checks that a grid is refused before any quote, and returns the message.
-func wantRefusal(t *testing.T, grid parking.Grid) string {
-	t.Helper()
-	ctx, cancel := context.WithCancel(t.Context())
-	defer cancel()
-	report, err := parking.Probe(ctx, grid, func(_, _ time.Time) (parking.Cents, error) {
-		t.Errorf("billing was asked about %+v", grid)
-		cancel() // Or the test could take all the memory.
-		return 0, ctx.Err()
-	})
-	if report != nil || err == nil {
-		t.Fatalf("%+v gave a report", grid)
-	}
-	wantError(t, err, parking.ErrBadGrid)
-	return err.Error()
-}
-
-// wantTooMany checks that a grid is refused for its size, by a message with just these numbers.
-func wantTooMany(t *testing.T, grid parking.Grid, numbers ...string) {
-	t.Helper()
-	text := wantRefusal(t, grid)
-	if !slices.Equal(regexp.MustCompile(`-?\d+`).FindAllString(text, -1), numbers) ||
-		!strings.Contains(text, "a longer Step or a shorter LongestStay makes fewer") {
-		t.Errorf("got %q, want the numbers %v and the advice", text, numbers)
-	}
-}
-
 func TestADayByTheSecondIsRefused(t *testing.T) {
 	wantTooMany(t, fromMidnight(24*time.Hour, time.Second), "3732523200", "10000000")
-}
-
-// wantExactLimit checks that a grid is accepted with a limit of its own count, and not with less.
-func wantExactLimit(t *testing.T, grid parking.Grid, stays int) {
-	t.Helper()
-	for _, grid.MostStays = range []int{stays, stays + 1, math.MaxInt} {
-		quotes := 0
-		probe(t, grid, func(entry, exit time.Time) (parking.Cents, error) {
-			quotes++
-			return cappedHourly(entry, exit)
-		})
-		if quotes != stays {
-			t.Errorf("%+v took %d quotes, want %d", grid, quotes, stays)
-		}
-	}
-	if grid.MostStays = stays - 1; grid.MostStays > 0 {
-		wantTooMany(t, grid, fmt.Sprint(stays), fmt.Sprint(stays-1))
-	}
-	for _, grid.MostStays = range []int{-1, math.MinInt} {
-		wantRefusal(t, grid)
-	}
 }
 
 func TestTheLimitCountsJustTheStaysThatAreQuoted(t *testing.T) {

@@ -14,15 +14,6 @@ import (
 	"parking"
 )
 
-func groups(t *testing.T, report *parking.Report) []parking.Group {
-	t.Helper()
-	found, err := report.Groups()
-	if err != nil {
-		t.Fatal(err)
-	}
-	return found
-}
-
 func TestAnEveningRateIsFound(t *testing.T) {
 	if found := groups(t, probe(t, hours(12, 23), hourly)); len(found) != 0 {
 		t.Error("an hourly rate has no oddities:", found)
@@ -36,30 +27,6 @@ func TestAnEveningRateIsFound(t *testing.T) {
 	}
 	if first.Kind != parking.Reenter || first.Bargain != 500 || !reflect.DeepEqual(first.Worst, want) {
 		t.Errorf("%+v", first)
-	}
-}
-
-// replay asks billing again about each of an oddity's stays.
-func replay(t *testing.T, fee parking.FeeFunc, kind parking.Kind, oddity parking.Oddity) {
-	t.Helper()
-	for _, stay := range append([]parking.Stay{oddity.Stay}, oddity.Instead...) {
-		if quoted, err := fee(stay.Entry, stay.Exit); quoted != stay.Fee || err != nil {
-			t.Errorf("billing says %v, %v for %+v", quoted, err, stay)
-		}
-	}
-	parkedUntil, saving := oddity.Stay.Entry, oddity.Stay.Fee
-	for _, leg := range oddity.Instead {
-		if !leg.Entry.Equal(parkedUntil) {
-			t.Errorf("the legs don't join: %+v", oddity)
-		}
-		parkedUntil, saving = leg.Exit, saving-leg.Fee
-	}
-	endsRight := parkedUntil.Equal(oddity.Stay.Exit)
-	if kind == parking.LeaveLater {
-		endsRight = len(oddity.Instead) == 1 && parkedUntil.After(oddity.Stay.Exit)
-	}
-	if !endsRight || saving <= 0 || saving != oddity.Saving {
-		t.Errorf("this doesn't show a saving by %v: %+v", kind, oddity)
 	}
 }
 

@@ -13,35 +13,6 @@ import (
 	"parking"
 )
 
-var errDown = errors.New("billing is down")
-
-func hourly(entry, exit time.Time) (parking.Cents, error) {
-	return 300 * parking.Cents(exit.Sub(entry)/time.Hour), nil
-}
-
-// cappedHourly is 4.00 for each hour that's begun, up to 24.00 for each 24 hours.
-func cappedHourly(entry, exit time.Time) (parking.Cents, error) {
-	begun := parking.Cents((exit.Sub(entry) + time.Hour - 1) / time.Hour)
-	return begun/24*2400 + min(begun%24*400, 2400), nil
-}
-
-func probe(t *testing.T, grid parking.Grid, fee parking.FeeFunc) *parking.Report {
-	t.Helper()
-	report, err := parking.Probe(t.Context(), grid, fee)
-	if err != nil {
-		t.Fatal(err)
-	}
-	t.Cleanup(report.Close)
-	return report
-}
-
-func wantError(t *testing.T, got, want error) {
-	t.Helper()
-	if !errors.Is(got, want) {
-		t.Errorf("got the error %v, want %v", got, want)
-	}
-}
-
 // driftingTimes returns the same whole second twice. Both come from time.Now, and the second one's
 // monotonic reading is a little behind the first one's.
 func driftingTimes(t *testing.T) (time.Time, time.Time) {

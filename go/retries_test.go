@@ -14,57 +14,7 @@ import (
 	"parking"
 )
 
-// withRetries has six stays.
-func withRetries(retries int) parking.Grid {
-	grid := hours(12, 15)
-	grid.Retries = retries
-	return grid
-}
-
-// flaky is billing that charges tariffA, and notes each quote. A stay's first tries are answered
-// by its script, which it finds by hours such as "12-15".
-type flaky struct {
-	scripts map[string][]parking.FeeFunc
-	asked   []string
-}
-
-func (f *flaky) fee(entry, exit time.Time) (parking.Cents, error) {
-	stay := fmt.Sprint(entry.Hour(), "-", exit.Hour())
-	f.asked = append(f.asked, stay)
-	if script := f.scripts[stay]; len(script) > 0 {
-		f.scripts[stay] = script[1:]
-		return script[0](entry, exit)
-	}
-	return tariffA(entry, exit)
-}
-
 var sixStays = []string{"12-13", "12-14", "12-15", "13-14", "13-15", "14-15"}
-
-func scripted(stays []string, tries ...parking.FeeFunc) *flaky {
-	billing := &flaky{scripts: map[string][]parking.FeeFunc{}}
-	for _, stay := range stays {
-		billing.scripts[stay] = tries
-	}
-	return billing
-}
-
-func answer(fee parking.Cents, err error) parking.FeeFunc {
-	return func(_, _ time.Time) (parking.Cents, error) { return fee, err }
-}
-
-func panics(_, _ time.Time) (parking.Cents, error) { panic("no rate") }
-
-var down = answer(0, errDown)
-
-func wantPrice(t *testing.T, report *parking.Report, entry, exit int, want string) {
-	t.Helper()
-	wantEqual(t, price(report.Fee(at(entry), at(exit))), want)
-	for _, band := range table(t, report) {
-		if covers(band, at(entry), at(exit)) {
-			wantEqual(t, price(band.Fee()), want)
-		}
-	}
-}
 
 func leavingLater(t *testing.T, report *parking.Report) (found []string) {
 	t.Helper()

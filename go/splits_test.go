@@ -1,32 +1,11 @@
 package parking_test
 
 import (
-	"slices"
 	"testing"
 	"time"
 
 	"parking"
 )
-
-// eveningRate is 3.00 an hour, or 5.00 for any stay that begins at 18:00 or later.
-func eveningRate(entry, exit time.Time) (parking.Cents, error) {
-	if entry.Hour() >= 18 {
-		return 500, nil
-	}
-	return hourly(entry, exit)
-}
-
-func stay(entry, exit int, fee parking.Cents) parking.Stay {
-	return parking.Stay{Entry: at(entry), Exit: at(exit), Fee: fee}
-}
-
-func wantSplit(t *testing.T, report *parking.Report, want ...parking.Stay) {
-	t.Helper()
-	got, err := report.CheapestSplit(want[0].Entry, want[len(want)-1].Exit)
-	if err != nil || !slices.Equal(got, want) {
-		t.Errorf("got %v, %v, want %v", got, err, want)
-	}
-}
 
 func TestCheapestSplit(t *testing.T) {
 	grid := hours(12, 23)

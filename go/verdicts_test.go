@@ -1,53 +1,12 @@
 package parking_test
 
 import (
-	"fmt"
 	"slices"
 	"testing"
 	"time"
 
 	"parking"
 )
-
-func readOddities(c *parking.Comparison, verdict parking.Verdict) (all []parking.OddityChange, _ error) {
-	for change, err := range c.Oddities(verdict) {
-		if err != nil {
-			return all, err
-		}
-		all = append(all, change)
-	}
-	return all, nil
-}
-
-func changedOddities(t *testing.T, c *parking.Comparison, verdict parking.Verdict) []parking.OddityChange {
-	t.Helper()
-	all, err := readOddities(c, verdict)
-	if err != nil {
-		t.Fatal(err)
-	}
-	wantEqual(t, len(all), c.Verdicts[verdict])
-	return all
-}
-
-func saving(oddity *parking.Oddity) string {
-	if oddity == nil {
-		return "none"
-	}
-	return oddity.Saving.String()
-}
-
-func wantVerdicts(t *testing.T, c *parking.Comparison, unchanged int, want ...string) {
-	t.Helper()
-	var got []string
-	for verdict := range parking.Unchanged {
-		for _, change := range changedOddities(t, c, verdict) {
-			got = append(got, fmt.Sprintf("%v: %v on %d-%d, %s to %s",
-				verdict, change.Kind, change.Entry.Hour(), change.Exit.Hour(), saving(change.Old), saving(change.New)))
-		}
-	}
-	wantEqual(t, got, want)
-	wantEqual(t, c.Verdicts[parking.Unchanged], unchanged)
-}
 
 func TestOdditiesComeAndGo(t *testing.T) {
 	wantVerdicts(t, compare(t, hours(12, 15), tariffA, byHours(400, 800, 1300)), 0,
