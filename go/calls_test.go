@@ -137,7 +137,7 @@ func collectGarbage() {
 func untilClosed(t *testing.T, jobs []func() error, closers ...func()) {
 	var started, finished sync.WaitGroup
 	started.Add(len(jobs))
-	finished.Add(len(jobs))
+	finished.Add(len(jobs) + len(closers))
 	for _, job := range jobs {
 		go func() {
 			defer finished.Done()
@@ -151,7 +151,10 @@ func untilClosed(t *testing.T, jobs []func() error, closers ...func()) {
 	}
 	started.Wait()
 	for _, close := range closers {
-		go close()
+		go func() {
+			defer finished.Done()
+			close()
+		}()
 	}
 	finished.Wait()
 }

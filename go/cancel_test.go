@@ -2,7 +2,6 @@ package parking_test
 
 import (
 	"context"
-	"fmt"
 	"math"
 	"runtime"
 	"testing"
@@ -41,22 +40,19 @@ func wantCanceled(t *testing.T, report *parking.Report, err error) {
 	}
 }
 
+func TestNothingIsAskedOnceTheContextIsDone(t *testing.T) {
+	ctx, cancel := context.WithDeadline(t.Context(), time.Unix(0, 0))
+	defer cancel()
+	_, err := parking.Probe(ctx, hours(0, 3), func(_, _ time.Time) (parking.Cents, error) {
+		t.Error("billing was asked")
+		return 0, nil
+	})
+	wantError(t, err, context.DeadlineExceeded)
+}
+
 func TestACancelStopsTheSearch(t *testing.T) {
 	week := fromMidnight(7*24*time.Hour, 5*time.Minute)
 	report, _, err := cancelLater(t, week, 2_033_136, cappedHourly, 100*time.Millisecond)
-	wantCanceled(t, report, err)
-}
-
-func TestACancelDuringTheLastQuoteGivesNoReport(t *testing.T) {
-	ctx, cancel := context.WithCancel(t.Context())
-	defer cancel()
-	quotes := 0
-	report, err := parking.Probe(ctx, hours(0, 4), func(entry, exit time.Time) (parking.Cents, error) {
-		if quotes++; quotes == 10 {
-			cancel()
-		}
-		return cappedHourly(entry, exit)
-	})
 	wantCanceled(t, report, err)
 }
 
@@ -74,15 +70,19 @@ func TestALaterCancelLeavesTheReportAlone(t *testing.T) {
 }
 
 func TestACancelInAnyQuoteGivesNoReportWhateverBillingAnswers(t *testing.T) {
+	var ctx context.Context
+	var cancel context.CancelFunc
 	for _, fee := range []parking.FeeFunc{
 		hourly,
+		cappedHourly,
 		randomGarage(1),
-		func(_, _ time.Time) (parking.Cents, error) { panic("no rate") },
-		func(_, _ time.Time) (parking.Cents, error) { return math.MinInt64, nil }, // It would overflow.
+		panics,
+		answer(math.MinInt64, nil), // It would overflow.
+		func(_, _ time.Time) (parking.Cents, error) { return 100, ctx.Err() }, // It fails for the cancel.
 	} {
 		for lastHour := 1; lastHour <= 5; lastHour++ {
 			for last := 1; last <= lastHour*(lastHour+1)/2; last++ {
-				ctx, cancel := context.WithCancel(t.Context())
+				ctx, cancel = context.WithCancel(t.Context())
 				quotes := 0
 				report, err := parking.Probe(ctx, hours(0, lastHour), func(entry, exit time.Time) (parking.Cents, error) {
 					if quotes++; quotes == last {
@@ -100,31 +100,26 @@ func TestACancelInAnyQuoteGivesNoReportWhateverBillingAnswers(t *testing.T) {
 	}
 }
 
-// Each shape of grid spends its time in different stages. slow/cancels.sh runs this on the largest.
 func TestACancelAtAnyMomentOfTheSearchIsPrompt(t *testing.T) {
-	for _, longest := range []int{1, 10, 100} {
-		t.Run(fmt.Sprint("stays of up to ", longest, " steps"), func(t *testing.T) {
-			steps := *searchSize / longest
-			stays := steps*longest - longest*(longest-1)/2
-			grid := fromMidnight(time.Duration(steps)*time.Minute, time.Minute)
-			grid.LongestStay = time.Duration(longest) * time.Minute
-			report, whole, err := cancelLater(t, grid, stays, scatteredFee, time.Hour)
-			if err != nil {
-				t.Fatal(err)
-			}
-			report.Close()
+	eachShape(t, func(t *testing.T, grid parking.Grid) {
+		steps, longest := int(grid.End.Sub(grid.Start)/grid.Step), int(grid.LongestStay/grid.Step)
+		stays := steps*longest - longest*(longest-1)/2
+		report, whole, err := cancelLater(t, grid, stays, scatteredFee, time.Hour)
+		if err != nil {
+			t.Fatal(err)
+		}
+		report.Close()
 
-			for tenths := range time.Duration(10) {
-				report, took, err := cancelLater(t, grid, stays, scatteredFee, whole*tenths/10)
-				t.Logf("canceled at %v, and over at %v: %v", whole*tenths/10, took, err)
-				if err == nil { // It beat the cancel.
-					report.Close()
-				} else {
-					wantCanceled(t, report, err)
-				}
+		for tenths := range time.Duration(10) {
+			report, took, err := cancelLater(t, grid, stays, scatteredFee, whole*tenths/10)
+			t.Logf("canceled at %v, and over at %v: %v", whole*tenths/10, took, err)
+			if err == nil { // It beat the cancel.
+				report.Close()
+			} else {
+				wantCanceled(t, report, err)
 			}
-		})
-	}
+		}
+	})
 }
 
 // An ownContext hides its parent, so that whatever waits for it needs a goroutine.

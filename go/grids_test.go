@@ -59,10 +59,10 @@ func stay(entry, exit int, fee parking.Cents) parking.Stay {
 	return parking.Stay{Entry: at(entry), Exit: at(exit), Fee: fee}
 }
 
-var searchSize = flag.Int("stays", 30_000, "the size of the grids whose search is canceled")
+var searchSize = flag.Int("stays", 30_000, "the size of the grids that are timed or canceled")
 
-// eachShape runs a test on grids of about -stays stays, whose longest stays differ. slow/compares.sh
-// runs these on the largest.
+// eachShape runs a test on grids of about -stays stays. Their longest stays differ, so each spends its
+// time in different stages. The scripts in slow/ run these tests on the largest.
 func eachShape(t *testing.T, test func(*testing.T, parking.Grid)) {
 	for _, longest := range []int{1, 10, 100} {
 		t.Run(fmt.Sprint("stays of up to ", longest, " steps"), func(t *testing.T) {

@@ -7,7 +7,6 @@ import (
 	"math"
 	"reflect"
 	"slices"
-	"sync"
 	"testing"
 	"time"
 
@@ -159,30 +158,18 @@ func TestAnOddityThatIsNotThereIsAnErrorAndHarmsNothing(t *testing.T) {
 func TestReadersAndACloseAtOnce(t *testing.T) {
 	report := probe(t, hours(12, 23), eveningRate)
 	first := groups(t, report)[0]
-	var started, finished sync.WaitGroup
-	for range 8 {
-		started.Add(1)
-		finished.Add(1)
-		go func() {
-			defer finished.Done()
-			for round := 0; ; round++ {
-				if round == 20 {
-					started.Done()
+	readTenTimes := func() error {
+		for range 10 {
+			for oddity, err := range first.Oddities() {
+				if err != nil {
+					return err
 				}
-				for oddity, err := range first.Oddities() {
-					if errors.Is(err, parking.ErrClosed) {
-						return
-					} else if err != nil {
-						t.Error(err)
-					}
-					replay(t, eveningRate, first.Kind, oddity)
-				}
+				replay(t, eveningRate, first.Kind, oddity)
 			}
-		}()
+		}
+		return nil
 	}
-	started.Wait()
-	report.Close()
-	finished.Wait()
+	untilClosed(t, slices.Repeat([]func() error{readTenTimes}, 8), report.Close)
 	_, err := report.Table()
 	wantError(t, err, parking.ErrClosed)
 }

@@ -1,7 +1,6 @@
 package parking_test
 
 import (
-	"context"
 	"errors"
 	"math"
 	"runtime"
@@ -179,34 +178,6 @@ func TestAMissingContextOrFeeFunctionIsRefused(t *testing.T) {
 	if _, err := parking.Probe(t.Context(), hours(0, 3), nil); err == nil {
 		t.Error("a probe ran with no fee function")
 	}
-}
-
-func TestCancelingStopsTheQuotes(t *testing.T) {
-	for _, last := range []int{2, 6} { // The grid has six stays.
-		ctx, cancel := context.WithCancel(t.Context())
-		count := 0
-		_, err := parking.Probe(ctx, hours(0, 3), func(_, _ time.Time) (parking.Cents, error) {
-			if count++; count == last {
-				cancel()
-			}
-			return 100, ctx.Err()
-		})
-		cancel()
-		wantError(t, err, context.Canceled)
-		if count != last {
-			t.Error("quotes:", count)
-		}
-	}
-}
-
-func TestNothingIsAskedOnceTheContextIsDone(t *testing.T) {
-	ctx, cancel := context.WithDeadline(t.Context(), time.Unix(0, 0))
-	defer cancel()
-	_, err := parking.Probe(ctx, hours(0, 3), func(_, _ time.Time) (parking.Cents, error) {
-		t.Error("billing was asked")
-		return 0, nil
-	})
-	wantError(t, err, context.DeadlineExceeded)
 }
 
 func TestFeeFunctionMayEndItsGoroutineOrUseTheLibrary(t *testing.T) {
