@@ -1,7 +1,6 @@
 package parking_test
 
 import (
-	"encoding/json"
 	"errors"
 	"fmt"
 	"testing"
@@ -51,20 +50,5 @@ func TestGapsMergeAndShowTheFirstStaysError(t *testing.T) {
 	// Looking up a stay gives its own error.
 	if _, err := report.Fee(at(3), at(5)); fmt.Sprint(err) != "parking: the quote failed: no rate from 3 to 5" {
 		t.Error(err)
-	}
-}
-
-func TestASavedGapIsNotFreeParking(t *testing.T) {
-	report := probe(t, hours(0, 2), func(_, _ time.Time) (parking.Cents, error) { return 0, errDown })
-	saved, err := json.Marshal(table(t, report))
-	if err != nil {
-		t.Fatal(err)
-	}
-	var loaded []parking.Band
-	if err := json.Unmarshal(saved, &loaded); err != nil {
-		t.Fatal(err)
-	}
-	if fee, err := loaded[0].Fee(); err == nil {
-		t.Error("the gap now costs", fee)
 	}
 }

@@ -49,17 +49,3 @@ func TestTheOldTableWithTheChangesIsTheNewTable(t *testing.T) {
 		})
 	}
 }
-
-func TestAReloadedComparisonKeepsItsCountsAndHasNoTableOrLists(t *testing.T) {
-	c := compare(t, hours(12, 15), tariffA, byHours(400, 800, 1300))
-	for _, loaded := range reloaded(t, c) {
-		wantEqual(t, loaded.Stays, c.Stays)
-		wantEqual(t, loaded.LargestRise.Size, 600)
-		wantEqual(t, loaded.Verdicts, c.Verdicts)
-		_, err := loaded.Table()
-		wantError(t, err, parking.ErrNoReport)
-		_, err = readOddities(loaded, parking.New)
-		wantError(t, err, parking.ErrNoReport)
-		loaded.Close()
-	}
-}

@@ -6,6 +6,7 @@ import (
 	"encoding/json"
 	"errors"
 	"testing"
+	"time"
 
 	"parking"
 )
@@ -54,5 +55,34 @@ func TestAReloadedGroupGivesRealOdditiesOrAnError(t *testing.T) {
 				}
 			}
 		}
+	}
+}
+
+func TestASavedGapIsNotFreeParking(t *testing.T) {
+	report := probe(t, hours(0, 2), func(_, _ time.Time) (parking.Cents, error) { return 0, errDown })
+	saved, err := json.Marshal(table(t, report))
+	if err != nil {
+		t.Fatal(err)
+	}
+	var loaded []parking.Band
+	if err := json.Unmarshal(saved, &loaded); err != nil {
+		t.Fatal(err)
+	}
+	if fee, err := loaded[0].Fee(); err == nil {
+		t.Error("the gap now costs", fee)
+	}
+}
+
+func TestAReloadedComparisonKeepsItsCountsAndHasNoTableOrLists(t *testing.T) {
+	c := compare(t, hours(12, 15), tariffA, byHours(400, 800, 1300))
+	for _, loaded := range reloaded(t, c) {
+		wantEqual(t, loaded.Stays, c.Stays)
+		wantEqual(t, loaded.LargestRise.Size, 600)
+		wantEqual(t, loaded.Verdicts, c.Verdicts)
+		_, err := loaded.Table()
+		wantError(t, err, parking.ErrNoReport)
+		_, err = readOddities(loaded, parking.New)
+		wantError(t, err, parking.ErrNoReport)
+		loaded.Close()
 	}
 }
