@@ -52,3 +52,22 @@ func TestGapsMergeAndShowTheFirstStaysError(t *testing.T) {
 		t.Error(err)
 	}
 }
+
+func TestATariffByTheQuarterHourHasALargeTable(t *testing.T) {
+	const quarter = 15 * time.Minute
+	quotes := 0
+	report := probe(t, fromMidnight(24*time.Hour, quarter), func(entry, exit time.Time) (fee parking.Cents, _ error) {
+		quotes++
+		for begins := entry; begins.Before(exit); begins = begins.Add(quarter) {
+			if 8 <= begins.Hour() && begins.Hour() < 18 {
+				fee += 100
+			} else {
+				fee += 25
+			}
+		}
+		return fee, nil
+	})
+	wantEqual(t, quotes, 4656)
+	wantEqual(t, len(table(t, report)), 2336)
+	wantEqual(t, len(groups(t, report)), 0)
+}

@@ -98,3 +98,16 @@ func TestACancelBeforeComparingGivesNoResult(t *testing.T) {
 		t.Error("a mismatch comes first:", err)
 	}
 }
+
+func TestAClosedReportComesBeforeAMismatchAndThatBeforeACancel(t *testing.T) {
+	ctx, cancel := context.WithCancel(t.Context())
+	cancel()
+	usual, shorter := probe(t, hours(12, 15), tariffA), probe(t, hours(12, 14), tariffA)
+	err := refusal(t, ctx, usual, shorter)
+	wantError(t, err, parking.ErrMismatch)
+	wantEqual(t, err.Error(), "parking: the reports don't match: they have different ends (End)")
+
+	shorter.Close()
+	wantEqual(t, refusal(t, ctx, usual, shorter), parking.ErrClosed)
+	wantEqual(t, refusal(t, ctx, shorter, usual), parking.ErrClosed)
+}

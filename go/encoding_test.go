@@ -86,3 +86,11 @@ func TestAReloadedComparisonKeepsItsCountsAndHasNoTableOrLists(t *testing.T) {
 		loaded.Close()
 	}
 }
+
+func TestABandInJSONHasJustItsLimits(t *testing.T) {
+	saved, err := json.Marshal(table(t, probe(t, hours(12, 15), tariffA))[0])
+	wantError(t, err, nil)
+	wantEqual(t, string(saved), `{"FirstEntry":"2027-01-06T12:00:00Z","LastEntry":"2027-01-06T14:00:00Z",`+
+		`"FirstExit":"2027-01-06T13:00:00Z","LastExit":"2027-01-06T15:00:00Z",`+
+		`"Shortest":3600000000000,"Longest":3600000000000}`)
+}

@@ -173,3 +173,22 @@ func TestReadersAndACloseAtOnce(t *testing.T) {
 	_, err := report.Table()
 	wantError(t, err, parking.ErrClosed)
 }
+
+func TestTheLongestStayHidesALaterExit(t *testing.T) {
+	grid, fee := hours(12, 15), byHours(400, 800, 700)
+	report := probe(t, grid, fee)
+	wantEqual(t, len(table(t, report)), 3)
+	found := groups(t, report)
+	if len(found) != 1 {
+		t.Fatalf("want one group, got %+v", found)
+	}
+	wantEqual(t, found[0].Kind, parking.LeaveLater)
+	wantEqual(t, found[0].Count, 1)
+	wantEqual(t, found[0].Worst,
+		parking.Oddity{Stay: stay(12, 14, 800), Instead: []parking.Stay{stay(12, 15, 700)}, Saving: 100})
+
+	grid.LongestStay = 2 * time.Hour
+	report = probe(t, grid, fee)
+	wantEqual(t, len(table(t, report)), 2)
+	wantEqual(t, len(groups(t, report)), 0)
+}

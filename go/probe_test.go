@@ -1,7 +1,9 @@
 package parking_test
 
 import (
+	"context"
 	"errors"
+	"fmt"
 	"math"
 	"runtime"
 	"slices"
@@ -169,6 +171,37 @@ func TestBadGridsAreRefused(t *testing.T) {
 		_, err := parking.Probe(t.Context(), grid, hourly)
 		wantError(t, err, parking.ErrBadGrid)
 	}
+}
+
+func TestEachBadSettingIsRefusedInTurnWhateverTheContextSays(t *testing.T) {
+	ctx, cancel := context.WithCancel(t.Context())
+	cancel()
+	grid := parking.Grid{
+		Start: at(12), End: at(15), LongestStay: time.Minute, ShortestLeg: -time.Hour, MostStays: -1, Retries: -1,
+	}
+	billing := scripted(nil)
+	for _, step := range []struct {
+		refusal string
+		mend    func()
+	}{
+		{"Step has to be positive", func() { grid.Step = time.Hour }},
+		{"End-Start and LongestStay have to be at least one Step", func() { grid.LongestStay = 0 }},
+		{"ShortestLeg can't be negative", func() { grid.ShortestLeg = 0 }},
+		{"MostStays can't be negative", func() { grid.MostStays = 5 }},
+		{"Retries can't be negative", func() { grid.Retries = 0 }},
+		{
+			"it has 6 stays, and the limit (MostStays) is 5; a longer Step or a shorter LongestStay makes fewer",
+			func() { grid.MostStays = 6 },
+		},
+	} {
+		_, err := parking.Probe(ctx, grid, billing.fee)
+		wantError(t, err, parking.ErrBadGrid)
+		wantEqual(t, fmt.Sprint(err), "parking: bad grid: "+step.refusal)
+		step.mend()
+	}
+	_, err := parking.Probe(ctx, grid, billing.fee)
+	wantEqual(t, err, context.Canceled)
+	wantEqual(t, billing.asked, nil)
 }
 
 func TestAMissingContextOrFeeFunctionIsRefused(t *testing.T) {

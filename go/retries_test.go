@@ -182,3 +182,22 @@ func TestAGapThatHadAllItsRetriesIsNotCounted(t *testing.T) {
 	wantShortfall(t, billing(), 2, 8, 8, []string{"12-13", "12-15"}, 1)
 	wantShortfall(t, billing(), 2, 9, 9, []string{"12-13"}, 0)
 }
+
+func TestOneStayCanUseUpAllOfTheRetries(t *testing.T) {
+	grid := withRetries(math.MaxInt)
+	grid.MostStays = 100
+	tries := map[string]int{}
+	report := probe(t, grid, func(entry, exit time.Time) (parking.Cents, error) {
+		stay := fmt.Sprint(entry.Hour(), "-", exit.Hour())
+		if tries[stay]++; stay == "12-13" || stay == "12-15" && tries[stay] == 1 {
+			return 0, fmt.Errorf("try %d", tries[stay])
+		}
+		return tariffA(entry, exit)
+	})
+	wantEqual(t, tries, map[string]int{"12-13": 95, "12-14": 1, "12-15": 1, "13-14": 1, "13-15": 1, "14-15": 1})
+	wantPrice(t, report, 12, 13, "parking: the quote failed: try 95")
+	wantPrice(t, report, 12, 15, "parking: the quote failed: try 1")
+	short, err := report.GapsShortOfRetries()
+	wantError(t, err, nil)
+	wantEqual(t, short, 2)
+}

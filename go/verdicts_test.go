@@ -1,6 +1,7 @@
 package parking_test
 
 import (
+	"fmt"
 	"slices"
 	"testing"
 	"time"
@@ -76,6 +77,21 @@ func TestOnlyTheChangedVerdictsHaveLists(t *testing.T) {
 			t.Errorf("%v: got %v, %v", verdict, all, err)
 		}
 	}
+}
+
+func TestAListIsTheSameWhateverTheCallerDoesToItsCount(t *testing.T) {
+	c := compare(t, hours(12, 15), byHours(400, 800, 1200), tariffA)
+	for _, c.Verdicts[parking.New] = range []int{0, 99} {
+		found, err := readOddities(c, parking.New)
+		wantError(t, err, nil)
+		var got []string
+		for _, change := range found {
+			got = append(got, fmt.Sprintf("%v on %d-%d", change.Kind, change.Entry.Hour(), change.Exit.Hour()))
+		}
+		wantEqual(t, got, []string{"leaving later on 12-14", "reentering on 12-14", "reentering on 13-15"})
+	}
+	_, err := readOddities(c, parking.Unchanged)
+	wantEqual(t, fmt.Sprint(err), "parking: there's no list of oddities that are unchanged")
 }
 
 func TestComparingAsksNothingAndChangesNeitherReport(t *testing.T) {

@@ -22,11 +22,15 @@ test "$(awk '/^Stays: / { for (i = 2; i <= NF; i++) total += $i; print total }' 
 ../tmp/garage -most-stays 4656 > ../tmp/limited.txt
 cmp ../tmp/usual.txt ../tmp/limited.txt
 expect_refusal() {
+  stays=$1 limit=$2
+  shift 2
   status=0
-  ../tmp/garage "$1" "$2" > ../tmp/out.txt 2> ../tmp/error.txt || status=$?
+  ../tmp/garage "$@" > ../tmp/out.txt 2> ../tmp/error.txt || status=$?
   test $status = 1
   test ! -s ../tmp/out.txt
-  grep -q "^parking: bad grid: it has $3 stays, and the limit (MostStays) is $4; " ../tmp/error.txt
+  echo "parking: bad grid: it has $stays stays, and the limit (MostStays) is $limit;" \
+    'a longer Step or a shorter LongestStay makes fewer' | diff - ../tmp/error.txt
 }
-expect_refusal -most-stays 4655 4656 4655
-expect_refusal -step 1s 3732523200 10000000
+expect_refusal 4656 4655 -most-stays 4655
+expect_refusal 4656 4655 -compare -most-stays 4655
+expect_refusal 3732523200 10000000 -step 1s
