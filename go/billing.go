@@ -6,24 +6,27 @@ import "C"
 import (
 	"context"
 	"errors"
+	"time"
 )
 
 // A prober puts the library's questions to billing.
 type prober struct {
-	ctx    context.Context
-	fee    FeeFunc
-	report *Report
-	gaps   gapsInOrder
+	ctx      context.Context
+	fee      FeeFunc
+	location *time.Location
+	gaps     gapsInOrder
 }
 
 // answerAll is the loop of Survey.ask_billing in survey.stet, and has to stay the same as that for the
 // proofs to apply. Billing is called between calls of the library, and never back from inside one.
 // There its goroutine would be locked to a thread, which is fatal to some code, such as iter.Pull's.
 func (p *prober) answerAll(heap *C.parking_Heap, survey *C.parking_Survey) error {
+	// C is given the addresses of these, so inside the loop they'd be allocated for each quote.
 	var answer C.parking_Answer
 	var recorded C.parking_QuestionOrNoneOrProblem
-	next := payload[C.parking_QuestionOrNone](&recorded.anon0)
-	err := attempt(func() C.parking_TryStatus { return C.parking_try_Survey_question(heap, survey, next) })
+
+	var next C.parking_QuestionOrNone
+	err := attempt(func() C.parking_TryStatus { return C.parking_try_Survey_question(heap, survey, &next) })
 	if err != nil {
 		return err
 	}
@@ -40,6 +43,7 @@ func (p *prober) answerAll(heap *C.parking_Heap, survey *C.parking_Survey) error
 		if recorded.kind != C.parking_QuestionOrNoneOrProblem_ok {
 			return p.ctx.Err() // It only fails for a stop.
 		}
+		next = *payload[C.parking_QuestionOrNone](&recorded.anon0)
 		if willRetry := next.is_some && next.value == stay; failure != nil && !willRetry {
 			p.gaps = append(p.gaps, gap{stay, failure, wordsOf(failure)})
 		}
@@ -73,7 +77,7 @@ func (p *prober) quote(entry, exit C.int64_t) (fee Cents, err error) {
 			err = errors.New("the fee function panicked: " + describe(cause))
 		}
 	}()
-	fee, err = p.fee(p.report.time(entry), p.report.time(exit))
+	fee, err = p.fee(timeIn(p.location, entry), timeIn(p.location, exit))
 	returned = true
 	return fee, err
 }

@@ -128,7 +128,7 @@ func Probe(ctx context.Context, grid Grid, fee FeeFunc) (*Report, error) {
 	}
 	survey := payload[C.parking_Survey](&begun.anon0)
 
-	billing := prober{ctx: ctx, fee: fee, report: report}
+	billing := prober{ctx: ctx, fee: fee, location: grid.Start.Location()}
 	if err := billing.answerAll(heap, survey); err != nil {
 		return nil, err
 	}

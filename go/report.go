@@ -82,6 +82,8 @@ func unixSeconds(entry, exit time.Time) (from, to C.int64_t, err error) {
 	return C.int64_t(entry.Unix()), C.int64_t(exit.Unix()), nil
 }
 
-func (r *Report) time(seconds C.int64_t) time.Time {
-	return time.Unix(int64(seconds), 0).In(r.location)
+func timeIn(location *time.Location, seconds C.int64_t) time.Time {
+	return time.Unix(int64(seconds), 0).In(location)
 }
+
+func (r *Report) time(seconds C.int64_t) time.Time { return timeIn(r.location, seconds) }
