@@ -14,21 +14,21 @@ type prober struct {
 	ctx      context.Context
 	fee      FeeFunc
 	location *time.Location
-	gaps     gapsInOrder
 }
 
 // answerAll is the loop of Survey.ask_billing in survey.stet, and has to stay the same as that for the
 // proofs to apply. Billing is called between calls of the library, and never back from inside one.
 // There its goroutine would be locked to a thread, which is fatal to some code, such as iter.Pull's.
-func (p *prober) answerAll(heap *C.parking_Heap, survey *C.parking_Survey) error {
+func (p *prober) answerAll(heap *C.parking_Heap, survey *C.parking_Survey) (gapsInOrder, error) {
 	// C is given the addresses of these, so inside the loop they'd be allocated for each quote.
 	var answer C.parking_Answer
 	var recorded C.parking_QuestionOrNoneOrProblem
 
+	var gaps gapsInOrder
 	var next C.parking_QuestionOrNone
 	err := attempt(func() C.parking_TryStatus { return C.parking_try_Survey_question(heap, survey, &next) })
 	if err != nil {
-		return err
+		return nil, err
 	}
 	for next.is_some {
 		stay := next.value
@@ -38,17 +38,17 @@ func (p *prober) answerAll(heap *C.parking_Heap, survey *C.parking_Survey) error
 			return C.parking_try_Survey_record(heap, survey, &answer, &recorded)
 		})
 		if err != nil {
-			return err
+			return nil, err
 		}
 		if recorded.kind != C.parking_QuestionOrNoneOrProblem_ok {
-			return p.ctx.Err() // It only fails for a stop.
+			return nil, p.ctx.Err() // It only fails for a stop.
 		}
 		next = *payload[C.parking_QuestionOrNone](&recorded.anon0)
 		if willRetry := next.is_some && next.value == stay; failure != nil && !willRetry {
-			p.gaps = append(p.gaps, gap{stay, failure, wordsOf(failure)})
+			gaps = append(gaps, gap{stay, failure, wordsOf(failure)})
 		}
 	}
-	return nil
+	return gaps, nil
 }
 
 // answer also returns billing's error, if that's the answer.

@@ -101,7 +101,7 @@ func compare(ctx context.Context, older, newer Report) (*Comparison, error) {
 		return nil, err
 	}
 	c.setSummary(&summary)
-	c.memory = keep(heap, nil)
+	c.memory = keep(heap)
 	return c, nil
 }
 

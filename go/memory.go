@@ -16,27 +16,28 @@ type memory struct {
 	lock    sync.RWMutex
 	heap    *C.parking_Heap // nil once it's freed
 	cleanup runtime.Cleanup
-
-	gaps gapsInOrder // A report's are here, so that they're freed with the rest.
 }
 
-func keep(heap *C.parking_Heap, gaps gapsInOrder) *memory {
-	m := &memory{heap: heap, gaps: gaps}
+func keep(heap *C.parking_Heap) *memory {
+	m := &memory{heap: heap}
 	m.cleanup = runtime.AddCleanup(m, freeHeap, heap)
 	return m
 }
 
-func (m *memory) free() {
+// free waits for any readers. It returns true just once, and no reader begins after that.
+func (m *memory) free() (wasOpen bool) {
 	if m == nil {
-		return
+		return false
 	}
 	m.lock.Lock()
 	defer m.lock.Unlock()
-	if m.heap != nil {
-		m.cleanup.Stop()
-		freeHeap(m.heap)
-		m.heap, m.gaps = nil, nil
+	if m.heap == nil {
+		return false
 	}
+	m.cleanup.Stop()
+	freeHeap(m.heap)
+	m.heap = nil
+	return true
 }
 
 // whileOpen calls read, and keeps all of these from being freed until that returns.

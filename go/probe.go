@@ -129,7 +129,8 @@ func Probe(ctx context.Context, grid Grid, fee FeeFunc) (*Report, error) {
 	survey := payload[C.parking_Survey](&begun.anon0)
 
 	billing := prober{ctx: ctx, fee: fee, location: grid.Start.Location()}
-	if err := billing.answerAll(heap, survey); err != nil {
+	gaps, err := billing.answerAll(heap, survey)
+	if err != nil {
 		return nil, err
 	}
 
@@ -155,7 +156,7 @@ func Probe(ctx context.Context, grid Grid, fee FeeFunc) (*Report, error) {
 
 	handed := *payload[C.parking_Report](&result.anon0)
 	report.handle = &handed
-	report.memory = keep(heap, billing.gaps)
+	report.memory, report.gaps = keep(heap), &gaps
 	return report, nil
 }
 

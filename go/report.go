@@ -33,11 +33,16 @@ type Report struct {
 	location *time.Location
 	handle   *C.parking_Report
 	memory   *memory
+	gaps     *gapsInOrder // shared by the copies, and only read while memory is open
 }
 
 // Close frees the report's memory. The garbage collector would in the end, but it can't see how
 // much there is. Bands and errors that have been read stay usable. Closing it again does nothing.
-func (r *Report) Close() { r.memory.free() }
+func (r *Report) Close() {
+	if r.memory.free() {
+		*r.gaps = nil
+	}
+}
 
 func (r *Report) needs() []*memory { return []*memory{r.memory} }
 
@@ -59,7 +64,7 @@ func (r *Report) Fee(entry, exit time.Time) (Cents, error) {
 
 func (r *Report) fee(price C.parking_Price, entry, exit C.int64_t) (Cents, error) {
 	if price.kind != C.parking_Price_fee {
-		return 0, r.memory.gaps.errorFor(entry, exit)
+		return 0, r.gaps.errorFor(entry, exit)
 	}
 	return *payload[Cents](&price.anon0), nil
 }

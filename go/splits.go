@@ -30,7 +30,7 @@ func (r *Report) CheapestSplit(entry, exit time.Time) ([]Stay, error) {
 			return nil, ErrNotProbed
 		}
 		if split.value.kind != C.parking_Split_legs {
-			return nil, r.memory.gaps.errorFor(from, to)
+			return nil, r.gaps.errorFor(from, to)
 		}
 		legs := payload[C.parking_QuotedStayList](&split.value.anon0)
 		return convertList(&legs.data, legs.size, r.stay), nil
