@@ -5,11 +5,10 @@ package parking
 import "C"
 
 import (
-	"cmp"
 	"context"
 	"errors"
-	"fmt"
 	"time"
+	"unsafe"
 )
 
 // ErrMismatch is wrapped in the error for two reports that can't be compared.
@@ -69,25 +68,26 @@ func Compare(ctx context.Context, older, newer *Report) (*Comparison, error) {
 
 func compare(ctx context.Context, older, newer Report) (*Comparison, error) {
 	c := &Comparison{older: older, newer: newer}
-	heap := newHeap()
-	defer func() {
-		if c.memory == nil {
-			freeHeap(heap)
-		}
-	}()
-	isDone, stopWatching := watch(ctx)
-	defer stopWatching()
-
-	var result C.parking_ComparisonOrProblem
-	err := attempt(func() C.parking_TryStatus {
-		isSet := C.parking_compare_should_stop(C.parking_go_is_set)
-		return C.parking_try_compare(heap, older.handle, newer.handle, isSet, isDone, &result)
-	})
+	var err error
+	c.memory, err = build(ctx, func(heap *C.parking_Heap) error { return c.fill(ctx, heap) })
 	if err != nil {
 		return nil, err
 	}
+	return c, nil
+}
+
+// fill compares c's two reports in this heap, and sets its handle and its counts.
+func (c *Comparison) fill(ctx context.Context, heap *C.parking_Heap) error {
+	var result C.parking_ComparisonOrProblem
+	err := attemptUntilDone(ctx, func(isDone unsafe.Pointer) C.parking_TryStatus {
+		isSet := C.parking_compare_should_stop(C.parking_go_is_set)
+		return C.parking_try_compare(heap, c.older.handle, c.newer.handle, isSet, isDone, &result)
+	})
+	if err != nil {
+		return err
+	}
 	if result.kind != C.parking_ComparisonOrProblem_ok {
-		return nil, comparisonError(ctx, payload[C.parking_Problem](&result.anon0))
+		return searchError(ctx, payload[C.parking_Problem](&result.anon0))
 	}
 	c.handle = payload[C.parking_Comparison](&result.anon0)
 
@@ -95,14 +95,11 @@ func compare(ctx context.Context, older, newer Report) (*Comparison, error) {
 	err = attempt(func() C.parking_TryStatus {
 		return C.parking_try_Comparison_summary(heap, c.handle, &summary)
 	})
-
-	// The flag is set by another goroutine, so a short comparison can finish without seeing it.
-	if err := cmp.Or(err, ctx.Err()); err != nil {
-		return nil, err
+	if err != nil {
+		return err
 	}
 	c.setSummary(&summary)
-	c.memory = keep(heap)
-	return c, nil
+	return nil
 }
 
 var mismatches = map[C.parking_Mismatch]string{
@@ -111,18 +108,6 @@ var mismatches = map[C.parking_Mismatch]string{
 	C.parking_Mismatch_end:          "they have different ends (End)",
 	C.parking_Mismatch_longest_stay: "they have different longest stays (LongestStay)",
 	C.parking_Mismatch_shortest_leg: "they have different shortest legs (ShortestLeg)",
-}
-
-func comparisonError(ctx context.Context, problem *C.parking_Problem) error {
-	switch problem.kind {
-	case C.parking_Problem_mismatch:
-		return fmt.Errorf("%w: %s", ErrMismatch, mismatches[*payload[C.parking_Mismatch](&problem.anon0)])
-	case C.parking_Problem_change_too_large:
-		return cmp.Or[error](ctx.Err(), changeOverflow{})
-	case C.parking_Problem_stopped:
-		return ctx.Err()
-	}
-	panic(fmt.Sprint("parking: unknown problem ", problem.kind))
 }
 
 func (c *Comparison) setSummary(raw *C.parking_Summary) {

@@ -6,9 +6,11 @@ package parking
 import "C"
 
 import (
+	"context"
 	"embed"
 	"fmt"
 	"runtime"
+	"sync/atomic"
 	"unsafe"
 )
 
@@ -41,6 +43,15 @@ func attempt(call func() C.parking_TryStatus) error {
 		return fmt.Errorf("parking: the library stopped: %s", C.GoString(C.parking_stopped()))
 	}
 	return nil
+}
+
+// attemptUntilDone attempts a search, and gives it a flag for parking_go_is_set to read. Another
+// goroutine sets that once ctx is done, since a call into Go for each step would slow the search down.
+func attemptUntilDone(ctx context.Context, search func(isDone unsafe.Pointer) C.parking_TryStatus) error {
+	var flag int32
+	stopWatching := context.AfterFunc(ctx, func() { atomic.StoreInt32(&flag, 1) })
+	defer stopWatching()
+	return attempt(func() C.parking_TryStatus { return search(unsafe.Pointer(&flag)) })
 }
 
 // payload returns what a case holds. cgo shows a C union as an array of bytes.

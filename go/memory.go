@@ -5,6 +5,7 @@ package parking
 import "C"
 
 import (
+	"context"
 	"runtime"
 	"sync"
 	"unsafe"
@@ -18,10 +19,26 @@ type memory struct {
 	cleanup runtime.Cleanup
 }
 
-func keep(heap *C.parking_Heap) *memory {
-	m := &memory{heap: heap}
+// build has fill make a report or a comparison in a new heap, and returns the memory that owns that.
+// The heap is freed instead if fill fails or ends its goroutine, or if ctx is done when it returns.
+func build(ctx context.Context, fill func(*C.parking_Heap) error) (m *memory, _ error) {
+	heap := newHeap()
+	defer func() {
+		if m == nil {
+			freeHeap(heap)
+		}
+	}()
+	if err := fill(heap); err != nil {
+		return nil, err
+	}
+
+	// A short search can finish before attemptUntilDone has set its flag.
+	if err := ctx.Err(); err != nil {
+		return nil, err
+	}
+	m = &memory{heap: heap}
 	m.cleanup = runtime.AddCleanup(m, freeHeap, heap)
-	return m
+	return m, nil
 }
 
 // free waits for any readers. It returns true just once, and no reader begins after that.

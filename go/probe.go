@@ -12,7 +12,6 @@ import (
 	"context"
 	"errors"
 	"fmt"
-	"sync/atomic"
 	"time"
 	"unsafe"
 )
@@ -111,34 +110,43 @@ func Probe(ctx context.Context, grid Grid, fee FeeFunc) (*Report, error) {
 	}
 
 	report := &Report{location: grid.Start.Location()}
-	heap := newHeap()
-	defer func() {
-		if report.memory == nil {
-			freeHeap(heap)
+	report.memory, err = build(ctx, func(heap *C.parking_Heap) error {
+		survey, err := beginProbe(heap, settings)
+		if err != nil {
+			return err
 		}
-	}()
-
-	var begun C.parking_SurveyOrProblem
-	err = attempt(func() C.parking_TryStatus { return C.parking_try_begin_probe(heap, &settings, &begun) })
+		billing := prober{ctx: ctx, fee: fee, location: report.location}
+		gaps, err := billing.answerAll(heap, survey)
+		if err != nil {
+			return err
+		}
+		report.gaps = &gaps
+		report.handle, err = finishProbe(ctx, heap, settings, survey)
+		return err
+	})
 	if err != nil {
 		return nil, err
 	}
-	if begun.kind != C.parking_SurveyOrProblem_ok {
-		return nil, problemError(ctx, settings, payload[C.parking_Problem](&begun.anon0))
-	}
-	survey := payload[C.parking_Survey](&begun.anon0)
+	return report, nil
+}
 
-	billing := prober{ctx: ctx, fee: fee, location: grid.Start.Location()}
-	gaps, err := billing.answerAll(heap, survey)
+func beginProbe(heap *C.parking_Heap, settings C.parking_Settings) (*C.parking_Survey, error) {
+	var result C.parking_SurveyOrProblem
+	err := attempt(func() C.parking_TryStatus { return C.parking_try_begin_probe(heap, &settings, &result) })
 	if err != nil {
 		return nil, err
 	}
+	if result.kind != C.parking_SurveyOrProblem_ok {
+		return nil, gridError(settings, payload[C.parking_Problem](&result.anon0))
+	}
+	return payload[C.parking_Survey](&result.anon0), nil
+}
 
-	isDone, stopWatching := watch(ctx)
-	defer stopWatching()
-
+func finishProbe(
+	ctx context.Context, heap *C.parking_Heap, settings C.parking_Settings, survey *C.parking_Survey,
+) (*C.parking_Report, error) {
 	var result C.parking_ReportOrProblem
-	err = attempt(func() C.parking_TryStatus {
+	err := attemptUntilDone(ctx, func(isDone unsafe.Pointer) C.parking_TryStatus {
 		isSet := C.parking_finish_probe_should_stop(C.parking_go_is_set)
 		return C.parking_try_finish_probe(heap, &settings, C.parking_SurveyTaken{survey}, isSet, isDone, &result)
 	})
@@ -146,28 +154,12 @@ func Probe(ctx context.Context, grid Grid, fee FeeFunc) (*Report, error) {
 		return nil, err
 	}
 	if result.kind != C.parking_ReportOrProblem_ok {
-		return nil, problemError(ctx, settings, payload[C.parking_Problem](&result.anon0))
+		return nil, searchError(ctx, payload[C.parking_Problem](&result.anon0))
 	}
-
-	// The flag is set by another goroutine, so a short search can finish without seeing it.
-	if err := ctx.Err(); err != nil {
-		return nil, err
-	}
-
-	handed := *payload[C.parking_Report](&result.anon0)
-	report.handle = &handed
-	report.memory, report.gaps = keep(heap), &gaps
-	return report, nil
+	return payload[C.parking_Report](&result.anon0), nil
 }
 
-// watch returns a flag that's set once ctx is done, for parking_go_is_set to read. A call into Go
-// for each step would slow a search down.
-func watch(ctx context.Context) (isDone unsafe.Pointer, stop func() bool) {
-	var flag int32
-	return unsafe.Pointer(&flag), context.AfterFunc(ctx, func() { atomic.StoreInt32(&flag, 1) })
-}
-
-func problemError(ctx context.Context, settings C.parking_Settings, problem *C.parking_Problem) error {
+func gridError(settings C.parking_Settings, problem *C.parking_Problem) error {
 	switch problem.kind {
 	case C.parking_Problem_step_not_positive:
 		return badGrid("Step has to be positive")
@@ -189,6 +181,17 @@ func problemError(ctx context.Context, settings C.parking_Settings, problem *C.p
 		return badGrid(fmt.Sprintf(
 			"it has %s, and the limit (MostStays) is %d; a longer Step or a shorter LongestStay makes fewer",
 			stays, settings.most_stays))
+	}
+	panic(fmt.Sprint("parking: unknown problem ", problem.kind))
+}
+
+// searchError says why the search of a probe or a comparison failed.
+func searchError(ctx context.Context, problem *C.parking_Problem) error {
+	switch problem.kind {
+	case C.parking_Problem_mismatch:
+		return fmt.Errorf("%w: %s", ErrMismatch, mismatches[*payload[C.parking_Mismatch](&problem.anon0)])
+	case C.parking_Problem_change_too_large:
+		return cmp.Or[error](ctx.Err(), changeOverflow{})
 	case C.parking_Problem_saving_too_large:
 		return cmp.Or(ctx.Err(), ErrOverflow)
 	case C.parking_Problem_stopped:
