@@ -11,15 +11,6 @@ import (
 	"unsafe"
 )
 
-// ErrMismatch is wrapped in the error for two reports that can't be compared.
-var ErrMismatch = errors.New("parking: the reports don't match")
-
-// A changeOverflow is an ErrOverflow that isn't about a saving.
-type changeOverflow struct{}
-
-func (changeOverflow) Error() string { return "parking: a rise or a cut doesn't fit in 64 bits" }
-func (changeOverflow) Unwrap() error { return ErrOverflow }
-
 // A Comparison says what changed from an old report to a new one. Its times are all in the new
 // report's location. Its methods need both reports to be open, and its fields don't. Any number of
 // goroutines may use it at once. A copy is the same comparison, so closing either closes both.
@@ -100,14 +91,6 @@ func (c *Comparison) fill(ctx context.Context, heap *C.parking_Heap) error {
 	}
 	c.setSummary(&summary)
 	return nil
-}
-
-var mismatches = map[C.parking_Mismatch]string{
-	C.parking_Mismatch_start:        "they have different starts (Start)",
-	C.parking_Mismatch_step:         "they have different steps (Step)",
-	C.parking_Mismatch_end:          "they have different ends (End)",
-	C.parking_Mismatch_longest_stay: "they have different longest stays (LongestStay)",
-	C.parking_Mismatch_shortest_leg: "they have different shortest legs (ShortestLeg)",
 }
 
 func (c *Comparison) setSummary(raw *C.parking_Summary) {

@@ -39,8 +39,6 @@ type gapError struct {
 	cause error
 }
 
-var ownErrors = []error{ErrBadGrid, ErrClosed, ErrGap, ErrMismatch, ErrNoReport, ErrNotProbed, ErrOverflow}
-
 func (g *gapError) Error() string { return g.text }
 
 func (g *gapError) Is(target error) bool {

@@ -8,7 +8,6 @@ package parking
 import "C"
 
 import (
-	"cmp"
 	"context"
 	"errors"
 	"fmt"
@@ -54,15 +53,6 @@ type Grid struct {
 	// after one quote for each stay. Report.GapsShortOfRetries says whether that happened to any gap.
 	Retries int
 }
-
-// ErrBadGrid is wrapped in the error for a Grid that can't be probed.
-var ErrBadGrid = errors.New("parking: bad grid")
-
-// ErrOverflow means that an oddity's saving doesn't fit in Cents. Compare wraps it for a rise or a
-// cut that doesn't. Only negative fees can cause it.
-var ErrOverflow = errors.New("parking: a saving doesn't fit in 64 bits")
-
-func badGrid(why string) error { return fmt.Errorf("%w: %s", ErrBadGrid, why) }
 
 func (g Grid) settings() (C.parking_Settings, error) {
 	// The grid is on the wall clock. Round(0) drops the monotonic reading that time.Now adds, which
@@ -157,45 +147,4 @@ func finishProbe(
 		return nil, searchError(ctx, payload[C.parking_Problem](&result.anon0))
 	}
 	return payload[C.parking_Report](&result.anon0), nil
-}
-
-func gridError(settings C.parking_Settings, problem *C.parking_Problem) error {
-	switch problem.kind {
-	case C.parking_Problem_step_not_positive:
-		return badGrid("Step has to be positive")
-	case C.parking_Problem_no_stays:
-		return badGrid("End-Start and LongestStay have to be at least one Step")
-	case C.parking_Problem_too_wide:
-		return badGrid("Start and End are too far apart")
-	case C.parking_Problem_negative_leg:
-		return badGrid("ShortestLeg can't be negative")
-	case C.parking_Problem_negative_limit:
-		return badGrid("MostStays can't be negative")
-	case C.parking_Problem_negative_retries:
-		return badGrid("Retries can't be negative")
-	case C.parking_Problem_too_many_stays:
-		stays := "too many stays to count"
-		if count := payload[C.parking_IntOrNone](&problem.anon0); count.is_some {
-			stays = fmt.Sprint(count.value, " stays")
-		}
-		return badGrid(fmt.Sprintf(
-			"it has %s, and the limit (MostStays) is %d; a longer Step or a shorter LongestStay makes fewer",
-			stays, settings.most_stays))
-	}
-	panic(fmt.Sprint("parking: unknown problem ", problem.kind))
-}
-
-// searchError says why the search of a probe or a comparison failed.
-func searchError(ctx context.Context, problem *C.parking_Problem) error {
-	switch problem.kind {
-	case C.parking_Problem_mismatch:
-		return fmt.Errorf("%w: %s", ErrMismatch, mismatches[*payload[C.parking_Mismatch](&problem.anon0)])
-	case C.parking_Problem_change_too_large:
-		return cmp.Or[error](ctx.Err(), changeOverflow{})
-	case C.parking_Problem_saving_too_large:
-		return cmp.Or(ctx.Err(), ErrOverflow)
-	case C.parking_Problem_stopped:
-		return ctx.Err()
-	}
-	panic(fmt.Sprint("parking: unknown problem ", problem.kind))
 }

@@ -3,29 +3,7 @@ package parking
 // #include "lib/parking.h"
 import "C"
 
-import (
-	"errors"
-	"time"
-)
-
-var (
-	// ErrNotProbed is the answer for a stay that's between grid points, outside the grid, longer
-	// than the grid's LongestStay, or that doesn't end after it begins.
-	ErrNotProbed = errors.New("parking: that stay wasn't probed")
-
-	// ErrGap is the answer for a stay whose quote failed. That answer has the words of the fee
-	// function's own error, as they were at the time. It also matches that error, for errors.Is and
-	// errors.As, but never another of this package's.
-	ErrGap = errors.New("parking: the quote failed")
-
-	// ErrClosed is the answer of a report or a comparison that has been closed, and of a comparison
-	// of such a report.
-	ErrClosed = errors.New("parking: the report is closed")
-
-	// ErrNoReport is the answer of a Band, a Group or a Comparison that didn't come from a report,
-	// such as one that was decoded from JSON.
-	ErrNoReport = errors.New("parking: that value didn't come from a report")
-)
+import "time"
 
 // A Report holds what a probe found. It never calls the fee function again, and any number of
 // goroutines may use it at once. A copy is the same report, so closing either closes both.
