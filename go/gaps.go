@@ -47,8 +47,8 @@ func (g *gapError) Is(target error) bool {
 	}
 	return g.anyCause(
 		func(err error) bool { return err == target },
-		func(err error) bool {
-			custom, ok := err.(interface{ Is(error) bool })
+		func(methods any) bool {
+			custom, ok := methods.(interface{ Is(error) bool })
 			return ok && custom.Is(target)
 		})
 }
@@ -63,72 +63,96 @@ func (g *gapError) As(target any) bool {
 			}
 			return fits
 		},
-		func(err error) bool {
-			custom, ok := err.(interface{ As(any) bool })
+		func(methods any) bool {
+			custom, ok := methods.(interface{ As(any) bool })
 			return ok && custom.As(target)
 		})
 }
 
 // anyCause searches the fee function's error and all that it wraps, as package errors would: each
 // may match by itself, or by a method. But a step that panics finds nothing, and a loop is left.
-func (g *gapError) anyCause(byItself, byMethod func(error) bool) bool {
-	seen := map[error]bool{}
+func (g *gapError) anyCause(byItself func(error) bool, byMethod func(any) bool) bool {
+	seen := errorSet{}
 	for pending := []error{g.cause}; len(pending) > 0; {
 		err := pending[len(pending)-1]
 		pending = pending[:len(pending)-1]
-		if err == nil || safely(func() bool { was := seen[err]; seen[err] = true; return was }) {
+		if err == nil {
 			continue
 		}
-		_, isGap := err.(*gapError) // Its methods would begin a new search, and miss a loop.
-		if safely(func() bool { return byItself(err) }) || !isGap && safely(func() bool { return byMethod(err) }) {
+		if wasSeen, _ := safely(seen.add, err); wasSeen {
+			continue
+		}
+		if matches, _ := safely(byItself, err); matches {
 			return true
 		}
-		for _, inner := range slices.Backward(wrappedBy(err)) {
+		methods := methodsOf(err)
+		if matches, _ := safely(byMethod, methods); matches {
+			return true
+		}
+		wrapped, _ := safely(wrappedBy, methods)
+		for _, inner := range slices.Backward(wrapped) {
 			pending = append(pending, inner)
 		}
 	}
 	return false
 }
 
-// wrappedBy returns nothing if Unwrap panics.
-func wrappedBy(err error) []error {
-	defer func() { recover() }()
-	switch err := err.(type) {
-	case *gapError:
-		return []error{err.cause}
+type errorSet map[error]bool
+
+// add panics if err can't be a map's key, as when it holds a slice.
+func (s errorSet) add(err error) (wasThere bool) {
+	wasThere = s[err]
+	s[err] = true
+	return wasThere
+}
+
+// methodsOf returns the value whose Is, As and Unwrap a search uses for err. Billing's error may hold
+// another gap, whose own methods would begin a new search and so miss a loop.
+func methodsOf(err error) any {
+	if gap, isGap := err.(*gapError); isGap {
+		return (*nestedGap)(gap)
+	}
+	return err
+}
+
+// A nestedGap is a gap that does nothing but wrap its cause.
+type nestedGap gapError
+
+func (n *nestedGap) Unwrap() error { return n.cause }
+
+func wrappedBy(methods any) []error {
+	switch wrapper := methods.(type) {
 	case interface{ Unwrap() error }:
-		return []error{err.Unwrap()}
+		return []error{wrapper.Unwrap()}
 	case interface{ Unwrap() []error }:
-		return err.Unwrap()
+		return wrapper.Unwrap()
 	}
 	return nil
 }
 
-// safely returns false if test panics. Even comparing two errors can.
-func safely(test func() bool) bool {
-	defer func() { recover() }()
-	return test()
-}
-
 // wordsOf returns what describe would, but sooner, since every quote of a probe may fail. It makes a
 // copy, in case the error's text is in a buffer that billing reuses.
-func wordsOf(err error) (words string) {
-	if _, formats := err.(fmt.Formatter); formats || !safely(func() bool { words = err.Error(); return true }) {
-		return describe(err)
+func wordsOf(err error) string {
+	if _, formats := err.(fmt.Formatter); !formats {
+		if words, ok := safely(error.Error, err); ok {
+			return strings.Clone(words)
+		}
 	}
-	return strings.Clone(words)
+	return describe(err)
 }
 
 // describe prints a value that came from the fee function. Those mustn't go straight to fmt, which
 // panics if a value's method panics with another value whose method does.
-func describe(value any) (text string) {
-	returned := false
-	defer func() {
-		if recover(); !returned {
-			text = fmt.Sprintf("a %T that can't be printed", value)
-		}
-	}()
-	text = fmt.Sprint(value)
-	returned = true
-	return text
+func describe(value any) string {
+	if text, ok := safely(func(value any) string { return fmt.Sprint(value) }, value); ok {
+		return text
+	}
+	return fmt.Sprintf("a %T that can't be printed", value)
+}
+
+// safely uses a value that came from the fee function. Anything that's done with one may panic, even
+// comparing it, and then the result is zero and ok is false.
+func safely[Value, Result any](use func(Value) Result, value Value) (result Result, ok bool) {
+	defer func() { recover() }()
+	return use(value), true
 }
