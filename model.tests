@@ -4,8 +4,9 @@
 import random
 
 import ./bands { Band }
-import ./parking { QuotedStay, Report, Settings, probe }
+import ./parking { QuotedStay, Report, probe }
 import ./quotes { Answer, Price }
+import ./settings { Settings }
 
 // `fees` has each stay that should be probed, by its entry and exit, with none if its quote fails.
 pub data Model { settings: Settings, times: List<Int>, fees: Map<(Int, Int), Int?> }

@@ -3,7 +3,7 @@
 
 part comparison, survey, proofs/comparison, proofs/parking
 
-import ./bands { Band, Range, price_table }
+import ./bands { Band, price_table }
 import ./changes { Change, Move, PriceSummary, StayCounts, Tariffs }
 import ./grid { Grid, Stay, stays_before_are_some_of_all }
 import ./groups {
@@ -15,52 +15,11 @@ import ./oddities { Kind, find_oddity, is_alternative, is_odd, is_real }
 import ./problems { Mismatch, Problem }
 import ./quotes { Answer, Price, Quotes, Ticket, total_fee }
 import ./savings { Savings, saving_on }
+import ./seconds { holds, in_seconds, is_on_points }
+import ./settings { Settings }
 import ./splits { Splits }
 import ./stops
 import ./verdicts { Side, Verdict, Verdicts, is_verdict, judge_all }
-
-export const default_most_stays = 10_000_000
-
-// The times that are probed are start, start + step and so on, up to end.
-pub data Settings {
-  start: Int,
-  end: Int,
-  step: Int,
-  longest_stay: Int,                     // Longer stays aren't probed.
-  shortest_leg: Int = 0,                 // A stay isn't split into legs that are shorter.
-  most_stays: Int = default_most_stays,  // A grid with more stays is refused.
-  retries: Int = 0,                      // A failed quote is tried up to this many more times.
-}
-
-// Says that these settings ask for a stay to be probed. It checks Grid, so it mustn't use it.
-spec fn Settings.includes(self, entry: Int, exit: Int) -> Bool {
-  @step >= 1
-    and @start <= entry < exit <= @end
-    and exit - entry <= @longest_stay
-    and (entry - @start) % @step == 0
-    and (exit - @start) % @step == 0
-}
-
-// Counts the stays that are included, by trying each pair of the grid's times.
-spec fn Settings.stay_count(self) -> Int {
-  opaque  // Looking inside makes the proof of `probe` slow, and `totals_agree` has what it needs.
-
-  if @step < 1 { return 0 }
-  points = (@end - @start) / @step + 1
-  range_list(0, points).sum(entry => @exit_count(entry, points))
-}
-
-spec fn Settings.exit_count(self, entry: Int, points: Int) -> Int {
-  range_list(0, points).count(exit => @includes(@start + entry * @step, @start + exit * @step))
-}
-
-spec fn Settings.is_valid(self) -> Bool {
-  1 <= @step <= @longest_stay
-    and @step <= @end - @start <= Int.max_value()
-    and @shortest_leg >= 0
-    and @retries >= 0
-    and @stay_count() <= @most_stays
-}
 
 spec fn was_stopped() -> Bool { call_billing returned :stop or stops.check_for_stop failed _ }
 
@@ -535,42 +494,5 @@ fn Report.with_times(self, ticket: Ticket) -> QuotedStay {
     entry: probed.time_of(ticket.stay.entry),
     exit: probed.time_of(ticket.stay.exit),
     fee: ticket.fee,
-  }
-}
-
-// Says whether a band that's in seconds covers a stay that's in points.
-spec fn holds<P: Plain + Equal>(band: Band<P>, probed: Grid, stay: Stay) -> Bool {
-  entry = probed.start + stay.entry * probed.step
-  exit = probed.start + stay.exit * probed.step
-  band.entries.first <= entry <= band.entries.last
-    and band.exits.first <= exit <= band.exits.last
-    and band.lengths.first <= exit - entry <= band.lengths.last
-}
-
-// Says that a band that's in seconds begins and ends on the grid's points, and on whole steps.
-spec fn is_on_points<P: Plain + Equal>(band: Band<P>, probed: Grid) -> Bool {
-  is_in_steps(band.entries, probed.start, probed)
-    and is_in_steps(band.exits, probed.start, probed)
-    and is_in_steps(band.lengths, 0, probed)
-}
-
-spec fn is_in_steps(range: Range, origin: Int, probed: Grid) -> Bool {
-  origin <= range.first <= range.last <= origin + probed.last_point * probed.step
-    and (range.first - origin) % probed.step == 0
-    and (range.last - origin) % probed.step == 0
-}
-
-fn in_seconds<P: Plain + Equal>(band: Band<P>, probed: Grid) -> Band<P> {
-  claim result.price == band.price
-  claim if band.is_within(probed) { is_on_points(result, probed) }
-  claim result.entries.first == probed.start + band.entries.first * probed.step
-  claim result.exits.first == probed.start + band.exits.first * probed.step
-  claim every stay: Stay { holds(result, probed, stay) == band.covers(stay) }
-
-  Band {
-    entries: band.entries.map(point => probed.time_of(point)),
-    exits: band.exits.map(point => probed.time_of(point)),
-    lengths: band.lengths.map(steps => steps * probed.step),
-    price: band.price,
   }
 }
