@@ -2,8 +2,8 @@
 // points, and not times.
 
 import ./grid { Grid, Stay }
-import ./parking { Retries, Survey }
-import ./quotes { Answer, Quotes }
+import ./parking { Answer, Retries, Survey }
+import ./quotes { Quotes }
 
 // Prices come from a few values, so that equal prices and ties are common.
 pub type Cell = Int where -2 <= it <= 9

@@ -1,5 +1,5 @@
 import ./garages { Garage, LegLength, quotes_until }
-import ./quotes { Answer }
+import ./parking { Answer }
 import ./sorting { merge_all, sorted_runs }
 
 fn summaries(last_point: Int, quote: fn(Int, Int) -> Answer) -> List<(Kind, Int, Int, Int)> {

@@ -4,8 +4,8 @@
 import random
 
 import ./bands { Band }
-import ./parking { QuotedStay, Report, probe }
-import ./quotes { Answer, Price }
+import ./parking { Answer, QuotedStay, Report, probe }
+import ./quotes { Price }
 import ./settings { Settings }
 
 // `fees` has each stay that should be probed, by its entry and exit, with none if its quote fails.

@@ -6,9 +6,6 @@ import ./grid { Grid, Stay }
 // A fee is in cents. A gap stands for a quote that failed.
 pub type Price = fee(Int) | gap
 
-// Billing's answer about one stay.
-pub type Answer = fee(Int) | failed | stop
-
 // There's a row for each entry, with a price for each exit after it.
 pub type Quotes { pub readonly grid: Grid, rows: List<List<Price>> }
   claim @rows.size == @grid.last_point
@@ -19,19 +16,6 @@ pub fn Quotes.new(grid: Grid, take rows: List<List<Price>>) -> Quotes {
   proved require every entry, row in rows { row.size == grid.last_exit(entry) - entry }
 
   Quotes { grid, rows }
-}
-
-// A fee has to be the one that was quoted, and a gap has to be a failure.
-pub spec fn Price.records(self, answer: Answer) -> Bool {
-  match self {
-    :fee(cents) => answer == :fee(cents)
-    :gap => answer == :failed
-  }
-}
-
-// Says that if this answer is a fee, it's the price.
-pub spec fn Price.keeps(self, answer: Answer) -> Bool {
-  if answer is :fee(cents) { self == :fee(cents) }
 }
 
 pub fn Quotes.price(self, stay: Stay) -> Price {

@@ -8,6 +8,9 @@ pub data Retries { per_stay: Int = 0, in_all: Int = 0 } where per_stay >= 0 and 
 // The times of a stay that billing is to be asked about.
 pub data Question { entry: Int, exit: Int }
 
+// Billing's answer about one stay.
+pub type Answer = fee(Int) | failed | stop
+
 // The quotes so far. It chooses each question and keeps each answer, but leaves the asking to its
 // caller, since Go can't call every fee function from inside a call of C.
 pub type Survey {
@@ -131,7 +134,7 @@ export fn Survey.record(edit self, answer: Answer) -> Question? fails Problem {
       and @retries.in_all == old @retries.in_all
       and @settled_count() == (old self).settled_count() + 1
       and @price_at(asked.entry, asked.exit) is some(price)
-      and price.records(answer)
+      and answer.is_recorded_as(price)
       and if result is some(next) { asked.is_before(next) }
   }
 
@@ -164,6 +167,14 @@ export fn Survey.record(edit self, answer: Answer) -> Question? fails Problem {
   }
 
   @question()
+}
+
+// A fee has to be the one that was quoted, and a gap has to be a failure.
+spec fn Answer.is_recorded_as(self, price: Price) -> Bool {
+  match price {
+    :fee(cents) => self == :fee(cents)
+    :gap => self == :failed
+  }
 }
 
 // Gives the current stay its price, and moves on to the next.
@@ -205,129 +216,6 @@ pub fn Survey.into_quotes(take self) -> Quotes {
   Quotes(@grid, @rows)
 }
 
-// Puts each question to `quote`. Go has this same loop, in go/billing.go.
-pub fn Survey.ask_billing(edit self, quote: fn(Int, Int) -> Answer) fails Problem {
-  proved require @is_new()
-  spec grid = old @grid
-  spec retries = old @retries
-  claim @grid == grid
-  claim if succeeds { @is_finished() }
-
-  // Each price is an answer of billing's, and each fee is kept as a price.
-  claim if succeeds { @has_only_answers() and @keeps_each_fee(none) }
-
-  // This follows from those, but `probe` would take a long search to see it.
-  claim if succeeds and @has_negative_fee() {
-    any call_billing returned :fee(cents) { cents < 0 }
-  }
-
-  // Nothing is asked off the grid, out of order, too often, after a fee or after a stop.
-  claim before call_billing(entry, exit) { grid.stay_at(entry, exit) is not none }
-  claim before call_billing(entry, exit) { is_next(entry, exit) }
-  claim before call_billing(entry, exit) {
-    call_billing(entry, exit).calls.size <= retries.per_stay
-  }
-
-  claim before call_billing(entry, exit) { call_billing(entry, exit) never returned :fee(_) }
-  claim before call_billing { call_billing never returned :stop }
-
-  // Retries go on for as long as there are any to be had.
-  spec most_quotes = grid.stays_before(grid.last_point) + retries.in_all
-  claim call_billing.calls.size <= most_quotes
-  claim if succeeds and call_billing.calls.size < most_quotes {
-    gave_up_on_none_early(retries.per_stay)
-  }
-
-  claim if succeeds { @knows_the_short_gaps() }
-  claim if succeeds and @short_of_retries == 0 { gave_up_on_none_early(retries.per_stay) }
-
-  claim fails == (call_billing returned :stop)
-  claim if fails { fails :stopped }
-
-  var next = @question()
-  while next is some(question) {
-    invariant @grid == grid and @retries.per_stay == retries.per_stay and @asks(next)
-    invariant call_billing.calls.size == @settled_count() + retries.in_all - @retries.in_all
-    invariant @has_only_answers() and @keeps_each_fee(next)
-    invariant @knows_the_short_gaps()
-    invariant @retries.in_all == 0 or @short_of_retries == 0
-    invariant if next is some(due) {
-      call_billing(due.entry, due.exit).calls.size == @retried
-        and call_billing(due.entry, due.exit) never returned :fee(_)
-        and is_next(due.entry, due.exit)
-    }
-
-    prove @settled_count() < grid.stays_before(grid.last_point) by {
-      stays_before_are_some_of_all(grid, @rows.size + 1)
-    }
-
-    next = @record(call_billing(question.entry, question.exit, quote))
-  }
-
-  // Without these steps, the proofs about retries take a long search.
-  prove @settled_count() == grid.stays_before(grid.last_point)
-  prove every entry: Int, exit: Int {
-    if @price_at(entry, exit) is some(:fee(_)) { call_billing(entry, exit) returned :fee(_) }
-  }
-
-  prove if @short_of_retries == 0 {
-    every stay: Question { not @short_stays.has(stay) }
-  }
-}
-
-// A claim can't name the calls of a closure, so they all go through here.
-fn call_billing(entry: Int, exit: Int, quote: fn(Int, Int) -> Answer) -> Answer {
-  quote(entry, exit)
-}
-
-// Says that each price so far is an answer that billing gave about that stay.
-spec fn Survey.has_only_answers(self) -> Bool {
-  every entry: Int, exit: Int {
-    if @price_at(entry, exit) is some(price) {
-      any call_billing(from, to) returned answer {
-        from == entry and to == exit and price.records(answer)
-      }
-    }
-  }
-}
-
-// Says that each answer so far is kept, unless it's a failure. Only the next stay has no price yet.
-spec fn Survey.keeps_each_fee(self, next: Question?) -> Bool {
-  every call_billing(entry, exit) returned answer {
-    if @price_at(entry, exit) is some(price) {
-      price.keeps(answer)
-    } else {
-      next == Question { entry, exit }
-    }
-  }
-}
-
-// Says that a gap is in `short_stays` unless it had all of its tries.
-spec fn Survey.knows_the_short_gaps(self) -> Bool {
-  every entry: Int, exit: Int {
-    if @price_at(entry, exit) == :gap {
-      if @short_stays.has(Question { entry, exit }) {
-        call_billing(entry, exit).calls.size <= @retries.per_stay
-      } else {
-        call_billing(entry, exit).calls.size == @retries.per_stay + 1
-      }
-    }
-  }
-}
-
 spec fn Question.is_before(self, other: Question) -> Bool {
   @entry < other.entry or @entry == other.entry and @exit < other.exit
-}
-
-// Says that no stay that comes after this one has been asked about.
-spec fn is_next(entry: Int, exit: Int) -> Bool {
-  every call_billing(from, to) returned _ { from < entry or from == entry and to <= exit }
-}
-
-// Says that each stay that was asked about got a fee, or else had all of its retries.
-spec fn gave_up_on_none_early(retries: Int) -> Bool {
-  every call_billing(entry, exit) returned _ {
-    call_billing(entry, exit) returned :fee(_)
-      or call_billing(entry, exit).calls.size == retries + 1
-  }
 }

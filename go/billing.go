@@ -16,7 +16,7 @@ type prober struct {
 	location *time.Location
 }
 
-// answerAll is the loop of Survey.ask_billing in survey.stet, and has to stay the same as that for the
+// answerAll is the loop of Survey.ask_billing in probe.stet, and has to stay the same as that for the
 // proofs to apply. Billing is called between calls of the library, and never back from inside one.
 // There its goroutine would be locked to a thread, which is fatal to some code, such as iter.Pull's.
 func (p *prober) answerAll(heap *C.parking_Heap, survey *C.parking_Survey) (gapsInOrder, error) {
