@@ -37,7 +37,7 @@ pub fn Garage.stays(self) -> List<Stay> {
 }
 
 pub fn collect(grid: Grid, quote: fn(Int, Int) -> Answer, retries: Retries = Retries {}) -> Quotes {
-  var survey = Survey(grid, retries)
+  var survey = Survey(grid, 1, retries)
   survey.ask_billing(quote)
   survey.into_quotes()
 }

@@ -36,6 +36,14 @@ export fn begin_probe(settings: Settings) -> Survey fails Problem {
     }
   }
 
+  // Rounding the shortest leg to whole steps doesn't change which stays are long enough.
+  claim every entry: Int, exit: Int {
+    if succeeds and settings.includes(entry, exit) {
+      (exit - entry >= result.shortest_leg * result.grid.step)
+        == (exit - entry >= settings.shortest_leg)
+    }
+  }
+
   claim if succeeds {
     result.retries.per_stay == settings.retries
       and result.grid.stays_before(result.grid.last_point) + result.retries.in_all
@@ -56,17 +64,28 @@ export fn begin_probe(settings: Settings) -> Survey fails Problem {
   proof totals_agree(probed, settings)
   if stays > settings.most_stays { fail :too_many_stays(Int.of(stays)) }
 
-  Survey(probed, Retries { per_stay: settings.retries, in_all: settings.most_stays - Int(stays) })
+  shortest_leg = max(1, settings.shortest_leg.ceil_div(settings.step))
+
+  // Without this step, the proof about the shortest leg takes a long search.
+  prove every entry: Int, exit: Int {
+    if settings.includes(entry, exit) {
+      (exit - entry >= shortest_leg * settings.step) == (exit - entry >= settings.shortest_leg)
+    }
+  } by {
+    leg_is_rounded_up(settings, shortest_leg, entry, exit)
+  }
+
+  retries = Retries { per_stay: settings.retries, in_all: settings.most_stays - Int(stays) }
+  Survey(probed, shortest_leg, retries)
 }
 
-// Searches a survey that has no question left, given the settings that it began with.
-export fn finish_probe(settings: Settings, take survey: Survey, should_stop: fn() -> Bool) -> Report
-    fails Problem {
+// Searches a survey that has no question left.
+export fn finish_probe(take survey: Survey, should_stop: fn() -> Bool) -> Report fails Problem {
   require survey.is_finished()
   claim never panics
   claim if succeeds {
     result.splits.quotes.grid == survey.grid
-      and result.splits.shortest_leg == max(1, settings.shortest_leg.ceil_div(survey.grid.step))
+      and result.splits.shortest_leg == survey.shortest_leg
       and result.short_of_retries == survey.short_of_retries
   }
 
@@ -79,7 +98,7 @@ export fn finish_probe(settings: Settings, take survey: Survey, should_stop: fn(
     fails :stopped or fails :saving_too_large and survey.has_negative_fee()
   }
 
-  shortest_leg = max(1, settings.shortest_leg.ceil_div(survey.grid.step))
+  shortest_leg = survey.shortest_leg
   short_of_retries = survey.short_of_retries
   splits = Splits(survey.into_quotes(), shortest_leg, should_stop)
   findings = worst_first(splits, should_stop)

@@ -120,19 +120,9 @@ export fn probe(
 
   var survey = begin_probe(settings)
 
-  // Without this step, the proof about the shortest leg takes a long search.
-  spec shortest_leg = max(1, settings.shortest_leg.ceil_div(settings.step))
-  prove every entry: Int, exit: Int {
-    if settings.includes(entry, exit) {
-      (exit - entry >= shortest_leg * settings.step) == (exit - entry >= settings.shortest_leg)
-    }
-  } by {
-    leg_is_rounded_up(settings, shortest_leg, entry, exit)
-  }
-
   survey.ask_billing(quote)
   spec short = survey.short_stays
-  report = finish_probe(settings, survey, should_stop)
+  report = finish_probe(survey, should_stop)
 
   // This names the set that the claim about the count asks for.
   prove short.size() == report.gaps_short_of_retries()
@@ -144,7 +134,7 @@ pub fn Survey.ask_billing(edit self, quote: fn(Int, Int) -> Answer) fails Proble
   proved require @is_new()
   spec grid = old @grid
   spec retries = old @retries
-  claim @grid == grid
+  claim @grid == grid and @shortest_leg == old @shortest_leg
   claim if succeeds { @is_finished() }
 
   // Each price is an answer of billing's, and each fee is kept as a price.

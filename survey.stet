@@ -15,6 +15,7 @@ pub type Answer = fee(Int) | failed | stop
 // caller, since Go can't call every fee function from inside a call of C.
 pub type Survey {
   grid: Grid,
+  shortest_leg: Int,        // in steps, for the search that follows
   retries: Retries,         // `in_all` is what's left.
   rows: List<List<Price>>,  // for the entries that are finished
   row: List<Price>,         // for the next entry's first exits
@@ -24,6 +25,7 @@ pub type Survey {
   short_of_retries: Int = 0,
   short_stays: ProofOnly<SpecSet<Question>> = proof_only(SpecSet<Question>()),
 }
+  claim @shortest_leg >= 1
   claim @rows.size <= @grid.last_point and 0 <= @retried <= @retries.per_stay
   claim every entry, row in @rows { row.size == @grid.last_exit(entry) - entry }
   claim @row.is_empty() or @rows.size + @row.size < @grid.last_exit(@rows.size)
@@ -37,11 +39,12 @@ pub type Survey {
   claim @short_of_retries <= @settled_count()
     and @grid.stays_before(@grid.last_point) <= Int.max_value()
 
-pub fn Survey.new(grid: Grid, retries: Retries) -> Survey {
-  require grid.stay_count() <= Int.max_value()
+pub fn Survey.new(grid: Grid, shortest_leg: Int, retries: Retries) -> Survey {
+  require grid.stay_count() <= Int.max_value() and shortest_leg >= 1
   claim result.is_new() and result.grid == grid and result.retries == retries
+  claim result.shortest_leg == shortest_leg
 
-  Survey { grid, retries, rows: [], row: [], retried: 0 }
+  Survey { grid, shortest_leg, retries, rows: [], row: [], retried: 0 }
 }
 
 spec fn Survey.is_new(self) -> Bool {

@@ -111,7 +111,7 @@ func Probe(ctx context.Context, grid Grid, fee FeeFunc) (*Report, error) {
 			return err
 		}
 		report.gaps = &gaps
-		report.handle, err = finishProbe(ctx, heap, settings, survey)
+		report.handle, err = finishProbe(ctx, heap, survey)
 		return err
 	})
 	if err != nil {
@@ -132,13 +132,11 @@ func beginProbe(heap *C.parking_Heap, settings C.parking_Settings) (*C.parking_S
 	return payload[C.parking_Survey](&result.anon0), nil
 }
 
-func finishProbe(
-	ctx context.Context, heap *C.parking_Heap, settings C.parking_Settings, survey *C.parking_Survey,
-) (*C.parking_Report, error) {
+func finishProbe(ctx context.Context, heap *C.parking_Heap, survey *C.parking_Survey) (*C.parking_Report, error) {
 	var result C.parking_ReportOrProblem
 	err := attemptUntilDone(ctx, func(isDone unsafe.Pointer) C.parking_TryStatus {
 		isSet := C.parking_finish_probe_should_stop(C.parking_go_is_set)
-		return C.parking_try_finish_probe(heap, &settings, C.parking_SurveyTaken{survey}, isSet, isDone, &result)
+		return C.parking_try_finish_probe(heap, C.parking_SurveyTaken{survey}, isSet, isDone, &result)
 	})
 	if err != nil {
 		return nil, err
