@@ -227,12 +227,8 @@ fn Report.oddity_on(self, kind: Kind, stay: Stay) -> Oddity? {
 
 // Says that this is the report's oddity of that kind on that stay, or none if it has none.
 spec fn Report.shows_any(self, shown: Oddity?, kind: Kind, stay: Stay) -> Bool {
-  oddity = shown else return saving_on(@splits, kind, stay) == 0
-  @splits.quotes.grid.is_at(stay, oddity.stay.entry, oddity.stay.exit)
-    and @is_quoted(oddity.stay)
-    and @is_way_to(kind, oddity.stay, oddity.instead)
-    and 0 < oddity.saving == saving_on(@splits, kind, stay)
-    and oddity.saving == oddity.stay.fee - oddity.instead.sum(leg => leg.fee)
+  saving = saving_on(@splits, kind, stay)
+  if shown is some(oddity) { @shows_saving(oddity, kind, stay, saving) } else { saving == 0 }
 }
 
 // The harm would be two reports that are refused though they have the same stays, or compared

@@ -218,11 +218,16 @@ fn Report.demonstrate(self, found: Finding) -> Oddity {
 }
 
 spec fn Report.shows(self, oddity: Oddity, found: Finding) -> Bool {
-  @splits.quotes.grid.is_at(found.stay, oddity.stay.entry, oddity.stay.exit)
-    and @is_quoted(oddity.stay)
-    and @is_way_to(found.cause.kind, oddity.stay, oddity.instead)
+  @shows_saving(oddity, found.cause.kind, found.stay, found.saving)
     and is_bargain(found.cause.bargain, oddity.instead)
-    and 0 < oddity.saving == found.saving
+}
+
+// Says that the oddity's quoted stays show just this saving, of this kind and on this stay.
+spec fn Report.shows_saving(self, oddity: Oddity, kind: Kind, stay: Stay, saving: Int) -> Bool {
+  @splits.quotes.grid.is_at(stay, oddity.stay.entry, oddity.stay.exit)
+    and @is_quoted(oddity.stay)
+    and @is_way_to(kind, oddity.stay, oddity.instead)
+    and 0 < oddity.saving == saving
     and oddity.saving == oddity.stay.fee - oddity.instead.sum(leg => leg.fee)
 }
 
