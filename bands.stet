@@ -82,12 +82,7 @@ pub fn price_table<T: Priced>(priced: T) -> List<Band<T.Price>> {
       invariant is_accurate(bands, priced)
       invariant every stay: Stay {
         band_count(bands, stay)
-          == if priced.stays().has(stay)
-              and (stay.entry < entry or stay.entry == entry and stay.exit <= done) {
-                1
-              } else {
-                0
-              }
+          == if priced.stays().has(stay) and stay.is_before(entry, done + 1) { 1 } else { 0 }
       }
 
       run = longest_run(priced, Stay { entry, exit: done + 1 })

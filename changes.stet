@@ -185,9 +185,7 @@ spec fn Tariffs.is_largest(self, found: Move?, is_rise: Bool, entry: Int, exit: 
       and move.size == @size_of(move.stay, is_rise)
   })
     and every stay: Stay {
-      if stay.entry < entry or stay.entry == entry and stay.exit < exit {
-        @size_of(stay, is_rise) <= (found?.size else 0)
-      }
+      if stay.is_before(entry, exit) { @size_of(stay, is_rise) <= (found?.size else 0) }
     }
 }
 

@@ -8,6 +8,16 @@ pub data Stay { entry: Int, exit: Int }
 
 pub fn Stay.length(self) -> Int { @exit - @entry }
 
+// The order in which billing is asked about stays, and in which the searches visit them: by entry,
+// and then by exit. It's the same in points and in seconds.
+pub spec fn comes_before(entry: Int, exit: Int, other_entry: Int, other_exit: Int) -> Bool {
+  entry < other_entry or entry == other_entry and exit < other_exit
+}
+
+pub spec fn Stay.is_before(self, entry: Int, exit: Int) -> Bool {
+  comes_before(@entry, @exit, entry, exit)
+}
+
 pub type Grid {
   pub readonly start: Int,
   pub readonly step: Int,

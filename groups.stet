@@ -141,15 +141,13 @@ fn all_findings(splits: Splits, should_stop: fn() -> Bool) -> List<Finding> fail
     for exit in entry + 1..splits.quotes.grid.last_exit(entry) + 1 {
       invariant check_for_stop never failed _
       invariant every stay: Stay, kind: Kind {
-        if is_odd(splits, kind, stay)
-            and (stay.entry < entry or stay.entry == entry and stay.exit < exit) {
+        if is_odd(splits, kind, stay) and stay.is_before(entry, exit) {
           lists(findings, kind, stay)
         }
       }
 
       invariant every stay: Stay, kind: Kind {
-        times_listed(findings, kind, stay)
-          <= if stay.entry < entry or stay.entry == entry and stay.exit < exit { 1 } else { 0 }
+        times_listed(findings, kind, stay) <= if stay.is_before(entry, exit) { 1 } else { 0 }
       }
 
       check_now_and_then(exit - entry - 1, should_stop)

@@ -9,7 +9,7 @@ part comparison, probe, report, survey, proofs/comparison, proofs/parking
 
 import ./bands { Band, price_table }
 import ./changes { Change, Move, PriceSummary, StayCounts, Tariffs }
-import ./grid { Grid, Stay, stays_before_are_some_of_all }
+import ./grid { Grid, Stay, comes_before, stays_before_are_some_of_all }
 import ./groups {
   Finding, finding, has_bargain, is_by_cause, is_found, is_worst_first, misses_none, repeats_none,
   worst_first,

@@ -41,9 +41,7 @@ export fn probe(
   }
 
   // The stays come in order, so a retry comes before the next stay.
-  claim before call_billing(entry, exit) {
-    every call_billing(from, to) returned _ { from < entry or from == entry and to <= exit }
-  }
+  claim before call_billing(entry, exit) { is_next(entry, exit) }
 
   // The harm would be asking again about a stay that has a fee, and perhaps getting another.
   claim before call_billing(entry, exit) { call_billing(entry, exit) never returned :fee(_) }
@@ -248,7 +246,7 @@ spec fn Survey.knows_the_short_gaps(self) -> Bool {
 
 // Says that no stay that comes after this one has been asked about.
 spec fn is_next(entry: Int, exit: Int) -> Bool {
-  every call_billing(from, to) returned _ { from < entry or from == entry and to <= exit }
+  every call_billing(from, to) returned _ { not comes_before(entry, exit, from, to) }
 }
 
 // Says that each stay that was asked about got a fee, or else had all of its retries.

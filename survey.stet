@@ -57,13 +57,12 @@ spec fn Survey.is_new(self) -> Bool {
 
 fn Survey.is_finished(self) -> Bool { @rows.size == @grid.last_point }
 
-// Stays take their turns in order of entry and then of exit.
+// Returns the stay whose turn it is.
 fn Survey.current(self) -> Stay { Stay { entry: @rows.size, exit: @rows.size + @row.size + 1 } }
 
 // Says that a stay has had its turn.
 spec fn Survey.has_settled(self, stay: Stay) -> Bool {
-  @grid.has(stay)
-    and (stay.entry < @rows.size or stay.entry == @rows.size and stay.exit < @current().exit)
+  @grid.has(stay) and stay.is_before(@current().entry, @current().exit)
 }
 
 // Returns none for a stay that hasn't had its turn.
@@ -138,7 +137,7 @@ export fn Survey.record(edit self, answer: Answer) -> Question? fails Problem {
       and @settled_count() == (old self).settled_count() + 1
       and @price_at(asked.entry, asked.exit) is some(price)
       and answer.is_recorded_as(price)
-      and if result is some(next) { asked.is_before(next) }
+      and if result is some(next) { comes_before(asked.entry, asked.exit, next.entry, next.exit) }
   }
 
   claim every entry: Int, exit: Int {
@@ -217,8 +216,4 @@ pub fn Survey.into_quotes(take self) -> Quotes {
   }
 
   Quotes(@grid, @rows)
-}
-
-spec fn Question.is_before(self, other: Question) -> Bool {
-  @entry < other.entry or @entry == other.entry and @exit < other.exit
 }

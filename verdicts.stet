@@ -167,7 +167,7 @@ spec fn Verdicts.lists_those_before(
   exit: Int,
 ) -> Bool {
   every verdict: Verdict, listed: Difference {
-    is_done = listed.stay.entry < entry or listed.stay.entry == entry and listed.stay.exit < exit
+    is_done = listed.stay.is_before(entry, exit)
     if verdict is not :unchanged {
       @lists[Int(verdict)].count_of(listed)
         == if is_done and is_due(listed, verdict, older, newer) { 1 } else { 0 }
