@@ -13,7 +13,7 @@ pub data Summary {
 }
 
 // An oddity whose saving changed, as each report shows it.
-pub data Entry { kind: Kind, entry: Int, exit: Int, older: Oddity?, newer: Oddity? }
+pub data OddityChange { kind: Kind, entry: Int, exit: Int, older: Oddity?, newer: Oddity? }
 
 pub type Comparison { probed: Grid, prices: PriceSummary, verdicts: Verdicts }
   claim if @prices.largest_rise is some(move) { @probed.has(move.stay) }
@@ -188,15 +188,15 @@ export fn changed_bands(older: Report, newer: Report) -> List<Band<Change>> {
   converted
 }
 
-// Returns one of a verdict's entries, given the reports that were compared. The rank counts from 0,
-// which has the largest difference in saving.
-export fn Comparison.entry(
+// Returns one of a verdict's oddities, given the reports that were compared. The rank counts from
+// 0, which has the largest difference in saving.
+export fn Comparison.oddity_change(
   self,
   older: Report,
   newer: Report,
   verdict: Verdict,
   rank: Int,
-) -> Entry {
+) -> OddityChange {
   require older.splits.quotes.grid == @probed and newer.splits.quotes.grid == @probed
   require verdict is not :unchanged and 0 <= rank < @verdicts.count(verdict)
   claim never panics
@@ -207,7 +207,7 @@ export fn Comparison.entry(
   claim newer.shows_any(result.newer, due.kind, due.stay)
 
   listed = @verdicts.lists[Int(verdict)][rank]
-  Entry {
+  OddityChange {
     kind: listed.kind,
     entry: @probed.time_of(listed.stay.entry),
     exit: @probed.time_of(listed.stay.exit),
@@ -317,6 +317,6 @@ spec fn is_undone_by_fees(higher: Splits, lower: Splits, kind: Kind, stay: Stay)
       or any leg in oddity.instead { not lower.quotes.issued(leg) })
 }
 
-spec fn is_priced(probed: Quotes, stay: Stay) -> Bool {
-  probed.grid.has(stay) and probed.price(stay) is :fee(_)
+spec fn is_priced(quotes: Quotes, stay: Stay) -> Bool {
+  quotes.grid.has(stay) and quotes.price(stay) is :fee(_)
 }

@@ -127,10 +127,11 @@ fn Report.listed(self) -> Map<(Kind, Int, Int), Oddity> {
   listed
 }
 
-fn Entry.savings(self) -> (Int, Int) { (@older?.saving else 0, @newer?.saving else 0) }
+fn OddityChange.savings(self) -> (Int, Int) { (@older?.saving else 0, @newer?.saving else 0) }
 
-// Says whether a stay that bears on the entry is a gap in this model, but was quoted in the other.
-fn Model.lacks_a_quote(self, other: Model, odd: Entry) -> Bool {
+// Says whether a stay that bears on the oddity is a gap in this model, but was quoted in the
+// other.
+fn Model.lacks_a_quote(self, other: Model, odd: OddityChange) -> Bool {
   @fees.any(((entry, exit), fee) => {
     bears = (entry, exit) == (odd.entry, odd.exit) or match odd.kind {
       :leave_later => entry == odd.entry and exit > odd.exit
@@ -141,7 +142,7 @@ fn Model.lacks_a_quote(self, other: Model, odd: Entry) -> Bool {
   })
 }
 
-fn model_verdict(older: Model, newer: Model, odd: Entry) -> Verdict {
+fn model_verdict(older: Model, newer: Model, odd: OddityChange) -> Verdict {
   (was, now) = odd.savings()
   if was == now { return :unchanged }
   if was < now and older.lacks_a_quote(newer, odd) { return :unsure }
@@ -151,7 +152,7 @@ fn model_verdict(older: Model, newer: Model, odd: Entry) -> Verdict {
   if now > was { :larger } else { :smaller }
 }
 
-test "the verdicts and their entries are the model's, in its order" (seed: u64) {
+test "the verdicts and their lists are the model's, in its order" (seed: u64) {
   first = Model.draw(seed)
   (older, newer) = if seed % 2 == 0 {
     (first, first.changed(seed))
@@ -161,23 +162,29 @@ test "the verdicts and their entries are the model's, in its order" (seed: u64) 
 
   (old_report, new_report) = (older.report(), newer.report())
   (was, now) = (old_report.listed(), new_report.listed())
-  var entries = Set.of(was.keys() + now.keys()).keys().map(key => {
-    Entry { kind: key.0, entry: key.1, exit: key.2, older: was.get(key), newer: now.get(key) }
+  var oddities = Set.of(was.keys() + now.keys()).keys().map(key => {
+    OddityChange {
+      kind: key.0,
+      entry: key.1,
+      exit: key.2,
+      older: was.get(key),
+      newer: now.get(key),
+    }
   })
 
-  entries.sort_by(odd => {
+  oddities.sort_by(odd => {
     (from, to) = odd.savings()
     (-(to - from).abs(), odd.exit - odd.entry, odd.entry, odd.kind is :reenter)
   })
 
-  by_verdict = entries.group_by(odd => model_verdict(older, newer, odd))
+  by_verdict = oddities.group_by(odd => model_verdict(older, newer, odd))
   comparison = compare(old_report, new_report, () => false)
   for verdict in Verdict.all {
     expected = by_verdict.get(verdict) else []
     expect comparison.summary().verdicts[Int(verdict)] == expected.size
     if verdict is :unchanged { continue }
     for rank, odd in expected {
-      expect comparison.entry(old_report, new_report, verdict, rank) == odd
+      expect comparison.oddity_change(old_report, new_report, verdict, rank) == odd
     }
   }
 }

@@ -6,11 +6,12 @@ import ./splits { Splits }
 
 pub type Kind = leave_later | reenter
 
-// A driver who pays for `ticket` would save by paying for those in `instead`.
-pub data Oddity { ticket: Ticket, instead: List<Ticket>, saving: i128 }
+// A driver who pays for `ticket` would save by paying for those in `instead`. A report shows
+// this as an Oddity, in seconds.
+pub data OddityInPoints { ticket: Ticket, instead: List<Ticket>, saving: i128 }
 
 // Returns the largest saving of this kind, or none if there's nothing to save or the stay is a gap.
-pub fn find_oddity(splits: Splits, kind: Kind, stay: Stay) -> Oddity? {
+pub fn find_oddity(splits: Splits, kind: Kind, stay: Stay) -> OddityInPoints? {
   require splits.quotes.grid.has(stay)
 
   claim (result is not none) == is_odd(splits, kind, stay)
@@ -38,7 +39,7 @@ pub fn find_oddity(splits: Splits, kind: Kind, stay: Stay) -> Oddity? {
   }
 
   saving = i128(ticket.fee) - instead.sum(leg => i128(leg.fee))
-  if saving > 0 { Oddity { ticket, instead, saving } } else { none }
+  if saving > 0 { OddityInPoints { ticket, instead, saving } } else { none }
 }
 
 // Says that the stay was quoted, and that some way of this kind costs less.
@@ -48,7 +49,7 @@ pub spec fn is_odd(splits: Splits, kind: Kind, stay: Stay) -> Bool {
   }
 }
 
-pub spec fn is_real(splits: Splits, kind: Kind, oddity: Oddity) -> Bool {
+pub spec fn is_real(splits: Splits, kind: Kind, oddity: OddityInPoints) -> Bool {
   splits.quotes.issued(oddity.ticket)
     and is_alternative(splits, kind, oddity.ticket.stay, oddity.instead)
     and 0 < oddity.saving == oddity.ticket.fee - total_fee(oddity.instead)

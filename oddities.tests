@@ -6,7 +6,7 @@ test "leaving later is shown by the soonest of the cheapest exits" {
   fees = [0, 500, 900, 800, 400, 400, 700]
   splits = Splits(quotes_until(6, (_, exit) => :fee(fees[exit])), 1, () => false)
   expect find_oddity(splits, :leave_later, Stay { entry: 0, exit: 2 })
-    == Oddity { ticket: ticket(0, 2, 900), instead: [ticket(0, 4, 400)], saving: 500 }
+    == OddityInPoints { ticket: ticket(0, 2, 900), instead: [ticket(0, 4, 400)], saving: 500 }
   expect find_oddity(splits, :leave_later, Stay { entry: 0, exit: 4 }) is none
 }
 
@@ -16,7 +16,7 @@ test "reentering is shown by its legs, even to save one cent" {
     1,
     () => false,
   )
-  expect find_oddity(splits, :reenter, Stay { entry: 0, exit: 2 }) == Oddity {
+  expect find_oddity(splits, :reenter, Stay { entry: 0, exit: 2 }) == OddityInPoints {
     ticket: ticket(0, 2, 201),
     instead: [ticket(0, 1, 100), ticket(1, 2, 100)],
     saving: 1,
@@ -28,7 +28,7 @@ test "the shortest leg limits reentering, and not leaving later" {
   splits = Splits(quotes_until(4, (entry, exit) => :fee(fees[exit - entry])), 3, () => false)
   expect find_oddity(splits, :reenter, Stay { entry: 0, exit: 4 }) is none
   expect find_oddity(splits, :leave_later, Stay { entry: 0, exit: 1 })
-    == Oddity { ticket: ticket(0, 1, 100), instead: [ticket(0, 2, 50)], saving: 50 }
+    == OddityInPoints { ticket: ticket(0, 1, 100), instead: [ticket(0, 2, 50)], saving: 50 }
 }
 
 test "a failed quote isn't a bargain" {

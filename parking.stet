@@ -15,7 +15,7 @@ import ./groups {
   worst_first,
 }
 import ./losses { Losses, bears_on, lacks_a_quote, was_lost }
-import ./oddities { Kind, find_oddity, is_alternative, is_odd, is_real }
+import ./oddities { Kind, OddityInPoints, find_oddity, is_alternative, is_odd, is_real }
 import ./problems { Mismatch, Problem }
 import ./quotes { Price, Quotes, Ticket, total_fee }
 import ./savings { Savings, saving_on }

@@ -190,15 +190,15 @@ pub proof fn no_saving_is_missed(report: Report, kind: Kind, stay: QuotedStay) {
       }
     }
   } by {
-    if report.splits.quotes.grid.stay_at(stay.entry, stay.exit) is some(probed) {
+    if report.splits.quotes.grid.stay_at(stay.entry, stay.exit) is some(on_grid) {
       tickets = report.in_points(other)
       legs_in_points(report, other)
       if kind is :reenter {
-        split_in_points(report, probed, stay.entry, stay.exit, other)
+        split_in_points(report, on_grid, stay.entry, stay.exit, other)
       }
 
-      prove is_alternative(report.splits, kind, probed, tickets)
-      prove is_odd(report.splits, kind, probed)
+      prove is_alternative(report.splits, kind, on_grid, tickets)
+      prove is_odd(report.splits, kind, on_grid)
     }
   }
 }
@@ -268,8 +268,8 @@ spec fn Report.is_long_enough(self, entry: Int, exit: Int) -> Bool {
 }
 
 spec fn Report.is_quoted(self, stay: QuotedStay) -> Bool {
-  @splits.quotes.grid.stay_at(stay.entry, stay.exit) is some(probed)
-    and @splits.quotes.price(probed) == :fee(stay.fee)
+  @splits.quotes.grid.stay_at(stay.entry, stay.exit) is some(on_grid)
+    and @splits.quotes.price(on_grid) == :fee(stay.fee)
 }
 
 fn Report.with_times(self, ticket: Ticket) -> QuotedStay {

@@ -82,10 +82,10 @@ func (c *Comparison) listed(verdict Verdict) (int, error) {
 }
 
 func (c *Comparison) oddityAt(verdict Verdict, rank int) (OddityChange, error) {
-	return query(c.needs(), func(heap *C.parking_Heap, raw *C.parking_Entry) C.parking_TryStatus {
-		return C.parking_try_Comparison_entry(
+	return query(c.needs(), func(heap *C.parking_Heap, raw *C.parking_OddityChange) C.parking_TryStatus {
+		return C.parking_try_Comparison_oddity_change(
 			heap, c.handle, c.older.handle, c.newer.handle, C.parking_Verdict(verdict), C.int64_t(rank), raw)
-	}, func(raw *C.parking_Entry) (OddityChange, error) {
+	}, func(raw *C.parking_OddityChange) (OddityChange, error) {
 		return OddityChange{
 			Kind:  Kind(raw.kind),
 			Entry: c.newer.time(raw.entry),

@@ -47,7 +47,7 @@ spec fn is_same_leg(probed: Grid, leg: QuotedStay, ticket: Ticket) -> Bool {
 proof fn way_in_seconds(
   report: Report,
   kind: Kind,
-  oddity: oddities.Oddity,
+  oddity: OddityInPoints,
   stay: QuotedStay,
   legs: [QuotedStay],
 ) {

@@ -70,7 +70,7 @@ func printChanges(out io.Writer, layout timeLayout, comparison *parking.Comparis
 	return columns.Flush()
 }
 
-// printVerdict prints the verdict's count, and any first entry.
+// printVerdict prints the verdict's count, and its first oddity, if it has one.
 func printVerdict(out io.Writer, layout timeLayout, comparison *parking.Comparison, verdict parking.Verdict) error {
 	fmt.Fprintf(out, "\nOddities that are %v: %d\n", verdict, comparison.Verdicts[verdict])
 	if verdict == parking.Unchanged {
