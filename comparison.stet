@@ -9,7 +9,7 @@ pub data Summary {
   stays: StayCounts,
   largest_rise: FeeChange?,
   largest_cut: FeeChange?,
-  verdicts: [Int; 6],  // the number of oddities that have each
+  verdicts: [Int; verdict_count],  // the number of oddities that have each
 }
 
 // An oddity whose saving changed, as each report shows it.
@@ -123,7 +123,7 @@ export fn Comparison.summary(self) -> Summary {
   claim is_in_seconds(result.largest_cut, @prices.largest_cut, @probed)
   claim every verdict: Verdict { result.verdicts[Int(verdict)] == @verdicts.count(verdict) }
 
-  var verdicts = [0; 6]
+  var verdicts = [0; verdict_count]
   for verdict in Verdict.all { verdicts[Int(verdict)] = @verdicts.count(verdict) }
   Summary {
     stays: @prices.stays,

@@ -23,7 +23,7 @@ import ./seconds { holds, in_seconds, is_on_points }
 import ./settings { Settings }
 import ./splits { Splits }
 import ./stops
-import ./verdicts { Side, Verdict, Verdicts, is_verdict, judge_all }
+import ./verdicts { Side, Verdict, Verdicts, is_verdict, judge_all, verdict_count }
 
 // Checks the settings, and returns a survey that has the first question ready.
 export fn begin_probe(settings: Settings) -> Survey fails Problem {

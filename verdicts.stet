@@ -11,10 +11,12 @@ import ./sorting { Ranked, is_ranked, items_per_sort, sort_by_rank }
 import ./splits { Splits }
 import ./stops { check_for_stop, check_now_and_then }
 
-// Those before `unchanged` have their oddities listed.
 pub type Verdict = new | larger | unsure | smaller | mended | unchanged
 
-const listed_verdicts = 5
+pub const verdict_count = Verdict.all.size
+
+// Each verdict has its oddities listed, except `unchanged`, which is last.
+const listed_verdicts = verdict_count - 1
 
 // It checks `judge`, so keep them apart.
 pub spec fn is_verdict(
@@ -199,6 +201,8 @@ fn Verdicts.add(edit self, older: Side, newer: Side, kind: Kind, stay: Stay) {
   }
 }
 
+// Nothing proves that this count fits in 64 bits. It has a public function to itself so that
+// `compare` can name it, and let off just this overflow from its claim that it never panics.
 pub fn Verdicts.count_unchanged(edit self) { @unchanged += 1 }
 
 pub fn Verdicts.count(self, verdict: Verdict) -> Int {
