@@ -1,6 +1,6 @@
 // Merges neighboring stays that have the same price into bands.
 
-import ./grid { Grid, Stay }
+import ./grid { Grid, Stay, comes_before }
 
 // What a table is made from. For a report, a stay's price is a fee or a gap. For a comparison, it's
 // how that changed.
@@ -81,8 +81,8 @@ pub fn price_table<T: Priced>(priced: T) -> List<Band<T.Price>> {
       decreases priced.stays().last_exit(entry) - done
       invariant is_accurate(bands, priced)
       invariant every stay: Stay {
-        band_count(bands, stay)
-          == if priced.stays().has(stay) and stay.is_before(entry, done + 1) { 1 } else { 0 }
+        is_done = comes_before(stay.entry, stay.exit, entry, done + 1)
+        band_count(bands, stay) == if priced.stays().has(stay) and is_done { 1 } else { 0 }
       }
 
       run = longest_run(priced, Stay { entry, exit: done + 1 })

@@ -3,7 +3,7 @@
 must only panic explicitly
 
 import ./bands { Band, Priced, price_table }
-import ./grid { Grid, Stay }
+import ./grid { Grid, Stay, comes_before }
 import ./problems { Problem }
 import ./quotes { Price, Quotes, Ticket }
 import ./stops { check_for_stop, check_now_and_then }
@@ -185,7 +185,9 @@ spec fn Tariffs.is_largest(self, found: Move?, is_rise: Bool, entry: Int, exit: 
       and move.size == @size_of(move.stay, is_rise)
   })
     and every stay: Stay {
-      if stay.is_before(entry, exit) { @size_of(stay, is_rise) <= (found?.size else 0) }
+      if comes_before(stay.entry, stay.exit, entry, exit) {
+        @size_of(stay, is_rise) <= (found?.size else 0)
+      }
     }
 }
 

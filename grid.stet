@@ -14,10 +14,6 @@ pub spec fn comes_before(entry: Int, exit: Int, other_entry: Int, other_exit: In
   entry < other_entry or entry == other_entry and exit < other_exit
 }
 
-pub spec fn Stay.is_before(self, entry: Int, exit: Int) -> Bool {
-  comes_before(@entry, @exit, entry, exit)
-}
-
 pub type Grid {
   pub readonly start: Int,
   pub readonly step: Int,

@@ -1,6 +1,6 @@
 // Gathers the oddities of every stay into groups, and puts the worst first.
 
-import ./grid { Stay }
+import ./grid { Stay, comes_before }
 import ./oddities { Kind, find_oddity, is_odd }
 import ./problems { Problem }
 import ./quotes { Ticket }
@@ -141,13 +141,14 @@ fn all_findings(splits: Splits, should_stop: fn() -> Bool) -> List<Finding> fail
     for exit in entry + 1..splits.quotes.grid.last_exit(entry) + 1 {
       invariant check_for_stop never failed _
       invariant every stay: Stay, kind: Kind {
-        if is_odd(splits, kind, stay) and stay.is_before(entry, exit) {
+        if is_odd(splits, kind, stay) and comes_before(stay.entry, stay.exit, entry, exit) {
           lists(findings, kind, stay)
         }
       }
 
       invariant every stay: Stay, kind: Kind {
-        times_listed(findings, kind, stay) <= if stay.is_before(entry, exit) { 1 } else { 0 }
+        times_listed(findings, kind, stay)
+          <= if comes_before(stay.entry, stay.exit, entry, exit) { 1 } else { 0 }
       }
 
       check_now_and_then(exit - entry - 1, should_stop)

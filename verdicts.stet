@@ -2,7 +2,7 @@
 
 must only panic explicitly
 
-import ./grid { Stay }
+import ./grid { Stay, comes_before }
 import ./losses { Losses, lacks_a_quote }
 import ./oddities { Kind }
 import ./problems { Problem }
@@ -169,7 +169,7 @@ spec fn Verdicts.lists_those_before(
   exit: Int,
 ) -> Bool {
   every verdict: Verdict, listed: Difference {
-    is_done = listed.stay.is_before(entry, exit)
+    is_done = comes_before(listed.stay.entry, listed.stay.exit, entry, exit)
     if verdict is not :unchanged {
       @lists[Int(verdict)].count_of(listed)
         == if is_done and is_due(listed, verdict, older, newer) { 1 } else { 0 }
