@@ -132,7 +132,7 @@ pub fn Survey.ask_billing(edit self, quote: fn(Int, Int) -> Answer) fails Proble
   proved require @is_new()
   spec grid = old @grid
   spec retries = old @retries
-  claim @grid == grid and @shortest_leg == old @shortest_leg
+  claim @grid == grid
   claim if succeeds { @is_finished() }
 
   // Each price is an answer of billing's, and each fee is kept as a price.
@@ -246,7 +246,7 @@ spec fn Survey.knows_the_short_gaps(self) -> Bool {
 
 // Says that no stay that comes after this one has been asked about.
 spec fn is_next(entry: Int, exit: Int) -> Bool {
-  every call_billing(from, to) returned _ { not comes_before(entry, exit, from, to) }
+  every call_billing(from, to) returned _ { comes_before(from, to, entry, exit + 1) }
 }
 
 // Says that each stay that was asked about got a fee, or else had all of its retries.

@@ -62,7 +62,7 @@ fn Survey.current(self) -> Stay { Stay { entry: @rows.size, exit: @rows.size + @
 
 // Says that a stay has had its turn.
 spec fn Survey.has_settled(self, stay: Stay) -> Bool {
-  @grid.has(stay) and comes_before(stay.entry, stay.exit, @current().entry, @current().exit)
+  @grid.has(stay) and comes_before(stay.entry, stay.exit, @rows.size, @current().exit)
 }
 
 // Returns none for a stay that hasn't had its turn.
