@@ -13,7 +13,7 @@
    panics with or returns as an error, that try has failed.
 7. A gap keeps the words that its last try's error had at that moment. It matches that error, but of
    the library's own errors it matches only `ErrGap`. It's safe to print, and to test against another
-   error or for a type of error. README.md's limits have the only exceptions to this rule and the last.
+   error or for a type of error. README.md's limits have the only exceptions to this rule and rule 6.
 8. A stay is asked about again only for a retry that the caller chose, and never once it has a fee.
    No try begins once the probe is cancelled.
 9. Billing is never asked for more quotes than the limit, retries included, and for none if the grid is
