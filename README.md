@@ -1,9 +1,14 @@
 # Parking price oddity finder
 
-A library for Go programs. Give it a garage's fee function and a time grid. It asks for the fee of
-each stay on the grid, and returns a compact price table and groups of oddities, worst first. An
-oddity is a stay where leaving later, or leaving and reentering, costs less. After a change of tariff,
-it compares the new report with the old one.
+This is a library for Go programs that explains a parking garage's prices. You give it the garage's fee
+function and a grid of times, and it asks for the fee of each stay on the grid. That's called a probe.
+The report has a compact price table and groups of oddities, worst first. An oddity is a stay where
+leaving later, or leaving and reentering, costs less. A stay whose quote failed is shown as a gap, and
+never as free parking. After a change of tariff, the library compares the new report with the old one.
+
+The searching is written in Stet, a language whose compiler proves claims about the code. This page
+shows how to run it, and then gives its [limits](#limits), [what's proved](#whats-proved) and
+[what's only tested](#whats-only-tested).
 
 ## Try it
 You need Stet, Go 1.24 or later, and a C compiler for cgo.
@@ -30,9 +35,11 @@ Without `-shortest-leg`, the grace period hides the evening rate, since it makes
 to a driver who reenters every 15 minutes.
 
 ## Use it
-Build the library as above. Then, in your own module, with DIR for this folder:
+Build the library as above. Then run this in your own module, with the path of this folder for DIR:
 
     go mod edit -require parking@v0.0.0 -replace parking=DIR/go
+
+This program probes a garage that charges 3.00 an hour, or 5.00 for any stay that begins from 18:00.
 
 ```go
 package main
@@ -73,6 +80,10 @@ func main() {
 }
 ```
 
+Save it as main.go, and `go run .` prints:
+
+    reentering saves up to 10.00 on 24 stays
+
 | Call | What it gives |
 |-|-|
 | `report.Table()` | The price bands, gaps included |
@@ -82,43 +93,22 @@ func main() {
 | `report.CheapestSplit(entry, exit)` | The legs of the cheapest way to cover a stay |
 | `report.GapsShortOfRetries()` | How many gaps got fewer retries than you chose |
 
-When you read a report, keep in mind that:
-- Reentering and leaving later are two separate kinds. A stay that gets cheaper only by doing both
-  isn't listed.
-- A driver may come straight back in. If your garage has a no-return rule, the report doesn't know.
-- A negative fee is a fee, and is shown as quoted. If your billing code returns -1 for "no price",
-  have the fee function return an error instead.
-- A copy of a report or a comparison is the same one. Closing either closes both, and closing again
-  does nothing. Until then it's usable for as long as any copy is held.
-- Closing a report frees its gaps too. Bands and errors that you've already read stay usable.
+The fee function is called just as you'd call it: on the goroutine that called `Probe`, and locked to
+a thread only if you locked it. Whatever it panics with, that quote has failed.
 
-`go doc -all` in go/ has the details, and NOTES.md has the choices that the spec left open.
-
-Memory grows with the number of stays, and time with that times the steps in the longest one, so set
-`Grid.LongestStay` on a long grid. With the made-up garage:
-
-| Grid | Quotes | Time | Memory |
-|-|-:|-:|-:|
-| A week, every 15 minutes | 226,000 | 0.6 s | 40 MB |
-| 30 days, every 15 minutes, with stays of up to 48 hours | 535,000 | 0.7 s | 90 MB |
-| A day, every minute | 1,040,000 | 3 s | 150 MB |
-| A week, every 5 minutes | 2,030,000 | 10 s | 280 MB |
-
-A grid with more than 10,000,000 stays is refused with `ErrBadGrid`, before any quote, and the message
-says how many it has. `Grid.MostStays`, or garage's `-most-stays`, sets a lower or a higher limit.
+A gap's error is safe to print, and has the words that billing's error had when the quote failed.
+`errors.Is` and `errors.As` find billing's error in it, and don't panic even if that error's methods
+do. Of this library's errors it matches only `ErrGap`, even if billing returned another of them.
 
 If the context is done at any stage, `Probe` frees its memory and gives the context's error and no
-report. Once any quote that's under way has returned, that usually takes milliseconds, and up to
-about a second near the usual limit. Most of that is freeing memory, so a grid far above the limit
-can take longer. A later cancel doesn't affect a report that you already have.
+report. A later cancel doesn't affect a report that you already have.
 
-The fee function is called just as you'd call it: on the goroutine that called `Probe`, and locked to
-a thread only if you locked it. Whatever it panics with, that quote has failed, and a gap's error is
-safe to print.
+Closing a report frees its memory, gaps included, and its calls then give `ErrClosed`. Bands and errors
+that you've already read stay usable. A copy of a report or a comparison is the same one, so closing
+either closes both, and closing again does nothing. Until then it's usable for as long as any copy is
+held.
 
-A gap's error has the words that billing's error had when the quote failed. `errors.Is` and
-`errors.As` find billing's error in it, and don't panic even if that error's methods do. Of this
-library's errors it matches only `ErrGap`, even if billing returned another of them.
+`go doc -all` in go/ has the details, and NOTES.md has the choices that the spec left open.
 
 ## Try a failed quote again
 If billing fails now and then, each slip is a gap, which breaks up the table and makes verdicts
@@ -132,11 +122,10 @@ unsure. To turn retries on, add this to the example above, just before it calls 
   is its price, and earlier failures leave no trace.
 - If no try gives a fee, the stay is a gap, with the error of its last try.
 - The default is no retries, and a negative number is `ErrBadGrid`. No try begins after a cancel.
-- Retries count against `MostStays`, since billing is never asked for more quotes than that. One quote
-  is kept for each stay, and once retries have used the rest, each later stay gets just one try.
 
 ## See whether retries ran out
-Before you blame billing for a gap, add this to the end of the example's `main`:
+Retries count against the limit on quotes, `Grid.MostStays`, so they can run out. Before you blame
+billing for a gap, add this to the end of the example's `main`:
 
 ```go
 	short, err := report.GapsShortOfRetries()
@@ -218,12 +207,59 @@ To try a new rate in the example under "Use it", add this to the end of its `mai
   `ErrMismatch` and says what differs. Their time zones, `MostStays` and `Retries` may differ, and a
   comparison's times are in the new report's zone.
 - Keep both reports open while you read a comparison, or its calls give `ErrClosed`.
-
-`Compare` has taken under a third of the two probes' time, on grids of up to 10,000,000 stays, with
-or without gaps. It can be cancelled as a probe can. As with a report, `Table` merges its bands when
-you call it, and can't be cancelled. That takes up to a second for each million bands.
+- `Compare` can be cancelled as a probe can.
 
 ## Limits
+**Time and memory**
+
+Memory grows with the number of stays, and time with that times the steps in the longest one, so
+setting `Grid.LongestStay` makes a long grid cheaper. Times depend on the machine, and the default
+limit allows a probe of minutes. These were measured with the made-up garage, whose billing never waits.
+
+| Grid | Quotes | Time | Memory |
+|-|-:|-:|-:|
+| A week, every 15 minutes | 226,000 | 0.6 s | 40 MB |
+| 30 days, every 15 minutes, with stays of up to 48 hours | 535,000 | 0.7 s | 90 MB |
+| A day, every minute | 1,040,000 | 3 s | 150 MB |
+| A week, every 5 minutes | 2,030,000 | 10 s | 280 MB |
+| Three days, every minute | 9,330,000 | 137 s | 1.4 GB |
+
+- A grid with more than 10,000,000 stays is refused with `ErrBadGrid`, before any quote, and the message
+  says how many it has. `Grid.MostStays`, or garage's `-most-stays`, sets a lower or a higher limit.
+- Billing is never asked for more quotes than that limit. One quote is kept for each stay, and retries
+  use the rest in the order that they come. Once those are gone, each later stay gets just one try.
+- A cancel waits for any quote that's under way. After that it usually takes milliseconds, and up to
+  about a second near the default limit. Most of that is freeing memory, so a grid far above the limit
+  can take longer.
+- `Compare` has taken under a third of the two probes' time, on grids of up to 10,000,000 stays, with
+  or without gaps.
+- A report's or a comparison's `Table` merges its bands when you call it, and can't be cancelled. That
+  takes up to a second for each million bands.
+
+**What a report can miss**
+- `LongestStay` hides later exits. If one, two and three hours cost 4.00, 8.00 and 7.00, a
+  `LongestStay` of two hours gives no groups, though staying for the third hour saves 1.00.
+- No groups can also mean that every quote failed, so look at the table too.
+- Splits, savings and verdicts go by the fees that were quoted, so a gap can hide a cheaper way to
+  park. If a quote fails in both reports, an oddity can look mended or new when it isn't. If it fails
+  in even one, an oddity can look unchanged when it isn't.
+- Reentering and leaving later are two separate kinds. A stay that gets cheaper only by doing both
+  isn't listed.
+- A driver may come straight back in, and pays for each leg as a stay of its own. If your garage has a
+  no-return rule, the report doesn't know.
+- A negative fee is a fee. It's shown as quoted, and oddities may use it. If your billing code returns
+  -1 for "no price", have the fee function return an error instead.
+
+**The table**
+- A band's ranges also span the times between grid points, where it says nothing about the price.
+  `report.Fee` refuses those times.
+- A band has just one fee, so a tariff that charges by the quarter hour has a large table. At 1.00 for
+  each quarter hour from 08:00 to 18:00, and 0.25 for any other, a day that's probed every 15 minutes
+  has 2,336 bands for its 4,656 stays.
+- Merging is greedy, so the table needn't be the smallest possible.
+- A table that's saved as JSON has no prices, and no mark for a gap. Save what each band's `Fee`
+  returns as well.
+
 **Billing's errors**
 - A gap keeps its words, however slow its error is to print. A probe calls `Error` once for each gap,
   so a slow one slows a probe in which many quotes fail.
@@ -234,14 +270,17 @@ you call it, and can't be cancelled. That takes up to a second for each million 
   the process, since Go treats that as fatal.
 
 ## What's proved
-These hold of the Stet library, for any grid and any answers from billing. Its claims are in
-parking.stet, survey.stet and comparison.stet.
+The proofs are of the Stet library, for any grid and any answers from billing. Those about probing are
+of `probe`, in probe.stet, which asks billing about each stay by a loop in Stet. Go doesn't call `probe`.
+It takes the same steps by a short loop of its own, in go/billing.go, and that loop is only tested.
+
+The claims behind the sentences below are in probe.stet, report.stet and comparison.stet.
 
 **Probing**
 - The report has a price for just the stays that the chosen grid has, by their exact times. It has
   none for a stay that's between grid points, outside the grid or too long.
 - Billing is asked about each of those stays, in order of entry and then of exit, and about no other.
-  Nothing is asked once Go has noticed a cancel and told the probe to stop.
+  Nothing is asked once the probe has been told to stop.
 - A stay is asked about again only straight after its own failure, so never once it has a fee. It
   gets no more retries than were chosen, so with none it's asked about once.
 - A stay that's a gap has had all of its retries, unless the probe used up its limit on quotes,
@@ -285,8 +324,8 @@ parking.stet, survey.stet and comparison.stet.
   the fees shown, so neither is a gap. No other is larger, and one is left out only if there's none.
 - Each stay whose price differs is in exactly one band of changes, which has both of its prices, and
   no other stay on the grid's points is in any. So the old table, with those put in, is the new one.
-- Each oddity of either report has exactly one verdict, by the rules in NOTES.md. Unless it's
-  unchanged, it's once in that verdict's list, and the lists have nothing else. The counts in
+- Each oddity of either report has exactly one verdict, by the rules above and in NOTES.md. Unless
+  it's unchanged, it's once in that verdict's list, and the lists have nothing else. The counts in
   `comparison.Verdicts` are only tested, and so is that `comparison.Oddities` reads a list to its end.
 - A quote that failed in just one report can't be why an oddity is new, larger, smaller or mended. The
   stays that show the higher saving were all quoted in the other report too, and at least one at a
@@ -304,40 +343,33 @@ parking.stet, survey.stet and comparison.stet.
 ## Where the proofs stop
 - They end at the library's exports. None of the Go code is proved, and it's Go that converts times
   to seconds, turns an error or a panic of the fee function into a failed quote, and notices a cancel.
-- Splits, savings and verdicts go by the fees that were quoted, so a gap can hide a cheaper way to
-  park. If a quote fails in both reports, an oddity can look mended or new when it isn't. If it fails
-  in even one, an oddity can look unchanged when it isn't.
 - The proofs are about calls that finish. That a call ends, or has enough memory, isn't proved.
-- A probe goes in steps: the library chooses a stay, its caller asks billing, and the library records
-  the answer. The proofs are of `probe`, which takes those steps in Stet. Go takes the same steps by a
-  short loop of its own, in go/billing.go, and that it does so is only tested.
-- "Billing is asked" means a call of `call_billing` in survey.stet, whose one line calls the fee
+- "Billing is asked" means a call of `call_billing` in probe.stet, whose one line calls the fee
   function. That it passes the times and the answer on, and that nothing goes round it, is only tested.
   So is a fee function that calls this library itself. In the same way, a search is "told to stop"
   by the one line of `check_for_stop` in stops.stet.
-- A band's ranges also span the times between grid points, where it says nothing about the price.
-  `report.Fee` refuses those times.
 - Stet's standard library is taken to work as it says.
 
 ## What's only tested
-- How ties are broken, as NOTES.md gives it. That includes leaving a stay whole when a split of it
-  would cost the same.
-- Which stays get the retries, when the limit leaves too few for all of them.
-- That no two bands could be merged into one, and the order of the bands. Merging is greedy, so the
-  table needn't be the smallest possible.
-- That the table of changes is merged and ordered as a price table is, and that a comparison shows an
-  oddity with the very legs that its group shows.
-- That each stage of a search or a comparison looks for a cancel often enough, and how soon it ends
-  after one. That comparing takes no longer than the two probes did.
-- All of the Go code, including time zones and clock changes, the error that a gap shows, the words
-  of a refusal, cancellation, copying, closing and use from several goroutines. That includes how
-  the fee function is called, and that closing frees the gaps.
-- That the steps under "Try it", "Use it", "Try a failed quote again", "See whether retries ran out"
-  and "Check a change of tariff" work in a clean copy. test/readme.sh reads them from this page.
+Tests check each of these, and no proof does.
+- Go's own loop asks billing just as `probe` does.
+- The rest of the Go code works as this page says. That includes time zones and clock changes, how the
+  fee function is called, the error that a gap shows, the words of a refusal, cancellation, copying,
+  closing and use from several goroutines, and that closing frees the gaps.
+- Ties are broken as NOTES.md says. That includes leaving a stay whole when a split of it would cost
+  the same.
+- When the limit leaves too few retries for all of the stays, the earliest stays get them.
+- The bands are in order, and no two could be merged into one.
+- The table of changes is merged and ordered as a price table is, and a comparison shows an oddity with
+  the very legs that its group shows.
+- Each stage of a search or a comparison looks for a cancel often enough, and ends soon after one.
+  Comparing takes no longer than the two probes did.
+- The steps under "Try it", "Use it", "Try a failed quote again", "See whether retries ran out" and
+  "Check a change of tariff" work in a clean copy. test/readme.sh reads them from this page.
 
 Whole reports and comparisons are also checked against slow, plain models (model.tests and
 comparison.tests), on drawn garages of up to 30 steps with various starts, steps, longest stays and
-shortest legs. To run every check:
+shortest legs. These commands run every check:
 
     stet prove --thorough
     stet test --thorough --scripts

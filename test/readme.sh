@@ -62,6 +62,7 @@ readme_go 'Use it' > main.go
 printf 'module operator\n\ngo 1.24\n' > go.mod
 readme_block 'Use it' 1 | sed 's|DIR|../parking|' | sh -e
 expected='reentering saves up to 10.00 on 24 stays'
+test "$(readme_block 'Use it' 2)" = "$expected"
 test "$(go run .)" = "$expected"
 go mod vendor
 test "$(go run -mod=vendor .)" = "$expected"
