@@ -79,6 +79,8 @@ pub fn price_table<T: Priced>(priced: T) -> List<Band<T.Price>> {
     var done = entry
     while done < priced.stays().last_exit(entry) {
       decreases priced.stays().last_exit(entry) - done
+
+      // The bands stay accurate, and cover each stay so far just once.
       invariant is_accurate(bands, priced)
       invariant every stay: Stay {
         is_done = comes_before(stay.entry, stay.exit, entry, done + 1)

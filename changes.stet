@@ -141,9 +141,13 @@ pub fn Tariffs.summarize(self, should_stop: fn() -> Bool) -> PriceSummary fails 
 
   var summary = PriceSummary {}
   for entry in 0..@newer.grid.last_point {
-    // The summary is right for the stays with earlier entries.
+    // The summary counts the stays with earlier entries.
     invariant every outcome: Outcome { summary.stays.of(outcome) == @count(outcome, entry) }
+
+    // It has their largest rise,
     invariant @is_largest(summary.largest_rise, true, entry, 0)
+
+    // and their largest cut.
     invariant @is_largest(summary.largest_cut, false, entry, 0)
 
     for exit in entry + 1..@newer.grid.last_exit(entry) + 1 {
